@@ -1,0 +1,58 @@
+// Who is calling, and which rows they may reach. A statement takes each table from one of these
+// functions. Everyone at the dealership may read everything but the accounts, and what only
+// administrators may change is handed out only for a Staff.
+
+import json { Json }
+import keys
+import sql { Row }
+import server/auth
+import server/http { SignedIn, Staff }
+import server/tables
+
+// ## Callers
+// A handler's first parameter is a SignedIn for any employee, or a Staff for an administrator.
+
+// In order of rank, since the library knows a role by its number.
+pub type Role = adviser | administrator
+pub Role is Json
+pub Role is Row
+
+// The first migration adds this account, which is an administrator.
+const admin_id: Str = "1"
+
+data TokenOwner is Row { id: Int, role: Role }
+
+// The admin's token is a setting. Every other is stored, as its hash.
+pub fn sign_in(request: http.SignInRequest, admin_token: keys.Key) -> auth.SignIn<Text> {
+  proof = auth.verify_key("ADMIN_TOKEN", request.bearer(), admin_token) catch e {
+    return auth.key_unavailable(e)
+  }
+
+  if proof is not none {
+    return auth.by_proof_lookup(proof, _ => :found(copy admin_id, Int(Role.administrator)))
+  }
+
+  auth.by_hash(request.bearer(), hash => {
+    owner = Accounts.whole().find_by_token<TokenOwner>("token_hash", hash) else return :unknown
+    :found("{owner.id}", Int(owner.role))
+  })
+}
+
+// ## Tables
+
+pub type Accounts {}
+
+Accounts is tables.OfMember {
+  name = "account"
+  member_column = "id"
+}
+
+pub fn accounts_for_admin(admin: Staff<Text>) -> sql.Writable<Accounts, sql.Everyone> {
+  Accounts.whole().for_staff(admin)
+}
+
+pub type Parts {}
+Parts is tables.Shared { name = "part" }
+
+pub fn parts() -> sql.Rows<Parts> { Parts.rows().read_only() }
+pub fn parts_for_admin(_: Staff<Text>) -> sql.Writable<Parts, sql.Everyone> { Parts.rows() }
