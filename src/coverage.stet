@@ -1,0 +1,102 @@
+// Whether a coverage applies to a repair, and if not, why. Nothing here reads the database.
+import json { Json }
+import sql { Row }
+import time { Date }
+
+// Where several coverages apply, the kind with the lowest rank pays.
+pub table Kind       | rank: Int {
+  repair_guarantee   | 1
+  factory_basic      | 2
+  factory_powertrain | 3
+  extended           | 4
+}
+
+pub Kind is Json, Row
+
+pub type Cents = Int where 0 <= it <= 1_000_000_000
+
+// A point in a car's life.
+pub data Reading is Json, Row { day: Date, miles: Int }
+
+// A plan, as the payer of a line.
+pub data Plan is Json { id: Int, name: Text, kind: Kind, deductible_cents: Cents }
+
+// One car's contract under a plan. A car can have several under one plan, such as the guarantees of
+// two repairs. The last day and the last mile are both covered, and none means no limit.
+pub data Coverage {
+  id: Int,
+  plan: Plan,
+  parts: List<Text>,
+  starts_on: Date,
+  last_day: Date? = none,
+  last_mile: Int? = none,
+  ended_by_sale_on: Date? = none,
+}
+
+// The facts about a repair line that decide who covers it.
+pub data Repair { part: Text, arrived_on: Date, first_reported: Reading }
+
+// Each case holds the limit that the repair is outside.
+pub type Exclusion =
+  | part_not_covered
+  | not_started(Date)
+  | past_date_limit(Date)
+  | past_mileage_limit(Int)
+  | car_sold(Date)
+
+// The rule, for claims. Only the start is judged by the visit. Every end is judged by the fault's
+// first report.
+pub spec fn covers(coverage: Coverage, repair: Repair) -> Bool {
+  reported = repair.first_reported
+  coverage.parts.has(repair.part)
+    and coverage.starts_on <= repair.arrived_on
+    and (if coverage.last_day is some(last) { reported.day <= last } else { true })
+    and (if coverage.last_mile is some(last) { reported.miles <= last } else { true })
+    and (if coverage.ended_by_sale_on is some(sold) { reported.day < sold } else { true })
+}
+
+pub spec fn is_true_of(exclusion: Exclusion, coverage: Coverage, repair: Repair) -> Bool {
+  reported = repair.first_reported
+  match exclusion {
+    :part_not_covered => not coverage.parts.has(repair.part)
+    :not_started(start) => coverage.starts_on == start and repair.arrived_on < start
+    :past_date_limit(last) => coverage.last_day == some(last) and reported.day > last
+    :past_mileage_limit(last) => coverage.last_mile == some(last) and reported.miles > last
+    :car_sold(sold) => coverage.ended_by_sale_on == some(sold) and reported.day >= sold
+  }
+}
+
+// Returns why the coverage doesn't apply, or none if it does.
+pub fn Coverage.exclusion(self, repair: Repair) -> Exclusion? {
+  claim (result is none) == covers(self, repair)
+  claim if result is some(exclusion) { is_true_of(exclusion, self, repair) }
+
+  reported = repair.first_reported
+  if not @parts.has(repair.part) { return :part_not_covered }
+  if repair.arrived_on < @starts_on { return :not_started(@starts_on) }
+  if @last_day is some(last) and reported.day > last { return :past_date_limit(last) }
+  if @last_mile is some(last) and reported.miles > last { return :past_mileage_limit(last) }
+  if @ended_by_sale_on is some(sold) and reported.day >= sold { return :car_sold(sold) }
+  none
+}
+
+// Nobody loses coverage by reporting a fault sooner, or by coming in for the repair later.
+pub proof fn early_report_and_late_repair_are_safe(coverage: Coverage, a: Repair, b: Repair) {
+  require b.part == a.part, b.arrived_on >= a.arrived_on
+  require b.first_reported.day <= a.first_reported.day
+  require b.first_reported.miles <= a.first_reported.miles
+  claim if coverage.exclusion(a) is none { coverage.exclusion(b) is none }
+}
+
+// Returns the sale that ends a coverage which isn't transferable. One that starts on the day of a
+// sale is the buyer's, so that sale doesn't count.
+pub fn first_sale_after(starts_on: Date, sales: [Date]) -> Date? {
+  claim (result is none) == every sale in sales { sale <= starts_on }
+  claim if result is some(first) {
+    sales.has(first)
+      and first > starts_on
+      and every sale in sales { sale <= starts_on or first <= sale }
+  }
+
+  sales.filter(sale => sale > starts_on).min()
+}
