@@ -24,5 +24,20 @@ pub Migrations is db.Schema {
         """,
     ),
     db.step("create_part", "create table part (code text primary key, name text not null)"),
+    db.step(
+      "create_plan",
+      """
+        create table plan (
+          id bigserial primary key,
+          name text not null,
+          kind text not null,
+          months bigint,
+          miles bigint,
+          is_transferable boolean not null,
+          deductible_cents bigint not null check (deductible_cents >= 0),
+          parts text[] not null,
+          constraint plan_has_limit check (months is not null or miles is not null))
+        """,
+    ),
   ]
 }

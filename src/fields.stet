@@ -13,6 +13,8 @@ pub type PartCode = Text
 
 fn is_code_byte(byte: u8) -> Bool { byte is 'a'..='z' | '0'..='9' | '-' | '_' }
 
+pub type Miles = Int where 0 <= it <= 9_999_999
+
 // The reply to a request that adds a row.
 pub data Added is Json, Row { id: Int }
 

@@ -1,10 +1,11 @@
 // What the scenes share. A scene runs the real server beside an empty database, on a simulated
 // network and a clock that starts on 2027-03-01.
-import json
+import json { Json }
 import keys { FakeKeys }
 import server/db { Schema }
 import server/scenarios { TestClient, as_user }
 import server/test_db
+import ./coverage { Kind }
 import ./database
 import ./main
 
@@ -28,3 +29,22 @@ pub fn add_adviser(name: Str) -> TestClient {
 }
 
 pub fn with_server(scene: fn()) { test_db.run(main.main, database.Migrations.steps, scene) }
+
+pub fn add_parts() {
+  for code in ["pump", "radio", "tire"] {
+    expect admin().put("/parts/{code}", `{"name":"A part"}`).status() == 204
+  }
+}
+
+// The body of a request for a new plan.
+pub data SamplePlan is Json {
+  name: Text = "Basic",
+  kind: Kind = :factory_basic,
+  months: Int? = 36,
+  miles: Int? = 36_000,
+  is_transferable: Bool = true,
+  deductible_cents: Int = 0,
+  parts: List<Text> = ["pump", "radio"],
+}
+
+pub fn add_plan(plan: SamplePlan) -> Int { admin().post("/plans", json.encode(plan)).int_at("id") }

@@ -12,10 +12,12 @@ import ./access { Role }
 import ./accounts
 import ./database
 import ./parts
+import ./plans
 
 fn add_routes(edit router: http.Router<Text>) {
   accounts.add_routes(edit router)
   parts.add_routes(edit router)
+  plans.add_routes(edit router)
   router.health("/healthz", () => true)
 }
 
@@ -29,7 +31,7 @@ fn main() {
     fail config.invalid("ADMIN_TOKEN", "it's under 16 bytes, so it could be guessed")
   }
 
-  http_config = http.Config { max_body: 65_536, staff_role: Int(Role.administrator) }
+  http_config = http.Config { max_body: 262_144, staff_role: Int(Role.administrator) }
 
   // Check the settings first, since a migration can't be undone.
   http_config.validate(host)
