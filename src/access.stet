@@ -62,3 +62,13 @@ Plans is tables.Shared { name = "plan" }
 
 pub fn plans() -> sql.Rows<Plans> { Plans.rows().read_only() }
 pub fn plans_for_admin(_: Staff<Text>) -> sql.Writable<Plans, sql.Everyone> { Plans.rows() }
+
+pub type Vehicles {}
+Vehicles is tables.Shared { name = "vehicle" }
+
+pub fn vehicles() -> sql.Writable<Vehicles, sql.Everyone> { Vehicles.rows() }
+
+pub type Sales {}
+Sales is tables.Shared { name = "sale" }
+
+pub fn sales() -> sql.Writable<Sales, sql.Everyone> { Sales.rows() }

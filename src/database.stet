@@ -39,5 +39,20 @@ pub Migrations is db.Schema {
           constraint plan_has_limit check (months is not null or miles is not null))
         """,
     ),
+    db.step(
+      "create_vehicle",
+      """
+        create table vehicle (
+          vin text primary key,
+          description text not null,
+          first_owner text not null);
+        create table sale (
+          id bigserial primary key,
+          vin text not null references vehicle,
+          day date not null,
+          owner text not null,
+          unique (vin, day))
+        """,
+    ),
   ]
 }

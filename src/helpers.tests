@@ -3,7 +3,7 @@
 import json { Json }
 import keys { FakeKeys }
 import server/db { Schema }
-import server/scenarios { TestClient, as_user }
+import server/scenarios { Reply, TestClient, as_user }
 import server/test_db
 import ./coverage { Kind }
 import ./database
@@ -48,3 +48,14 @@ pub data SamplePlan is Json {
 }
 
 pub fn add_plan(plan: SamplePlan) -> Int { admin().post("/plans", json.encode(plan)).int_at("id") }
+
+// The path of the car that most scenes are about.
+pub const car: Str = "/vehicles/1HGCM82633A004352"
+
+pub fn add_car(client: TestClient, path: Str = car) {
+  expect client.put(path, `{"description":"2024 sedan","first_owner":"Ada"}`).status() == 204
+}
+
+pub fn sell(client: TestClient, day: Str, owner: Str) -> Reply {
+  client.post("{car}/ownership-changes", json.object().put("day", day).put("owner", owner).finish())
+}

@@ -13,11 +13,13 @@ import ./accounts
 import ./database
 import ./parts
 import ./plans
+import ./vehicles
 
 fn add_routes(edit router: http.Router<Text>) {
   accounts.add_routes(edit router)
   parts.add_routes(edit router)
   plans.add_routes(edit router)
+  vehicles.add_routes(edit router)
   router.health("/healthz", () => true)
 }
 
