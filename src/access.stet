@@ -72,3 +72,8 @@ pub type Sales {}
 Sales is tables.Shared { name = "sale" }
 
 pub fn sales() -> sql.Writable<Sales, sql.Everyone> { Sales.rows() }
+
+pub type Readings {}
+Readings is tables.Shared { name = "reading" }
+
+pub fn readings() -> sql.Writable<Readings, sql.Everyone> { Readings.rows() }

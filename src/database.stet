@@ -1,5 +1,6 @@
 // The tables.
 import server/db
+import server/db_rules
 import server/idempotency_sql
 
 pub type Migrations {}
@@ -54,5 +55,29 @@ pub Migrations is db.Schema {
           unique (vin, day))
         """,
     ),
+    db.step(
+      "create_reading",
+      """
+        create table reading (
+          id bigserial primary key,
+          vin text not null references vehicle,
+          day date not null,
+          miles bigint not null check (miles >= 0));
+        create index reading_by_vehicle on reading (vin, day, miles, id)
+        """,
+    ),
+    db_rules.on_insert(
+      "odometer_runs_forward",
+      "reading",
+      """
+        not exists (
+          select 1 from reading other
+          where other.vin = new.vin
+            and ((other.day < new.day and other.miles > new.miles)
+              or (other.day > new.day and other.miles < new.miles)))
+        """,
+      message: "That mileage is below an earlier day's reading, or above a later day's.",
+    ),
+    db_rules.on_update("reading_is_final", "reading", "false"),
   ]
 }

@@ -59,3 +59,8 @@ pub fn add_car(client: TestClient, path: Str = car) {
 pub fn sell(client: TestClient, day: Str, owner: Str) -> Reply {
   client.post("{car}/ownership-changes", json.object().put("day", day).put("owner", owner).finish())
 }
+
+// The start of a body that has an odometer reading.
+pub fn reading(day: Str, miles: Int) -> json.Writer {
+  json.object().put("day", day).put("miles", miles)
+}

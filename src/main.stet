@@ -11,6 +11,7 @@ import server/http
 import ./access { Role }
 import ./accounts
 import ./database
+import ./odometer
 import ./parts
 import ./plans
 import ./vehicles
@@ -20,6 +21,7 @@ fn add_routes(edit router: http.Router<Text>) {
   parts.add_routes(edit router)
   plans.add_routes(edit router)
   vehicles.add_routes(edit router)
+  odometer.add_routes(edit router)
   router.health("/healthz", () => true)
 }
 

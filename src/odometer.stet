@@ -1,0 +1,44 @@
+// Odometer readings. A rule in the database refuses one that would make the odometer run backward.
+import json { Json }
+import sql { Row }
+import time { Date }
+import server/db { Page, Tx }
+import server/http { Created, SignedIn }
+import server/row
+import server/verbs { Verbs }
+import ./access
+import ./fields { Added, Day, Miles, Paging }
+import ./vehicles { Vin }
+
+pub fn add_routes(edit router: http.Router<Text>) {
+  router.query("GET /vehicles/:vin/readings", list_readings)
+  router.change("POST /vehicles/:vin/readings", add_reading)
+  router.change("DELETE /vehicles/:vin/readings/:id", remove_reading)
+}
+
+pub data NewReading is Json { day: Day, miles: Miles }
+
+pub fn record(edit tx: Tx, vin: Vin, new: NewReading) -> Added {
+  vehicles.check_known(edit tx, vin)
+  fields.check_not_future(edit tx, new.day)
+  row.required(tx.execute_one<Added>("""
+    insert into {access.readings()} (vin, day, miles) values ({vin}, {new.day}, {new.miles})
+    returning id
+    """))
+}
+
+data Listed is Json, Row { id: Int, day: Date, miles: Int }
+
+fn list_readings(_: SignedIn<Text>, edit tx: Tx, vin: Vin, paging: Paging) -> Page<Listed> {
+  vehicles.check_known(edit tx, vin)
+  tx.page<Listed>(access.readings().where("vin = {vin}"), "day, miles, id", paging.page())
+}
+
+fn add_reading(_: SignedIn<Text>, edit tx: Tx, vin: Vin, new: NewReading) -> Created<Added> {
+  Created(record(edit tx, vin, new))
+}
+
+// A mistyped reading has to be removable, or it could block every later one.
+fn remove_reading(_: SignedIn<Text>, edit tx: Tx, vin: Vin, id: Int) {
+  tx.must_change("delete from {access.readings()} where vin = {vin} and id = {id}")
+}
