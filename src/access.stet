@@ -77,3 +77,12 @@ pub type Readings {}
 Readings is tables.Shared { name = "reading" }
 
 pub fn readings() -> sql.Writable<Readings, sql.Everyone> { Readings.rows() }
+
+pub type Coverages {}
+Coverages is tables.Shared { name = "coverage" }
+
+pub fn coverages() -> sql.Rows<Coverages> { Coverages.rows().read_only() }
+
+pub fn coverages_for_admin(_: Staff<Text>) -> sql.Writable<Coverages, sql.Everyone> {
+  Coverages.rows()
+}

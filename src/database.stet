@@ -79,5 +79,20 @@ pub Migrations is db.Schema {
       message: "That mileage is below an earlier day's reading, or above a later day's.",
     ),
     db_rules.on_update("reading_is_final", "reading", "false"),
+    // A repair guarantee covers its repaired parts, and any other coverage its plan's parts.
+    db.step(
+      "create_coverage",
+      """
+        create table coverage (
+          id bigserial primary key,
+          vin text not null references vehicle,
+          plan_id bigint not null references plan,
+          starts_on date not null,
+          last_day date,
+          last_mile bigint,
+          repaired_parts text[] not null);
+        create index coverage_by_vehicle on coverage (vin, id)
+        """,
+    ),
   ]
 }

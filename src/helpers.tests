@@ -64,3 +64,9 @@ pub fn sell(client: TestClient, day: Str, owner: Str) -> Reply {
 pub fn reading(day: Str, miles: Int) -> json.Writer {
   json.object().put("day", day).put("miles", miles)
 }
+
+// Gives the car a coverage, and returns its id.
+pub fn cover(plan_id: Int, starts_on: Str, start_miles: Int = 0) -> Int {
+  body = json.object().put("plan_id", plan_id).put("starts_on", starts_on)
+  admin().post("{car}/coverages", body.put("start_miles", start_miles).finish()).int_at("id")
+}

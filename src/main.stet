@@ -10,6 +10,7 @@ import server/db { Db, Tx }
 import server/http
 import ./access { Role }
 import ./accounts
+import ./contracts
 import ./database
 import ./odometer
 import ./parts
@@ -22,6 +23,7 @@ fn add_routes(edit router: http.Router<Text>) {
   plans.add_routes(edit router)
   vehicles.add_routes(edit router)
   odometer.add_routes(edit router)
+  contracts.add_routes(edit router)
   router.health("/healthz", () => true)
 }
 

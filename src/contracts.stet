@@ -1,0 +1,103 @@
+// The coverages that each car has. A coverage takes its limits from its plan when it's recorded.
+import error
+import json { Json }
+import sql { Row }
+import time { Date }
+import server/db { Page, Tx }
+import server/http { Created, SignedIn, Staff }
+import server/row
+import server/verbs { Verbs }
+import ./access
+import ./coverage { Cents, Coverage, Kind, Plan }
+import ./fields { Added, Day, Miles, Paging }
+import ./parts { PartCodes }
+import ./plans { PlanRow }
+import ./vehicles { Vin }
+
+pub fn add_routes(edit router: http.Router<Text>) {
+  router.query("GET /vehicles/:vin/coverages", list_coverages)
+  router.change("POST /vehicles/:vin/coverages", add_coverage)
+  router.change("DELETE /vehicles/:vin/coverages/:id", remove_coverage)
+}
+
+// An estimate explains every coverage for every line, so their number is limited.
+const max_coverages = 100
+
+// A plan's miles are counted from `start_miles`, which is 0 for a plan that counts from new. Only a
+// repair guarantee has `parts`, which are those that were repaired.
+data NewCoverage is Json { plan_id: Int, starts_on: Day, start_miles: Miles, parts: PartCodes = [] }
+
+data Limits { last_day: Date?, last_mile: Int? }
+
+fn limits_of(plan: PlanRow, starts_on: Day, start_miles: Miles) -> Limits {
+  claim (result.last_day is none) == (plan.months is none)
+  claim if plan.months is some(months) { result.last_day == starts_on.plus_months(months) }
+  claim result.last_mile == plan.miles.map(miles => start_miles + miles)
+
+  Limits {
+    last_day: plan.months.map(
+      months => starts_on.plus_months(months) else panic("it's before 3100")
+    ),
+    last_mile: plan.miles.map(miles => start_miles + miles),
+  }
+}
+
+fn add_coverage(admin: Staff<Text>, edit tx: Tx, vin: Vin, new: NewCoverage) -> Created<Added> {
+  vehicles.check_known(edit tx, vin)
+  plan = error.check_field("plan_id", tx.find<PlanRow>(access.plans(), new.plan_id), "isn't a plan")
+  if (plan.kind is :repair_guarantee) == new.parts.is_empty() {
+    refusal = error.bad_request("A repair guarantee needs its parts, and other kinds take none.")
+    fail error.with_field(refusal, "parts")
+  }
+
+  parts.check_known(edit tx, "parts", new.parts)
+  count = row.required(tx.one<Int>("select count(*) from {access.coverages()} where vin = {vin}"))
+  if count >= max_coverages {
+    fail error.conflict("A car can be given {max_coverages} coverages.", code: "too_many_coverages")
+  }
+
+  limits = limits_of(plan, new.starts_on, new.start_miles)
+  Created(row.required(tx.execute_one<Added>("""
+    insert into {access.coverages_for_admin(admin)}
+      (vin, plan_id, starts_on, last_day, last_mile, repaired_parts)
+    values ({vin}, {plan.id}, {new.starts_on}, {limits.last_day}, {limits.last_mile},
+      {new.parts}::text[])
+    returning id
+    """)))
+}
+
+fn remove_coverage(admin: Staff<Text>, edit tx: Tx, vin: Vin, id: Int) {
+  tx.must_change("delete from {access.coverages_for_admin(admin)} where vin = {vin} and id = {id}")
+}
+
+// A coverage, with its plan's terms as they are now.
+data Contract {
+  id: Int,
+  plan_id: Int,
+  name: Text,
+  kind: Kind,
+  deductible_cents: Cents,
+  is_transferable: Bool,
+  parts: List<Text>,
+  starts_on: Date,
+  last_day: Date?,
+  last_mile: Int?,
+}
+
+Contract is Row
+Contract is Json { writes_null = true }
+
+fn contracts_of(vin: Vin) -> sql.Rows<Contract> {
+  """
+    select coverage.id, plan_id, name, kind, deductible_cents, is_transferable,
+      case when kind = 'repair_guarantee' then repaired_parts else plan.parts end as parts,
+      starts_on, last_day, last_mile
+    from {access.coverages()} join {access.plans()} on plan.id = coverage.plan_id
+    where vin = {vin}
+    """
+}
+
+fn list_coverages(_: SignedIn<Text>, edit tx: Tx, vin: Vin, paging: Paging) -> Page<Contract> {
+  vehicles.check_known(edit tx, vin)
+  tx.page<Contract>(contracts_of(vin), "id", paging.page())
+}

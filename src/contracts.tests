@@ -1,0 +1,60 @@
+import keys
+import server/scenarios
+import ./helpers { SamplePlan, add_adviser, add_car, add_plan, admin, car, cover, with_server }
+
+with scenarios
+with keys.Keys, KeyChecks = helpers.server_keys()
+
+test "a coverage's limits are counted from its own start" {
+  with_server(() => {
+    helpers.add_parts()
+    add_car(admin())
+    _ = cover(add_plan(SamplePlan {}), "2024-01-15")
+    _ = cover(add_plan(SamplePlan { months: 12, miles: 12_000 }), "2024-02-29", 30_500)
+    _ = cover(add_plan(SamplePlan { months: none }), "2024-01-15")
+    _ = cover(add_plan(SamplePlan { months: 1200, miles: none }), "2999-12-31")
+
+    listed = admin().get("{car}/coverages")
+    limits = [0, 1, 2, 3].map(at => {
+      "{listed.json_at("items.{at}.last_day")} {listed.json_at("items.{at}.last_mile")}"
+    })
+
+    expect limits == [`"2027-01-15" 36000`, `"2025-02-28" 42500`, "null 36000", `"3099-12-31" null`]
+  })
+}
+
+test "only administrators give and remove coverage" {
+  with_server(() => {
+    helpers.add_parts()
+    ann = add_adviser("ann")
+    add_car(ann)
+    id = cover(add_plan(SamplePlan {}), "2024-01-15")
+    body = `{"plan_id":1,"starts_on":"2024-01-15","start_miles":0}`
+    expect ann.post("{car}/coverages", body).status() == 403
+    expect ann.delete("{car}/coverages/{id}").status() == 403
+    expect admin().delete("/vehicles/OTHER/coverages/{id}").status() == 404
+    expect admin().delete("{car}/coverages/{id}").status() == 204
+    expect ann.get("{car}/coverages").int_at("items.size") == 0
+  })
+}
+
+test "a guarantee of an old repair names its parts, and no other coverage does" {
+  with_server(() => {
+    helpers.add_parts()
+    add_car(admin())
+    (basic, guarantee) = (add_plan(SamplePlan {}), add_plan(SamplePlan { kind: :repair_guarantee }))
+    for (plan_id, parts, status) in [
+      (basic, `["pump"]`, 400),
+      (guarantee, "[]", 400),
+      (guarantee, `["pmup"]`, 400),
+      (99, "[]", 400),
+      (guarantee, `["pump"]`, 201),
+    ] {
+      body =
+        "\{\"plan_id\":{plan_id},\"starts_on\":\"2024-01-15\",\"start_miles\":0,\"parts\":{parts}}"
+      expect admin().post("{car}/coverages", body).status() == status
+    }
+
+    expect admin().get("{car}/coverages").json_at("items.0.parts") == `["pump"]`
+  })
+}
