@@ -38,6 +38,10 @@ pub fn sign_in(request: http.SignInRequest, admin_token: keys.Key) -> auth.SignI
   })
 }
 
+pub fn account_id(caller: SignedIn<Text>) -> Int {
+  caller.id.to_int() else panic("sign_in only gives out accounts' ids")
+}
+
 // ## Tables
 
 pub type Accounts {}
@@ -86,3 +90,8 @@ pub fn coverages() -> sql.Rows<Coverages> { Coverages.rows().read_only() }
 pub fn coverages_for_admin(_: Staff<Text>) -> sql.Writable<Coverages, sql.Everyone> {
   Coverages.rows()
 }
+
+pub type Faults {}
+Faults is tables.Shared { name = "fault" }
+
+pub fn faults() -> sql.Writable<Faults, sql.Everyone> { Faults.rows() }

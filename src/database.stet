@@ -94,5 +94,18 @@ pub Migrations is db.Schema {
         create index coverage_by_vehicle on coverage (vin, id)
         """,
     ),
+    db.step(
+      "create_fault",
+      """
+        create table fault (
+          id bigserial primary key,
+          vin text not null references vehicle,
+          reading_id bigint not null unique references reading,
+          description text not null,
+          entered_by bigint not null references account,
+          entered_at timestamptz not null default now());
+        create index fault_by_vehicle on fault (vin, id)
+        """,
+    ),
   ]
 }

@@ -10,6 +10,9 @@ import server/row
 pub type Name = Text
   where 1 <= it.char_count() <= 100 and not it.is_blank(), "must have 1 to 100 characters"
 
+pub type Description = Text
+  where 1 <= it.char_count() <= 1000 and not it.is_blank(), "must have 1 to 1,000 characters"
+
 // There's one way to spell a code, so that a plan and a repair line can't differ only in case.
 pub type PartCode = Text
   where 1 <= it.size <= 40 and it.bytes.all(b => is_code_byte(b)),

@@ -70,3 +70,7 @@ pub fn cover(plan_id: Int, starts_on: Str, start_miles: Int = 0) -> Int {
   body = json.object().put("plan_id", plan_id).put("starts_on", starts_on)
   admin().post("{car}/coverages", body.put("start_miles", start_miles).finish()).int_at("id")
 }
+
+pub fn report(client: TestClient, day: Str, miles: Int, path: Str = car) -> Reply {
+  client.post("{path}/faults", reading(day, miles).put("description", "It leaks").finish())
+}

@@ -12,6 +12,7 @@ import ./access { Role }
 import ./accounts
 import ./contracts
 import ./database
+import ./faults
 import ./odometer
 import ./parts
 import ./plans
@@ -24,6 +25,7 @@ fn add_routes(edit router: http.Router<Text>) {
   vehicles.add_routes(edit router)
   odometer.add_routes(edit router)
   contracts.add_routes(edit router)
+  faults.add_routes(edit router)
   router.health("/healthz", () => true)
 }
 

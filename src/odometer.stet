@@ -27,6 +27,11 @@ pub fn record(edit tx: Tx, vin: Vin, new: NewReading) -> Added {
     """))
 }
 
+// A foreign key refuses this with 409 while the reading belongs to another record.
+pub fn remove(edit tx: Tx, vin: Str, id: Int) {
+  tx.must_change("delete from {access.readings()} where vin = {vin} and id = {id}")
+}
+
 data Listed is Json, Row { id: Int, day: Date, miles: Int }
 
 fn list_readings(_: SignedIn<Text>, edit tx: Tx, vin: Vin, paging: Paging) -> Page<Listed> {
@@ -39,6 +44,4 @@ fn add_reading(_: SignedIn<Text>, edit tx: Tx, vin: Vin, new: NewReading) -> Cre
 }
 
 // A mistyped reading has to be removable, or it could block every later one.
-fn remove_reading(_: SignedIn<Text>, edit tx: Tx, vin: Vin, id: Int) {
-  tx.must_change("delete from {access.readings()} where vin = {vin} and id = {id}")
-}
+fn remove_reading(_: SignedIn<Text>, edit tx: Tx, vin: Vin, id: Int) { remove(edit tx, vin, id) }

@@ -1,0 +1,62 @@
+// Reports of faults. A repair line that names one is judged by the day and mileage of that report.
+import error
+import json { Json }
+import sql { Row }
+import time { Date }
+import server/db { Page, Tx }
+import server/http { Created, SignedIn }
+import server/row
+import server/verbs { Verbs }
+import ./access
+import ./fields { Added, Day, Description, Miles, Paging }
+import ./odometer { NewReading }
+import ./vehicles { Vin }
+
+pub fn add_routes(edit router: http.Router<Text>) {
+  router.query("GET /vehicles/:vin/faults", list_faults)
+  router.change("POST /vehicles/:vin/faults", report_fault)
+  router.change("DELETE /vehicles/:vin/faults/:id", remove_fault)
+}
+
+// A report can be backdated, and that decides who pays. So it shows who entered it, and when.
+pub data Fault is Json, Row {
+  id: Int,
+  description: Text,
+  day: Date,
+  miles: Int,
+  entered_by: Int,
+  entered_at: Moment,
+}
+
+pub fn faults_of(vin: Str) -> sql.Rows<Fault> {
+  """
+    select fault.id, description, day, miles, entered_by, entered_at
+    from {access.faults()} join {access.readings()} on reading.id = fault.reading_id
+    where fault.vin = {vin}
+    """
+}
+
+fn list_faults(_: SignedIn<Text>, edit tx: Tx, vin: Vin, paging: Paging) -> Page<Fault> {
+  vehicles.check_known(edit tx, vin)
+  tx.page<Fault>(faults_of(vin), "id", paging.page())
+}
+
+data NewFault is Json { description: Description, day: Day, miles: Miles }
+
+fn report_fault(caller: SignedIn<Text>, edit tx: Tx, vin: Vin, new: NewFault) -> Created<Added> {
+  reading = odometer.record(edit tx, vin, NewReading { day: new.day, miles: new.miles })
+  Created(row.required(tx.execute_one<Added>("""
+    insert into {access.faults()} (vin, reading_id, description, entered_by)
+    values ({vin}, {reading.id}, {new.description}, {access.account_id(caller)})
+    returning id
+    """)))
+}
+
+fn remove_fault(_: SignedIn<Text>, edit tx: Tx, vin: Vin, id: Int) {
+  reading_id = error.found(
+    tx.execute_one<Int>(
+      "delete from {access.faults()} where vin = {vin} and id = {id} returning reading_id"
+    )
+  )
+  odometer.remove(edit tx, vin, reading_id)
+}
