@@ -95,3 +95,13 @@ pub type Faults {}
 Faults is tables.Shared { name = "fault" }
 
 pub fn faults() -> sql.Writable<Faults, sql.Everyone> { Faults.rows() }
+
+pub type Orders {}
+Orders is tables.Shared { name = "repair_order" }
+
+pub fn orders() -> sql.Writable<Orders, sql.Everyone> { Orders.rows() }
+
+pub type Lines {}
+Lines is tables.Shared { name = "line" }
+
+pub fn lines() -> sql.Writable<Lines, sql.Everyone> { Lines.rows() }

@@ -107,5 +107,26 @@ pub Migrations is db.Schema {
         create index fault_by_vehicle on fault (vin, id)
         """,
     ),
+    // An order's arrived_on repeats its reading's day, for the unique key.
+    db.step(
+      "create_repair_order",
+      """
+        create table repair_order (
+          id bigserial primary key,
+          vin text not null references vehicle,
+          reading_id bigint not null unique references reading,
+          arrived_on date not null,
+          constraint one_order_a_day unique (vin, arrived_on));
+        create table line (
+          id bigserial primary key,
+          order_id bigint not null references repair_order,
+          part text not null references part,
+          description text not null,
+          cents bigint not null check (cents >= 0),
+          fault_id bigint references fault);
+        create index line_by_order on line (order_id, id);
+        create index line_by_fault on line (fault_id)
+        """,
+    ),
   ]
 }

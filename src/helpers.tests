@@ -74,3 +74,29 @@ pub fn cover(plan_id: Int, starts_on: Str, start_miles: Int = 0) -> Int {
 pub fn report(client: TestClient, day: Str, miles: Int, path: Str = car) -> Reply {
   client.post("{path}/faults", reading(day, miles).put("description", "It leaks").finish())
 }
+
+pub fn arrive(client: TestClient, day: Str, miles: Int) -> Reply {
+  client.post("{car}/repair-orders", reading(day, miles).finish())
+}
+
+// Returns the new order's path.
+pub fn new_order(client: TestClient, day: Str, miles: Int) -> Text {
+  "/repair-orders/{arrive(client, day, miles).int_at("id")}"
+}
+
+data SampleLine is Json { part: Text, description: Text, cents: Int, fault_id: Int? }
+
+pub fn enter_line(
+  client: TestClient,
+  order: Str,
+  part: Str,
+  cents: Int,
+  fault_id: Int? = none,
+) -> Reply {
+  client.post("{order}/lines", json.encode(SampleLine {
+    part,
+    description: "Replace",
+    cents,
+    fault_id,
+  }))
+}

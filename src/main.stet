@@ -14,6 +14,7 @@ import ./contracts
 import ./database
 import ./faults
 import ./odometer
+import ./orders
 import ./parts
 import ./plans
 import ./vehicles
@@ -26,6 +27,7 @@ fn add_routes(edit router: http.Router<Text>) {
   odometer.add_routes(edit router)
   contracts.add_routes(edit router)
   faults.add_routes(edit router)
+  orders.add_routes(edit router)
   router.health("/healthz", () => true)
 }
 

@@ -1,0 +1,157 @@
+// Repair orders and their lines. An order is one visit.
+import error
+import format
+import json { Json }
+import sql { Row }
+import server/db { Page, Tx }
+import server/http { Created, SignedIn }
+import server/row
+import server/verbs { Verbs }
+import ./access
+import ./coverage { Cents, Reading }
+import ./faults { Fault }
+import ./fields { Added, Description, Paging, PartCode }
+import ./odometer { NewReading }
+import ./vehicles { Vin }
+import ./parts
+
+pub fn add_routes(edit router: http.Router<Text>) {
+  router.query("GET /vehicles/:vin/repair-orders", list_orders)
+  router.change("POST /vehicles/:vin/repair-orders", open_order)
+  router.query("GET /repair-orders/:id", show_order)
+  router.change("DELETE /repair-orders/:id", remove_order)
+  router.change("POST /repair-orders/:id/lines", add_line)
+  router.change("DELETE /repair-orders/:id/lines/:line_id", remove_line)
+}
+
+const max_lines = 200
+
+// ## Orders
+
+pub data Order is Row { id: Int, vin: Vin, arrived: Reading }
+Order is Json { writes_null = true }
+
+fn all_orders() -> sql.Rows<Order> {
+  """
+    select repair_order.id, repair_order.vin, day, miles
+    from {access.orders()} join {access.readings()} on reading.id = repair_order.reading_id
+    """
+}
+
+pub fn find(edit tx: Tx, id: Int) -> Order { error.found(tx.find<Order>(all_orders(), id)) }
+
+fn list_orders(_: SignedIn<Text>, edit tx: Tx, vin: Vin, paging: Paging) -> Page<Order> {
+  vehicles.check_known(edit tx, vin)
+  tx.page<Order>(all_orders().where("vin = {vin}"), "id", paging.page())
+}
+
+fn latest_order(edit tx: Tx, vin: Str) -> Order? {
+  tx.one<Order>("select * from {all_orders()} where vin = {vin} order by day desc limit 1")
+}
+
+// A second order for the same visit would charge its deductibles again.
+fn open_order(_: SignedIn<Text>, edit tx: Tx, vin: Vin, arrived: NewReading) -> Created<Added> {
+  if latest_order(edit tx, vin) is some(last) {
+    fail error.conflict(
+      "Add the lines to order {last.id}, which is still open.",
+      code: "order_open",
+    )
+  }
+
+  reading = odometer.record(edit tx, vin, arrived)
+  Created(row.required(tx.execute_one<Added>("""
+    insert into {access.orders()} (vin, reading_id, arrived_on)
+    values ({vin}, {reading.id}, {arrived.day})
+    returning id
+    """)))
+}
+
+// `other_faults` reminds the adviser of reports that no line names, since a line is only judged by
+// an earlier report if it names it.
+data OrderView { order: format.Flat<Order>, lines: List<Line>, other_faults: List<Fault> }
+OrderView is Json { writes_null = true }
+
+fn show_order(_: SignedIn<Text>, edit tx: Tx, id: Int) -> OrderView {
+  order = find(edit tx, id)
+  other_faults = tx.all<Fault>("""
+    select * from {faults.faults_of(order.vin)}
+    where day <= {order.arrived.day}
+      and id not in (select line.fault_id from {access.lines()} where line.order_id = {id} and line.fault_id is not null)
+    order by id
+    """)
+  OrderView { order: format.Flat(order), lines: lines_of(edit tx, id), other_faults }
+}
+
+fn remove_order(_: SignedIn<Text>, edit tx: Tx, id: Int) {
+  order = find(edit tx, id)
+  tx.execute("delete from {access.lines()} where order_id = {id}")
+  reading_id = row.required(
+    tx.execute_one<Int>("delete from {access.orders()} where id = {id} returning reading_id")
+  )
+  odometer.remove(edit tx, order.vin, reading_id)
+}
+
+// ## Lines
+
+// `first_reported` is the fault's report, or for a line that names none, the car's arrival.
+pub data Line is Row {
+  id: Int,
+  part: PartCode,
+  description: Text,
+  cents: Cents,
+  fault_id: Int?,
+  first_reported: Reading,
+}
+
+Line is Json { writes_null = true }
+
+pub fn lines_of(edit tx: Tx, order_id: Int) -> List<Line> {
+  tx.all<Line>("""
+    select line.id, part, line.description, cents, fault_id, day, miles
+    from {access.lines()}
+      join {access.orders()} on repair_order.id = line.order_id
+      left join {access.faults()} on fault.id = line.fault_id
+      join {access.readings()} on reading.id = coalesce(fault.reading_id, repair_order.reading_id)
+    where line.order_id = {order_id}
+    order by line.id
+    """)
+}
+
+fn check_fault(edit tx: Tx, order: Order, fault_id: Int) {
+  found = tx.find<Fault>(faults.faults_of(order.vin), fault_id)
+  fault = error.check_field("fault_id", found, "isn't a fault of this car")
+  if fault.day > order.arrived.day or fault.miles > order.arrived.miles {
+    fail error.conflict(
+      "That fault was reported after the car arrived. Leave fault_id out for one found on this visit.",
+      code: "reported_after_arrival",
+    )
+  }
+}
+
+data NewLine is Json {
+  part: PartCode,
+  description: Description,
+  cents: Cents,
+  fault_id: Int? = none,
+}
+
+fn add_line(_: SignedIn<Text>, edit tx: Tx, id: Int, new: NewLine) -> Created<Added> {
+  order = find(edit tx, id)
+  parts.check_known(edit tx, "part", [new.part])
+  if new.fault_id is some(fault_id) { check_fault(edit tx, order, fault_id) }
+
+  count = row.required(tx.one<Int>("select count(*) from {access.lines()} where order_id = {id}"))
+  if count >= max_lines {
+    fail error.conflict("An order can have {max_lines} lines.", code: "too_many_lines")
+  }
+
+  Created(row.required(tx.execute_one<Added>("""
+    insert into {access.lines()} (order_id, part, description, cents, fault_id)
+    values ({id}, {new.part}, {new.description}, {new.cents}, {new.fault_id})
+    returning id
+    """)))
+}
+
+fn remove_line(_: SignedIn<Text>, edit tx: Tx, id: Int, line_id: Int) {
+  tx.must_change("delete from {access.lines()} where order_id = {id} and id = {line_id}")
+}

@@ -1,0 +1,83 @@
+import keys
+import tasks
+import server/scenarios { TestClient }
+import ./helpers { add_adviser, add_car, arrive, car, enter_line, new_order, report, with_server }
+
+with scenarios
+with keys.Keys, KeyChecks = helpers.server_keys()
+
+fn set_up() -> TestClient {
+  helpers.add_parts()
+  ann = add_adviser("ann")
+  add_car(ann)
+  ann
+}
+
+test "a line's fault was first reported on arrival, unless it names an earlier report" {
+  with_server(() => {
+    ann = set_up()
+    fault_id = report(ann, "2026-01-01", 20_000).int_at("id")
+    order = new_order(ann, "2027-02-01", 40_000)
+    expect enter_line(ann, order, "tire", 90_00).status() == 201
+    expect ann.get(order).int_at("other_faults.0.id") == fault_id
+    expect enter_line(ann, order, "pump", 500_00, fault_id).status() == 201
+
+    shown = ann.get(order)
+    expect shown.json_at("lines.0.first_reported") == `{"day":"2027-02-01","miles":40000}`
+    expect shown.json_at("lines.1.first_reported") == `{"day":"2026-01-01","miles":20000}`
+    expect shown.int_at("other_faults.size") == 0
+    expect ann.delete("{car}/faults/{fault_id}").status() == 409
+  })
+}
+
+test "a line needs a known part, a price, and a fault that this car arrived with" {
+  with_server(() => {
+    ann = set_up()
+    add_car(ann, "/vehicles/OTHER")
+    order = new_order(ann, "2027-02-01", 40_000)
+    expect enter_line(ann, order, "pmup", 1).text_at("code") == "unknown_part"
+    expect enter_line(ann, order, "pump", -1).status() == 400
+    expect enter_line(ann, "/repair-orders/99", "pump", 1).status() == 404
+
+    another_cars = report(ann, "2025-01-01", 10, "/vehicles/OTHER").int_at("id")
+    expect enter_line(ann, order, "pump", 1, another_cars).text_at("field") == "fault_id"
+    for (day, miles) in [("2027-02-02", 40_000), ("2027-02-01", 40_001)] {
+      later = report(ann, day, miles).int_at("id")
+      expect enter_line(ann, order, "pump", 1, later).text_at("code") == "reported_after_arrival"
+      expect ann.delete("{car}/faults/{later}").status() == 204
+    }
+  })
+}
+
+test "a line or a whole order can be removed" {
+  with_server(() => {
+    ann = set_up()
+    order = new_order(ann, "2027-02-01", 400_000)
+    line_id = enter_line(ann, order, "tire", 90_00).int_at("id")
+    _ = enter_line(ann, order, "pump", 500_00)
+    expect ann.delete("{order}/lines/{line_id}").status() == 204
+    expect ann.get(order).text_at("lines.0.part") == "pump"
+    expect ann.delete(order).status() == 204 and ann.get(order).status() == 404
+    expect ann.get("{car}/readings").int_at("items.size") == 0
+  })
+}
+
+test "when two advisers open an order for one car at once, it gets one" {
+  with_server(() => {
+    advisers = [set_up(), add_adviser("bo")]
+    statuses = tasks.map_index(2, i => arrive(advisers[i], "2027-02-0{1 + i}", 40_000).status())
+    expect statuses.sorted() == [201, 409]
+    expect advisers[0].get("{car}/repair-orders").int_at("items.size") == 1
+  })
+}
+
+test "a retry doesn't add a line twice, even if a reply is lost" {
+  with_server(() => {
+    ann = set_up()
+    order = new_order(ann, "2027-02-01", 40_000)
+    retrying = ann.with_header("idempotency-key", "k")
+    _ = simulate(only: [:lost_reply], () => enter_line(retrying, order, "pump", 500_00))
+    expect enter_line(retrying, order, "pump", 500_00).status() == 201
+    expect ann.get(order).int_at("lines.size") == 1
+  })
+}
