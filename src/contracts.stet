@@ -101,3 +101,26 @@ fn list_coverages(_: SignedIn<Text>, edit tx: Tx, vin: Vin, paging: Paging) -> P
   vehicles.check_known(edit tx, vin)
   tx.page<Contract>(contracts_of(vin), "id", paging.page())
 }
+
+// Returns all of the car's coverages, including those that have ended, for the rules to judge.
+pub fn coverages_of(edit tx: Tx, vin: Vin) -> List<Coverage> {
+  sales = vehicles.sale_days(edit tx, vin)
+  tx.all<Contract>("select * from {contracts_of(vin)} order by id").map(each => Coverage {
+    id: each.id,
+    plan: Plan {
+      id: each.plan_id,
+      name: each.name,
+      kind: each.kind,
+      deductible_cents: each.deductible_cents,
+    },
+    parts: each.parts,
+    starts_on: each.starts_on,
+    last_day: each.last_day,
+    last_mile: each.last_mile,
+    ended_by_sale_on: if each.is_transferable {
+      none
+    } else {
+      coverage.first_sale_after(each.starts_on, sales)
+    },
+  })
+}

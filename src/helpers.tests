@@ -100,3 +100,11 @@ pub fn enter_line(
     fault_id,
   }))
 }
+
+// Adds the parts, the car and an adviser, whom it returns.
+pub fn set_up() -> TestClient {
+  add_parts()
+  ann = add_adviser("ann")
+  add_car(ann)
+  ann
+}

@@ -12,6 +12,7 @@ import ./access { Role }
 import ./accounts
 import ./contracts
 import ./database
+import ./estimates
 import ./faults
 import ./odometer
 import ./orders
@@ -28,6 +29,7 @@ fn add_routes(edit router: http.Router<Text>) {
   contracts.add_routes(edit router)
   faults.add_routes(edit router)
   orders.add_routes(edit router)
+  estimates.add_routes(edit router)
   router.health("/healthz", () => true)
 }
 

@@ -1,17 +1,12 @@
 import keys
 import tasks
 import server/scenarios { TestClient }
-import ./helpers { add_adviser, add_car, arrive, car, enter_line, new_order, report, with_server }
+import ./helpers {
+  add_adviser, add_car, arrive, car, enter_line, new_order, report, set_up, with_server,
+}
 
 with scenarios
 with keys.Keys, KeyChecks = helpers.server_keys()
-
-fn set_up() -> TestClient {
-  helpers.add_parts()
-  ann = add_adviser("ann")
-  add_car(ann)
-  ann
-}
 
 test "a line's fault was first reported on arrival, unless it names an earlier report" {
   with_server(() => {

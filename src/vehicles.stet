@@ -37,6 +37,10 @@ pub fn owner_on(edit tx: Tx, vin: Vin, day: Date) -> Text {
     else find(edit tx, vin).first_owner
 }
 
+pub fn sale_days(edit tx: Tx, vin: Vin) -> List<Date> {
+  tx.all<Date>("select day from {access.sales()} where vin = {vin}")
+}
+
 data Vehicle is Json { vin: Vin, description: Text, first_owner: Text, owner: Text }
 
 fn show_vehicle(_: SignedIn<Text>, edit tx: Tx, vin: Vin) -> Vehicle {

@@ -1,0 +1,96 @@
+import keys
+import server/scenarios { Reply, TestClient }
+import ./helpers {
+  SamplePlan, add_plan, admin, cover, enter_line, new_order, report, sell, set_up, with_server,
+}
+
+with scenarios
+with keys.Keys, KeyChecks = helpers.server_keys()
+
+fn reasons(reply: Reply, line: Int) -> List<Text> {
+  path = "lines.{line}.passed_over"
+  List.filled_by(reply.int_at("{path}.size"), at => {
+    "{reply.text_at("{path}.{at}.plan")} {reply.text_at("{path}.{at}.reason")}"
+  })
+}
+
+test "an order is divided among two plans and the customer, honoring an early report" {
+  with_server(() => {
+    ann = set_up()
+    basic = cover(add_plan(SamplePlan {}), "2024-01-15")
+    extended = SamplePlan {
+      name: "Plus",
+      kind: :extended,
+      months: 84,
+      miles: 100_000,
+      deductible_cents: 100_00,
+    }
+
+    _ = cover(add_plan(extended), "2024-01-15")
+    fault_id = report(ann, "2026-11-01", 36_000).int_at("id")
+
+    order = new_order(ann, "2027-01-10", 38_000)
+    _ = enter_line(ann, order, "pump", 640_10, fault_id)
+    for (part, cents) in [("radio", 60_00), ("radio", 300_33), ("tire", 90_00)] {
+      _ = enter_line(ann, order, part, cents)
+    }
+
+    reply = ann.get("{order}/estimate")
+    expect reply.int_at("total_cents") == 1090_43
+    expect reply.json_at("customer") == `{"name":"Ada","cents":19000}`
+    expect [0, 1].map(at => reply.int_at("plans.{at}.cents")) == [640_10, 260_33]
+    expect reply.int_at("plans.1.deductible_charged_cents") == 100_00
+    expect [0, 1, 2, 3].map(at => reply.int_at("lines.{at}.customer_cents"))
+      == [0, 60_00, 40_00, 90_00]
+
+    expect reply.int_at("lines.0.payer.coverage_id") == basic
+    expect reasons(reply, 0) == ["Plus outranked"]
+    expect reply.text_at("lines.1.payer.plan") == "Plus"
+    expect reasons(reply, 1) == ["Basic past_mileage_limit"]
+    expect reply.json_at("lines.3.payer") == "null"
+    expect reasons(reply, 3) == ["Basic part_not_covered", "Plus part_not_covered"]
+  })
+}
+
+test "a sale ends the plans that aren't transferable, apart from faults reported before it" {
+  with_server(() => {
+    ann = set_up()
+    _ = cover(add_plan(SamplePlan { name: "Ada's", is_transferable: false }), "2024-01-15")
+    _ = cover(
+      add_plan(SamplePlan { name: "Bo's", kind: :factory_powertrain, is_transferable: false }),
+      "2025-03-01",
+    )
+    _ = cover(add_plan(SamplePlan { name: "Car's", kind: :extended }), "2024-01-15")
+    fault_id = report(ann, "2025-02-28", 10_000).int_at("id")
+    _ = sell(ann, "2025-03-01", "Bo")
+    _ = sell(ann, "2026-03-01", "Cy")
+
+    order = new_order(ann, "2025-03-01", 10_000)
+    _ = enter_line(ann, order, "pump", 500_00, fault_id)
+    _ = enter_line(ann, order, "radio", 300_00)
+
+    reply = ann.get("{order}/estimate")
+    expect reply.text_at("customer.name") == "Bo"
+    expect reply.text_at("lines.0.payer.plan") == "Ada's"
+    expect reasons(reply, 1) == ["Ada's car_sold", "Car's outranked"]
+  })
+}
+
+test "an open order follows corrections to its plan, and ignores other cars' coverage" {
+  with_server(() => {
+    ann = set_up()
+    plan_id = add_plan(SamplePlan {})
+    helpers.add_car(ann, "/vehicles/OTHER")
+    body = `{"plan_id":1,"starts_on":"2024-01-15","start_miles":0}`
+    expect admin().post("/vehicles/OTHER/coverages", body).status() == 201
+
+    order = new_order(ann, "2025-03-01", 10_000)
+    _ = enter_line(ann, order, "tire", 90_00)
+    expect reasons(ann.get("{order}/estimate"), 0).is_empty()
+
+    _ = cover(plan_id, "2024-01-15")
+    expect ann.get("{order}/estimate").int_at("customer.cents") == 90_00
+    _ = admin().patch("/plans/{plan_id}", `{"parts":["tire"],"deductible_cents":500}`)
+    expect ann.get("{order}/estimate").int_at("customer.cents") == 5_00
+  })
+}
