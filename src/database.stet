@@ -128,5 +128,29 @@ pub Migrations is db.Schema {
         create index line_by_fault on line (fault_id)
         """,
     ),
+    // The bill is the JSON of the order's estimate, as it was on closing.
+    db.step(
+      "close_orders",
+      """
+        alter table repair_order
+          add column closed_on date,
+          add column bill text,
+          add constraint closed_after_arrival check (closed_on >= arrived_on),
+          add constraint closed_with_bill check ((closed_on is null) = (bill is null));
+        create unique index one_open_order on repair_order (vin) where closed_on is null
+        """,
+    ),
+    db_rules.on_update("bill_is_final", "repair_order", "old.bill is null"),
+    db_rules.on_update("line_is_final", "line", "false"),
+    db_rules.on_insert(
+      "line_added_while_open",
+      "line",
+      "not exists (select 1 from repair_order where id = new.order_id and closed_on is not null)",
+    ),
+    db_rules.on_delete(
+      "line_removed_while_open",
+      "line",
+      "not exists (select 1 from repair_order where id = old.order_id and closed_on is not null)",
+    ),
   ]
 }

@@ -1,8 +1,11 @@
 // An order's estimate: who pays for each line and why, and each payer's share.
+import error
 import json { Json }
+import time { Date }
 import server/db { Tx }
 import server/http { SignedIn }
 import server/verbs { Verbs }
+import ./access
 import ./bill { Charge, Item }
 import ./contracts
 import ./coverage { Coverage, Plan, Reading, Repair }
@@ -10,17 +13,17 @@ import ./explanations { PassedOver }
 import ./orders { Line, Order }
 import ./vehicles
 
+// The largest order has 200 lines, and explains a hundred coverages or more for each.
+pub const options = http.Options { cpu: 5s }
+
 pub fn add_routes(edit router: http.Router<Text>) {
-  // The largest order has 200 lines, and explains a hundred coverages or more for each.
-  router.with(http.Options { cpu: 5s }, group => {
-    group.query("GET /repair-orders/:id/estimate", show_estimate)
-  })
+  router.with(options, group => group.query("GET /repair-orders/:id/estimate", show_estimate))
 }
 
-data Payer { coverage_id: Int, plan_id: Int, plan: Text }
+pub data Payer { coverage_id: Int, plan_id: Int, plan: Text }
 
 // With no payer, the line is the customer's.
-data EstimateLine {
+pub data EstimateLine {
   id: Int,
   part: Text,
   description: Text,
@@ -35,20 +38,21 @@ data EstimateLine {
 
 EstimateLine is Json { writes_null = true }
 
-data PlanShare { plan: Plan, cents: Int, deductible_charged_cents: Int }
-data CustomerShare { name: Text, cents: Int }
+pub data PlanShare { plan: Plan, cents: Int, deductible_charged_cents: Int }
+pub data CustomerShare { name: Text, cents: Int }
 
-data Estimate {
+pub data Estimate {
   order_id: Int,
   vin: Text,
   arrived: Reading,
+  closed_on: Date?,
   total_cents: Int,
   customer: CustomerShare,
   plans: List<PlanShare>,
   lines: List<EstimateLine>,
 }
 
-Estimate is Json
+pub Estimate is Json { writes_null = true }
 
 fn item_of(line: Line, order: Order) -> Item {
   Item {
@@ -104,6 +108,7 @@ fn estimate(order: Order, owner: Str, coverages: [Coverage], lines: [Line]) -> E
     order_id: order.id,
     vin: order.vin,
     arrived: order.arrived,
+    closed_on: order.closed_on,
     total_cents: divided.total_cents,
     customer: CustomerShare { name: owner, cents: divided.customer_cents },
     plans: divided.shares.map(share => {
@@ -119,13 +124,15 @@ fn estimate(order: Order, owner: Str, coverages: [Coverage], lines: [Line]) -> E
   }
 }
 
-// Works out the order's estimate from the records as they are now, as JSON.
-fn work_out(edit tx: Tx, order: Order) -> Text {
+// Works out the order's estimate from the records as they are now.
+pub fn work_out(edit tx: Tx, order: Order) -> Estimate {
   owner = vehicles.owner_on(edit tx, order.vin, order.arrived.day)
   coverages = contracts.coverages_of(edit tx, order.vin)
-  json.encode(estimate(order, owner, coverages, orders.lines_of(edit tx, order.id)))
+  estimate(order, owner, coverages, orders.lines_of(edit tx, order.id))
 }
 
+// A closed order's estimate is the one that was saved as its bill.
 fn show_estimate(_: SignedIn<Text>, edit tx: Tx, id: Int) -> http.Response {
-  http.json(200, work_out(edit tx, orders.find(edit tx, id)))
+  saved = error.found(tx.one<Text?>("select bill from {access.orders()} where id = {id}"))
+  http.json(200, saved else json.encode(work_out(edit tx, orders.find(edit tx, id))))
 }

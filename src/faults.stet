@@ -26,11 +26,15 @@ pub data Fault is Json, Row {
   miles: Int,
   entered_by: Int,
   entered_at: Moment,
+  is_repaired: Bool,  // whether a closed order has a line for it
 }
 
 pub fn faults_of(vin: Str) -> sql.Rows<Fault> {
   """
-    select fault.id, description, day, miles, entered_by, entered_at
+    select fault.id, description, day, miles, entered_by, entered_at,
+      exists (
+        select 1 from {access.lines()} join {access.orders()} on repair_order.id = line.order_id
+        where line.fault_id = fault.id and repair_order.closed_on is not null) as is_repaired
     from {access.faults()} join {access.readings()} on reading.id = fault.reading_id
     where fault.vin = {vin}
     """

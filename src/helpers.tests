@@ -108,3 +108,7 @@ pub fn set_up() -> TestClient {
   add_car(ann)
   ann
 }
+
+pub fn close_order(client: TestClient, order: Str, day: Str) -> Reply {
+  client.post("{order}/close", json.object().put("day", day).finish())
+}

@@ -10,6 +10,7 @@ import server/db { Db, Tx }
 import server/http
 import ./access { Role }
 import ./accounts
+import ./closing
 import ./contracts
 import ./database
 import ./estimates
@@ -30,6 +31,7 @@ fn add_routes(edit router: http.Router<Text>) {
   faults.add_routes(edit router)
   orders.add_routes(edit router)
   estimates.add_routes(edit router)
+  closing.add_routes(edit router)
   router.health("/healthz", () => true)
 }
 

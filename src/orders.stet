@@ -3,6 +3,7 @@ import error
 import format
 import json { Json }
 import sql { Row }
+import time { Date }
 import server/db { Page, Tx }
 import server/http { Created, SignedIn }
 import server/row
@@ -28,17 +29,27 @@ const max_lines = 200
 
 // ## Orders
 
-pub data Order is Row { id: Int, vin: Vin, arrived: Reading }
+pub data Order is Row { id: Int, vin: Vin, arrived: Reading, closed_on: Date? }
 Order is Json { writes_null = true }
 
 fn all_orders() -> sql.Rows<Order> {
   """
-    select repair_order.id, repair_order.vin, day, miles
+    select repair_order.id, repair_order.vin, day, miles, closed_on
     from {access.orders()} join {access.readings()} on reading.id = repair_order.reading_id
     """
 }
 
 pub fn find(edit tx: Tx, id: Int) -> Order { error.found(tx.find<Order>(all_orders(), id)) }
+
+// Every change to an order starts here.
+pub fn find_open(edit tx: Tx, id: Int) -> Order {
+  order = find(edit tx, id)
+  if order.closed_on is not none {
+    fail error.conflict("That order is closed.", code: "order_closed")
+  }
+
+  order
+}
 
 fn list_orders(_: SignedIn<Text>, edit tx: Tx, vin: Vin, paging: Paging) -> Page<Order> {
   vehicles.check_known(edit tx, vin)
@@ -50,13 +61,21 @@ fn latest_order(edit tx: Tx, vin: Str) -> Order? {
 }
 
 // A second order for the same visit would charge its deductibles again.
-fn open_order(_: SignedIn<Text>, edit tx: Tx, vin: Vin, arrived: NewReading) -> Created<Added> {
-  if latest_order(edit tx, vin) is some(last) {
+fn check_new_visit(last: Order, day: Date) {
+  closed_on = last.closed_on else fail error.conflict(
+    "Add the lines to order {last.id}, which is still open.",
+    code: "order_open",
+  )
+  if day <= last.arrived.day or day < closed_on {
     fail error.conflict(
-      "Add the lines to order {last.id}, which is still open.",
-      code: "order_open",
+      "A new visit has to begin after order {last.id} began, and not before it closed.",
+      code: "overlaps_visit",
     )
   }
+}
+
+fn open_order(_: SignedIn<Text>, edit tx: Tx, vin: Vin, arrived: NewReading) -> Created<Added> {
+  if latest_order(edit tx, vin) is some(last) { check_new_visit(last, arrived.day) }
 
   reading = odometer.record(edit tx, vin, arrived)
   Created(row.required(tx.execute_one<Added>("""
@@ -75,15 +94,16 @@ fn show_order(_: SignedIn<Text>, edit tx: Tx, id: Int) -> OrderView {
   order = find(edit tx, id)
   other_faults = tx.all<Fault>("""
     select * from {faults.faults_of(order.vin)}
-    where day <= {order.arrived.day}
-      and id not in (select line.fault_id from {access.lines()} where line.order_id = {id} and line.fault_id is not null)
+    where not is_repaired and day <= {order.arrived.day} and id not in (
+      select line.fault_id from {access.lines()}
+      where line.order_id = {id} and line.fault_id is not null)
     order by id
     """)
   OrderView { order: format.Flat(order), lines: lines_of(edit tx, id), other_faults }
 }
 
 fn remove_order(_: SignedIn<Text>, edit tx: Tx, id: Int) {
-  order = find(edit tx, id)
+  order = find_open(edit tx, id)
   tx.execute("delete from {access.lines()} where order_id = {id}")
   reading_id = row.required(
     tx.execute_one<Int>("delete from {access.orders()} where id = {id} returning reading_id")
@@ -120,6 +140,10 @@ pub fn lines_of(edit tx: Tx, order_id: Int) -> List<Line> {
 fn check_fault(edit tx: Tx, order: Order, fault_id: Int) {
   found = tx.find<Fault>(faults.faults_of(order.vin), fault_id)
   fault = error.check_field("fault_id", found, "isn't a fault of this car")
+  if fault.is_repaired {
+    fail error.conflict("That fault was repaired on an earlier visit.", code: "already_repaired")
+  }
+
   if fault.day > order.arrived.day or fault.miles > order.arrived.miles {
     fail error.conflict(
       "That fault was reported after the car arrived. Leave fault_id out for one found on this visit.",
@@ -136,7 +160,7 @@ data NewLine is Json {
 }
 
 fn add_line(_: SignedIn<Text>, edit tx: Tx, id: Int, new: NewLine) -> Created<Added> {
-  order = find(edit tx, id)
+  order = find_open(edit tx, id)
   parts.check_known(edit tx, "part", [new.part])
   if new.fault_id is some(fault_id) { check_fault(edit tx, order, fault_id) }
 
@@ -153,5 +177,6 @@ fn add_line(_: SignedIn<Text>, edit tx: Tx, id: Int, new: NewLine) -> Created<Ad
 }
 
 fn remove_line(_: SignedIn<Text>, edit tx: Tx, id: Int, line_id: Int) {
+  _ = find_open(edit tx, id)
   tx.must_change("delete from {access.lines()} where order_id = {id} and id = {line_id}")
 }

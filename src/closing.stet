@@ -1,0 +1,33 @@
+// Closing an order, which fixes its estimate as the bill.
+import error
+import json { Json }
+import server/db { Tx }
+import server/http { SignedIn }
+import server/verbs { Verbs }
+import ./access
+import ./estimates
+import ./fields { Day }
+import ./orders { Order }
+
+pub fn add_routes(edit router: http.Router<Text>) {
+  router.with(estimates.options, group => group.change("POST /repair-orders/:id/close", close))
+}
+
+data Closing is Json { day: Day }
+data Closed is Json { total_cents: Int, customer_cents: Int }
+
+fn close(_: SignedIn<Text>, edit tx: Tx, id: Int, closing: Closing) -> Closed {
+  order = orders.find_open(edit tx, id)
+  fields.check_not_future(edit tx, closing.day)
+  if closing.day < order.arrived.day {
+    refusal = error.bad_request("The car hadn't arrived yet.", code: "closed_before_arrival")
+    fail error.with_field(refusal, "day")
+  }
+
+  final = estimates.work_out(edit tx, Order { ..order, closed_on: closing.day })
+  tx.must_change("""
+    update {access.orders()} set closed_on = {closing.day}, bill = {json.encode(final)}
+    where id = {id}
+    """)
+  Closed { total_cents: final.total_cents, customer_cents: final.customer.cents }
+}

@@ -1,0 +1,114 @@
+import keys
+import tasks
+import server/db
+import server/scenarios
+import server/test_db
+import ./helpers {
+  SamplePlan, add_plan, admin, arrive, car, close_order, cover, enter_line, new_order, report, sell,
+  set_up, with_server,
+}
+
+with scenarios
+with keys.Keys, KeyChecks = helpers.server_keys()
+
+test "a closed order's bill outlasts later changes, and a restart" {
+  with_server(() => {
+    ann = set_up()
+    plan_id = add_plan(SamplePlan { deductible_cents: 50_00 })
+    coverage_id = cover(plan_id, "2024-01-15")
+    order = new_order(ann, "2025-03-01", 10_000)
+    line_id = enter_line(ann, order, "pump", 500_00).int_at("id")
+    estimate = ann.get("{order}/estimate").body
+    expect close_order(ann, order, "2025-03-02").body
+      == `{"total_cents":50000,"customer_cents":5000}`
+
+    expect admin().patch("/plans/{plan_id}", `{"deductible_cents":0}`).status() == 204
+    expect admin().delete("{car}/coverages/{coverage_id}").status() == 204
+    expect sell(ann, "2025-01-01", "Bo").status() == 201
+    for refused in [
+      enter_line(ann, order, "radio", 1),
+      ann.delete("{order}/lines/{line_id}"),
+      ann.delete(order),
+      close_order(ann, order, "2025-03-03"),
+    ] {
+      expect refused.text_at("code") == "order_closed"
+    }
+
+    scenarios.kill()
+    scenarios.start([])
+    expect ann.get("{order}/estimate").body
+      == estimate.replace(`"closed_on":null`, `"closed_on":"2025-03-02"`)
+  })
+}
+
+test "the database itself refuses to change a closed order" {
+  with_server(() => {
+    ann = set_up()
+    order = new_order(ann, "2025-03-01", 10_000)
+    _ = enter_line(ann, order, "pump", 500_00)
+    _ = close_order(ann, order, "2025-03-01")
+
+    with db.Pool = db.new_pool(), db.Db = test_db.of_scene() {
+      (lines, all) = (access.lines(), access.orders())
+      expect db.transaction(tx => tx.execute("delete from {lines} where id = 1")) fails _
+      expect db.transaction(tx => tx.execute("update {lines} set cents = 1 where id = 1")) fails _
+      expect db.transaction(tx => tx.execute("update {all} set bill = '' where id = 1")) fails _
+      expect db.transaction(
+        tx => tx.execute(
+          "insert into {lines} (order_id, part, description, cents) values (1, 'pump', 'More', 1)"
+        )
+      ) fails _
+    }
+  })
+}
+
+test "a visit can't be split into two orders" {
+  with_server(() => {
+    ann = set_up()
+    order = new_order(ann, "2025-03-01", 10_000)
+    expect arrive(ann, "2025-03-02", 10_000).text_at("code") == "order_open"
+    expect close_order(ann, order, "2025-02-28").text_at("code") == "closed_before_arrival"
+    expect close_order(ann, order, "2028-01-01").text_at("code") == "future_day"
+    expect close_order(ann, order, "2025-03-03").status() == 200
+    for day in ["2025-02-01", "2025-03-01", "2025-03-02"] {
+      expect arrive(ann, day, 10_000).text_at("code") == "overlaps_visit"
+    }
+
+    expect close_order(ann, new_order(ann, "2025-03-03", 10_000), "2025-03-03").status() == 200
+    expect arrive(ann, "2025-03-03", 10_000).text_at("code") == "overlaps_visit"
+  })
+}
+
+test "a fault's report serves one repair" {
+  with_server(() => {
+    ann = set_up()
+    fault_id = report(ann, "2025-01-01", 9_000).int_at("id")
+    first = new_order(ann, "2025-03-01", 10_000)
+    _ = enter_line(ann, first, "pump", 500_00, fault_id)
+    _ = close_order(ann, first, "2025-03-01")
+    expect ann.get("{car}/faults").json_at("items.0.is_repaired") == "true"
+
+    second = new_order(ann, "2027-02-01", 50_000)
+    expect ann.get(second).int_at("other_faults.size") == 0
+    expect enter_line(ann, second, "pump", 500_00, fault_id).text_at("code") == "already_repaired"
+  })
+}
+
+test "a line that races the closing is either on the bill or refused" {
+  with_server(() => {
+    ann = set_up()
+    order = new_order(ann, "2025-03-01", 10_000)
+    statuses = simulate(only: [], () => tasks.map_index(3, i => {
+      if i == 1 {
+        close_order(ann, order, "2025-03-01").status()
+      } else {
+        enter_line(ann, order, "pump", 1_00).status()
+      }
+    }))
+
+    expect statuses[1] == 200 and statuses.count(status => status is 201 | 409) == 2
+    added = statuses.count(status => status == 201)
+    expect ann.get(order).int_at("lines.size") == added
+    expect ann.get("{order}/estimate").int_at("total_cents") == added * 1_00
+  })
+}
