@@ -91,6 +91,11 @@ pub fn coverages_for_admin(_: Staff<Text>) -> sql.Writable<Coverages, sql.Everyo
   Coverages.rows()
 }
 
+// An adviser's only way to give coverage is to close an order.
+pub fn guarantees_of(order_id: Int) -> sql.Writable<Coverages, sql.Everyone> {
+  Coverages.rows().restrict_to("order_id = {order_id}")
+}
+
 pub type Faults {}
 Faults is tables.Shared { name = "fault" }
 

@@ -1,10 +1,11 @@
-// Closing an order, which fixes its estimate as the bill.
+// Closing an order, which fixes its estimate as the bill, and guarantees the repair.
 import error
 import json { Json }
 import server/db { Tx }
 import server/http { SignedIn }
 import server/verbs { Verbs }
 import ./access
+import ./contracts
 import ./estimates
 import ./fields { Day }
 import ./orders { Order }
@@ -29,5 +30,8 @@ fn close(_: SignedIn<Text>, edit tx: Tx, id: Int, closing: Closing) -> Closed {
     update {access.orders()} set closed_on = {closing.day}, bill = {json.encode(final)}
     where id = {id}
     """)
+
+  // This comes after the bill, or a guarantee could pay for the repair that it guarantees.
+  contracts.guarantee(edit tx, order, closing.day)
   Closed { total_cents: final.total_cents, customer_cents: final.customer.cents }
 }

@@ -10,6 +10,7 @@ import server/verbs { Verbs }
 import ./access
 import ./coverage { Cents, Coverage, Kind, Plan }
 import ./fields { Added, Day, Miles, Paging }
+import ./orders { Order }
 import ./parts { PartCodes }
 import ./plans { PlanRow }
 import ./vehicles { Vin }
@@ -20,7 +21,8 @@ pub fn add_routes(edit router: http.Router<Text>) {
   router.change("DELETE /vehicles/:vin/coverages/:id", remove_coverage)
 }
 
-// An estimate explains every coverage for every line, so their number is limited.
+// An estimate explains every coverage for every line, so there's a limit on those that are given by
+// hand.
 const max_coverages = 100
 
 // A plan's miles are counted from `start_miles`, which is 0 for a plan that counts from new. Only a
@@ -51,7 +53,10 @@ fn add_coverage(admin: Staff<Text>, edit tx: Tx, vin: Vin, new: NewCoverage) -> 
   }
 
   parts.check_known(edit tx, "parts", new.parts)
-  count = row.required(tx.one<Int>("select count(*) from {access.coverages()} where vin = {vin}"))
+  count = row.required(
+    tx.one<Int>("select count(*) from {access.coverages()} where vin = {vin} and order_id is null")
+  )
+
   if count >= max_coverages {
     fail error.conflict("A car can be given {max_coverages} coverages.", code: "too_many_coverages")
   }
@@ -66,6 +71,26 @@ fn add_coverage(admin: Staff<Text>, edit tx: Tx, vin: Vin, new: NewCoverage) -> 
     """)))
 }
 
+// Gives the car a coverage under each guarantee plan that lists any of the order's parts. It runs
+// from the day of closing, and from the mileage on arrival.
+pub fn guarantee(edit tx: Tx, order: Order, closed_on: Day) {
+  repaired = Set.of(orders.lines_of(edit tx, order.id).map(line => line.part))
+  start_miles = Miles.of(order.arrived.miles) else panic("a reading was in range when it came in")
+  for plan in tx.all<PlanRow>(
+    "select * from {access.plans()} where kind = 'repair_guarantee' order by id"
+  ) {
+    guaranteed = plan.parts.filter(part => repaired.has(part))
+    if guaranteed.is_empty() { continue }
+    limits = limits_of(plan, closed_on, start_miles)
+    tx.execute("""
+      insert into {access.guarantees_of(order.id)}
+        (vin, plan_id, order_id, starts_on, last_day, last_mile, repaired_parts)
+      values ({order.vin}, {plan.id}, {order.id}, {closed_on}, {limits.last_day},
+        {limits.last_mile}, {guaranteed}::text[])
+      """)
+  }
+}
+
 fn remove_coverage(admin: Staff<Text>, edit tx: Tx, vin: Vin, id: Int) {
   tx.must_change("delete from {access.coverages_for_admin(admin)} where vin = {vin} and id = {id}")
 }
@@ -74,6 +99,7 @@ fn remove_coverage(admin: Staff<Text>, edit tx: Tx, vin: Vin, id: Int) {
 data Contract {
   id: Int,
   plan_id: Int,
+  order_id: Int?,  // the order whose repair it guarantees
   name: Text,
   kind: Kind,
   deductible_cents: Cents,
@@ -89,7 +115,7 @@ Contract is Json { writes_null = true }
 
 fn contracts_of(vin: Vin) -> sql.Rows<Contract> {
   """
-    select coverage.id, plan_id, name, kind, deductible_cents, is_transferable,
+    select coverage.id, plan_id, order_id, name, kind, deductible_cents, is_transferable,
       case when kind = 'repair_guarantee' then repaired_parts else plan.parts end as parts,
       starts_on, last_day, last_mile
     from {access.coverages()} join {access.plans()} on plan.id = coverage.plan_id

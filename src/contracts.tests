@@ -1,6 +1,10 @@
 import keys
+import tasks
 import server/scenarios
-import ./helpers { SamplePlan, add_adviser, add_car, add_plan, admin, car, cover, with_server }
+import ./helpers {
+  SamplePlan, add_adviser, add_car, add_plan, admin, car, close_order, cover, enter_line, new_order,
+  with_server,
+}
 
 with scenarios
 with keys.Keys, KeyChecks = helpers.server_keys()
@@ -56,5 +60,49 @@ test "a guarantee of an old repair names its parts, and no other coverage does" 
     }
 
     expect admin().get("{car}/coverages").json_at("items.0.parts") == `["pump"]`
+  })
+}
+
+test "closing an order guarantees its parts, and two guarantees share one deductible" {
+  with_server(() => {
+    ann = helpers.set_up()
+    _ = add_plan(SamplePlan { name: "Never given to this car" })
+    _ = add_plan(SamplePlan {
+      kind: :repair_guarantee,
+      months: 12,
+      miles: 12_000,
+      deductible_cents: 25_00,
+    })
+
+    first = new_order(ann, "2025-03-01", 10_000)
+    for part in ["pump", "pump", "tire"] { _ = enter_line(ann, first, part, 100_00) }
+    expect close_order(ann, first, "2025-03-03").int_at("customer_cents") == 300_00
+    listed = ann.get("{car}/coverages")
+    expect listed.int_at("items.size") == 1 and listed.int_at("items.0.order_id") == 1
+    expect listed.json_at("items.0.parts") == `["pump"]`
+    expect listed.text_at("items.0.last_day") == "2026-03-03"
+    expect listed.int_at("items.0.last_mile") == 22_000
+
+    second = new_order(ann, "2025-06-01", 15_000)
+    _ = enter_line(ann, second, "radio", 100_00)
+    expect close_order(ann, second, "2025-06-01").int_at("customer_cents") == 100_00
+
+    third = new_order(ann, "2026-03-03", 22_000)
+    for part in ["pump", "radio"] { _ = enter_line(ann, third, part, 100_00) }
+    estimate = ann.get("{third}/estimate")
+    expect [0, 1].map(at => estimate.int_at("lines.{at}.payer.coverage_id")) == [1, 2]
+    expect estimate.int_at("customer.cents") == 25_00 and estimate.int_at("plans.size") == 1
+  })
+}
+
+test "an order that's closed twice at once is guaranteed once" {
+  with_server(() => {
+    ann = helpers.set_up()
+    _ = add_plan(SamplePlan { kind: :repair_guarantee })
+    order = new_order(ann, "2025-03-01", 10_000)
+    _ = enter_line(ann, order, "pump", 100_00)
+    expect tasks.map_index(2, _ => close_order(ann, order, "2025-03-01").status()).sorted()
+      == [200, 409]
+    expect ann.get("{car}/coverages").int_at("items.size") == 1
   })
 }

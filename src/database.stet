@@ -152,5 +152,12 @@ pub Migrations is db.Schema {
       "line",
       "not exists (select 1 from repair_order where id = old.order_id and closed_on is not null)",
     ),
+    db.step(
+      "guarantee_orders",
+      """
+        alter table coverage add column order_id bigint references repair_order;
+        create unique index one_guarantee_per_plan on coverage (order_id, plan_id)
+        """,
+    ),
   ]
 }
