@@ -2,7 +2,7 @@
 import error
 import json { Json }
 import server/db { Tx }
-import server/http { SignedIn }
+import server/http { SignedIn, Staff }
 import server/verbs { Verbs }
 import ./access
 import ./contracts
@@ -12,6 +12,7 @@ import ./orders { Order }
 
 pub fn add_routes(edit router: http.Router<Text>) {
   router.with(estimates.options, group => group.change("POST /repair-orders/:id/close", close))
+  router.change("POST /repair-orders/:id/reopen", reopen)
 }
 
 data Closing is Json { day: Day }
@@ -34,4 +35,20 @@ fn close(_: SignedIn<Text>, edit tx: Tx, id: Int, closing: Closing) -> Closed {
   // This comes after the bill, or a guarantee could pay for the repair that it guarantees.
   contracts.guarantee(edit tx, order, closing.day)
   Closed { total_cents: final.total_cents, customer_cents: final.customer.cents }
+}
+
+// Undoes a closing. Only the car's latest order can be reopened, since a later one may rely on its
+// guarantees.
+fn reopen(_: Staff<Text>, edit tx: Tx, id: Int) {
+  order = orders.find(edit tx, id)
+  if order.closed_on is none {
+    fail error.conflict("That order is open.", code: "order_open")
+  }
+
+  if orders.latest_order(edit tx, order.vin)?.id != some(id) {
+    fail error.conflict("The car has a later order.", code: "not_latest")
+  }
+
+  tx.execute("delete from {access.guarantees_of(id)} where order_id = {id}")
+  tx.must_change("update {access.orders()} set closed_on = null, bill = null where id = {id}")
 }

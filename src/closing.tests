@@ -112,3 +112,27 @@ test "a line that races the closing is either on the bill or refused" {
     expect ann.get("{order}/estimate").int_at("total_cents") == added * 1_00
   })
 }
+
+test "a reopened order takes a forgotten line without a second deductible" {
+  with_server(() => {
+    ann = set_up()
+    _ = cover(add_plan(SamplePlan { kind: :extended, deductible_cents: 100_00 }), "2024-01-15")
+    _ = add_plan(SamplePlan { kind: :repair_guarantee })
+    fault_id = report(ann, "2025-01-01", 9_000).int_at("id")
+    order = new_order(ann, "2025-03-01", 10_000)
+    _ = enter_line(ann, order, "pump", 500_00, fault_id)
+    expect admin().post("{order}/reopen", "").text_at("code") == "order_open"
+    _ = close_order(ann, order, "2025-03-01")
+
+    expect ann.post("{order}/reopen", "").status() == 403
+    expect admin().post("{order}/reopen", "").status() == 204
+    expect ann.get("{car}/coverages").int_at("items.size") == 1  // Its guarantee is withdrawn.
+    expect enter_line(ann, order, "radio", 300_00, fault_id).status() == 201
+    expect close_order(ann, order, "2025-03-01").body
+      == `{"total_cents":80000,"customer_cents":10000}`
+    expect ann.get("{car}/coverages").json_at("items.1.parts") == `["pump","radio"]`
+
+    _ = new_order(ann, "2025-04-01", 11_000)
+    expect admin().post("{order}/reopen", "").text_at("code") == "not_latest"
+  })
+}

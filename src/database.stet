@@ -159,5 +159,11 @@ pub Migrations is db.Schema {
         create unique index one_guarantee_per_plan on coverage (order_id, plan_id)
         """,
     ),
+    db_rules.drop("bill_is_final"),
+    db_rules.on_update(
+      "bill_is_final_until_reopened",
+      "repair_order",
+      "old.bill is null or new.bill is null",
+    ),
   ]
 }

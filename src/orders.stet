@@ -56,7 +56,7 @@ fn list_orders(_: SignedIn<Text>, edit tx: Tx, vin: Vin, paging: Paging) -> Page
   tx.page<Order>(all_orders().where("vin = {vin}"), "id", paging.page())
 }
 
-fn latest_order(edit tx: Tx, vin: Str) -> Order? {
+pub fn latest_order(edit tx: Tx, vin: Str) -> Order? {
   tx.one<Order>("select * from {all_orders()} where vin = {vin} order by day desc limit 1")
 }
 
