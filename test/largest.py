@@ -1,0 +1,109 @@
+#!/usr/bin/env python3
+"""Runs the largest order that the limits allow through two copies of the built server."""
+import json, os, subprocess, time, urllib.error, urllib.request
+from concurrent.futures import ThreadPoolExecutor
+
+TOKEN = "the-admin-token-for-this-script"
+PORTS = [int(os.environ["PORT"]), int(os.environ["PORT"]) + 1]
+CAR = "/vehicles/1HGCM82633A004352"
+MAX_CENTS = 1_000_000_000
+opener = urllib.request.build_opener(urllib.request.ProxyHandler({}))
+
+
+def call(method, path, body=None, copy=0):
+    request = urllib.request.Request(
+        f"http://127.0.0.1:{PORTS[copy]}{path}",
+        None if body is None else json.dumps(body).encode(),
+        {"authorization": f"Bearer {TOKEN}", "content-type": "application/json"},
+        method=method,
+    )
+    try:
+        reply = opener.open(request, timeout=60)
+    except urllib.error.HTTPError as refusal:
+        reply = refusal
+    return reply.status, reply.read()
+
+
+def ok(method, path, body=None, copy=0):
+    status, text = call(method, path, body, copy)
+    assert status < 300, (method, path, status, text)
+    return json.loads(text) if text else None
+
+
+def wait_for(copy):
+    for _ in range(300):
+        try:
+            return call("GET", "/healthz", copy=copy)
+        except OSError:
+            time.sleep(0.1)
+    raise SystemExit("the server didn't start")
+
+
+def run():
+    parts = [f"{n:040}" for n in range(2000)]
+    for part in parts:
+        ok("PUT", f"/parts/{part}", {"name": "A part"})
+    ok("PUT", CAR, {"description": "A car", "first_owner": "Ada"})
+
+    # Half of the plans have run out. The rest compete for every line.
+    terms = {"name": "\U0001f697" * 100, "is_transferable": True, "parts": parts}
+    for n in range(100):
+        plan = {**terms, "kind": "extended", "miles": 1000 * n, "deductible_cents": 100_00 + n}
+        coverage = {"plan_id": ok("POST", "/plans", plan)["id"], "starts_on": "2020-01-01", "start_miles": 0}
+        ok("POST", f"{CAR}/coverages", coverage)
+    assert call("POST", f"{CAR}/coverages", coverage)[0] == 409
+    assert len(ok("GET", "/plans")["items"]) == len(ok("GET", f"{CAR}/coverages")["items"]) == 100
+
+    # A hundred earlier visits each leave a guarantee, which has ended by the last one.
+    ok("POST", "/plans", {**terms, "kind": "repair_guarantee", "miles": 1, "deductible_cents": 0})
+    line = {"part": parts[-1], "description": "\U0001f527" * 1000, "cents": MAX_CENTS}
+    for n in range(100):
+        day = f"{1920 + n}-01-01"
+        order = f"/repair-orders/{ok('POST', f'{CAR}/repair-orders', {'day': day, 'miles': n})['id']}"
+        ok("POST", f"{order}/lines", line)
+        ok("POST", f"{order}/close", {"day": day})
+
+    order = f"/repair-orders/{ok('POST', f'{CAR}/repair-orders', {'day': '2024-01-01', 'miles': 50_000})['id']}"
+    for _ in range(198):
+        ok("POST", f"{order}/lines", line)
+
+    # The two copies race for the last two lines.
+    with ThreadPoolExecutor(4) as pool:
+        statuses = pool.map(lambda n: call("POST", f"{order}/lines", line, n % 2)[0], range(4))
+    assert sorted(statuses) == [201, 201, 409, 409]
+    assert len(ok("GET", order)["lines"]) == 200
+
+    started = time.monotonic()
+    status, text = call("GET", f"{order}/estimate")
+    print(f"estimate: {len(text):,} bytes in {time.monotonic() - started:.2f} s")
+    assert status == 200, text
+    estimate = json.loads(text)
+    assert estimate["total_cents"] == 200 * MAX_CENTS
+    assert estimate["customer"]["cents"] == 100_50
+    assert [share["cents"] for share in estimate["plans"]] == [200 * MAX_CENTS - 100_50]
+    assert all(len(each["passed_over"]) == 199 for each in estimate["lines"])
+
+    started = time.monotonic()
+    ok("POST", f"{order}/close", {"day": "2024-01-02"})
+    print(f"closing: {time.monotonic() - started:.2f} s")
+    assert ok("GET", f"{order}/estimate", copy=1) == {**estimate, "closed_on": "2024-01-02"}
+    ok("POST", f"{order}/reopen")
+    ok("DELETE", order)
+
+
+with open("server.log", "w") as log:
+    servers = [
+        subprocess.Popen([os.environ["PROGRAM"]], env={**os.environ, "PORT": str(port), "ADMIN_TOKEN": TOKEN}, stderr=log)
+        for port in PORTS
+    ]
+try:
+    wait_for(0)
+    wait_for(1)
+    run()
+except BaseException:
+    print("".join(open("server.log").readlines()[-10:]))
+    raise
+finally:
+    for server in servers:
+        server.terminate()
+        server.wait()
