@@ -7,6 +7,7 @@ import server/http { SignedIn }
 import server/verbs { Verbs }
 import ./access
 import ./bill { Charge, Item }
+import ./choice { Verdict }
 import ./contracts
 import ./coverage { Coverage, Plan, Reading, Repair }
 import ./explanations { PassedOver }
@@ -65,12 +66,39 @@ fn item_of(line: Line, order: Order) -> Item {
   }
 }
 
+// Whether the line reports this verdict on the coverage.
+spec fn reports(
+  payer: Payer?,
+  passed_over: [PassedOver],
+  each: Coverage,
+  verdict: Verdict,
+) -> Bool {
+  if verdict is :pays { return payer is some(named) and named.coverage_id == each.id }
+  any passed in passed_over {
+    passed.coverage_id == each.id and explanations.gives(passed.reason, verdict)
+  }
+}
+
 fn explain(line: Line, repair: Repair, charge: Charge, coverages: [Coverage]) -> EstimateLine {
+  proved require choice.is_right(charge.choice, coverages, repair)
+  claim every at, each in coverages {
+    reports(result.payer, result.passed_over, each, charge.choice.verdicts[at])
+  }
+
+  claim (result.payer is none) == (charge.choice.plan is none)
+  claim result.passed_over.size == charge.choice.verdicts.count(verdict => verdict is not :pays)
   claim result.cents == line.cents
   claim result.plan_cents == charge.plan_cents and result.customer_cents == charge.customer_cents
 
   var payer: Payer? = none, passed_over = List<PassedOver>()
   for at, each in coverages {
+    invariant every i in 0..at {
+      reports(payer, passed_over, coverages[i], charge.choice.verdicts[i])
+    }
+
+    invariant (payer is none) == every i in 0..at { charge.choice.verdicts[i] is not :pays }
+    invariant passed_over.size == charge.choice.verdicts[..at].count(other => other is not :pays)
+
     verdict = charge.choice.verdicts[at]
     match explanations.passed_over(each, verdict, charge.choice.plan, repair) {
       some(passed) => passed_over.push(passed)

@@ -54,8 +54,24 @@ fn why_outranked(plan: Plan, payer: Plan) -> Text {
   "It covers this line too, but {payer.name} pays, because {because}."
 }
 
+pub spec fn gives(reason: Reason, verdict: Verdict) -> Bool {
+  match reason {
+    :part_not_covered => verdict is :excluded(:part_not_covered)
+    :not_started => verdict is :excluded(:not_started(_))
+    :past_date_limit => verdict is :excluded(:past_date_limit(_))
+    :past_mileage_limit => verdict is :excluded(:past_mileage_limit(_))
+    :car_sold => verdict is :excluded(:car_sold(_))
+    :outranked => verdict is :outranked
+  }
+}
+
 // Returns none for the coverage that pays.
 pub fn passed_over(each: Coverage, verdict: Verdict, payer: Plan?, repair: Repair) -> PassedOver? {
+  claim (result is none) == (verdict is :pays)
+  claim if result is some(passed) {
+    passed.coverage_id == each.id and gives(passed.reason, verdict)
+  }
+
   (reason, explanation) = match verdict {
     :pays => return none
     :outranked =>
