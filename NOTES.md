@@ -16,3 +16,19 @@
 5. For every line, the estimate gives a true reason for each plan that was passed over.
 6. A car's odometer never runs backward.
 7. A closed order's bill doesn't change, unless an administrator reopens it.
+
+## Other rules
+- A line is judged by an earlier report only if its `fault_id` names it. Otherwise it's judged by the car's arrival. An order shows the unrepaired reports that none of its lines name, as `other_faults`.
+- Removing a line or an order leaves no report behind, so enter a repair that the customer puts off as a fault.
+- A line can't name a fault that was reported after the car arrived, or one that a closed order has repaired. A fault that comes back is a new fault, and is for the repair's guarantee.
+- Reports can be backdated, as far as the odometer allows. Each shows who entered it, and when.
+- Closing an order guarantees its parts under every `repair_guarantee` plan that lists them, whoever paid. The guarantee runs from the day of closing and the mileage on arrival. To stop offering one, empty its plan's `parts`. Reopening the order withdraws it.
+- A change to a plan's deductible or parts applies to every car that has the plan, in every open order. But a guarantee keeps the parts that it was given with.
+- A plan needs a limit in months or miles. If the last month is too short, the limit is that month's last day.
+- A deductible is taken from the plan's lines in the order that they were entered. Two coverages under one plan share it.
+- Where several reasons rule a plan out, the estimate gives the first in README.md's list.
+- The customer is the car's owner on the day of arrival. A car is the buyer's from the day of the sale, and so is a coverage that starts on that day. A car changes hands at most once a day.
+- A new order has to arrive on a later day than the car's last one, and not before that one closed.
+- A fault's report and an order's arrival are odometer readings too. Readings of one day may differ. A fault that a line names, or a reading that belongs to a fault or an order, can't be removed.
+- A reading, a report, a sale or a closing can't be dated in the future, going by the earliest time zone (UTC+14).
+- A line has one price, for its parts, labor and any tax, of up to $10,000,000. An order has up to 200 lines, a plan up to 2,000 parts, and a car up to 100 coverages besides the guarantees that closing gives it.

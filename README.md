@@ -1,3 +1,78 @@
 # Who Pays for This Repair
 
-An HTTP service on Postgres that divides a repair order among a car's plans and its owner.
+An HTTP service on Postgres that divides a repair order among factory warranties, extended plans, the guarantees of earlier repairs and the customer. Its estimate names a payer for every line, and says why each other plan was passed over. NOTES.md has the rules, and the choices that were made where SPEC.md is silent.
+
+## Running it
+It needs Postgres 14 or later.
+
+    export ADMIN_TOKEN=$(openssl rand -hex 16)
+    stet run        # serves http://127.0.0.1:8080, on a development database
+    stet release    # writes a release to out/, which uses the Postgres that DATABASE_URL names
+
+`HOST` and `PORT` say where it listens, and `HOSTS` lists the names that it answers to. Several copies can share one database.
+
+## An example
+A leak is reported 200 miles before the basic warranty ends, and the car comes back 2,000 miles after. Run this on an empty database, with the same `ADMIN_TOKEN`.
+
+```sh
+api() { curl -sS -X "$1" "127.0.0.1:${PORT:-8080}$2" -H "Authorization: Bearer $ADMIN_TOKEN" ${3:+--json} ${3:+"$3"}; echo; }
+car=/vehicles/1HGCM82633A004352
+
+api PUT /parts/water-pump '{"name": "Water pump"}'
+api PUT /parts/radio '{"name": "Radio"}'
+api POST /plans '{"name": "Basic", "kind": "factory_basic", "months": 36, "miles": 36000,
+  "is_transferable": true, "deductible_cents": 0, "parts": ["water-pump", "radio"]}'
+api POST /plans '{"name": "Plus", "kind": "extended", "months": 84, "miles": 100000,
+  "is_transferable": false, "deductible_cents": 10000, "parts": ["water-pump", "radio"]}'
+api PUT $car '{"description": "2024 sedan", "first_owner": "Ada"}'
+api POST $car/coverages '{"plan_id": 1, "starts_on": "2024-01-15", "start_miles": 0}'
+api POST $car/coverages '{"plan_id": 2, "starts_on": "2024-01-15", "start_miles": 0}'
+
+api POST $car/faults '{"description": "Coolant leak", "day": "2025-11-01", "miles": 35800}'
+api POST $car/repair-orders '{"day": "2026-01-10", "miles": 38000}'
+api POST /repair-orders/1/lines '{"part": "water-pump", "description": "Replace", "cents": 64010, "fault_id": 1}'
+api POST /repair-orders/1/lines '{"part": "radio", "description": "Replace", "cents": 36033}'
+api GET /repair-orders/1/estimate
+api POST /repair-orders/1/close '{"day": "2026-01-11"}'
+```
+
+Basic pays $640.10 for the pump, Plus pays $260.33 for the radio, and Ada pays Plus's $100 deductible. The radio's line says of Basic: "The fault was first reported at 38,000 miles, past its limit of 36,000."
+
+## Routes
+Send a token as `Authorization: Bearer …`. Those marked * are for administrators, and the rest for any account. A field marked ? may be left out. Money is in cents, and days are YYYY-MM-DD.
+
+| Route | Body, or what it does |
+|-|-|
+| `POST /accounts` * | `name`, `role` (`adviser` or `administrator`) |
+| `POST /accounts/:id/token` * | Returns a new token, and ends the last one |
+| `PUT /parts/:code` * | `name`. A code has lower-case letters, digits, `-` and `_` |
+| `POST /plans` * | `name`, `kind`, `months`?, `miles`?, `is_transferable`, `deductible_cents`, `parts` |
+| `PATCH /plans/:id` * | `name`?, `deductible_cents`?, `parts`? |
+| `PUT /vehicles/:vin` | `description`, `first_owner`. A VIN has capitals and digits |
+| `POST /vehicles/:vin/coverages` * | `plan_id`, `starts_on`, `start_miles`, and for a repair guarantee its `parts` |
+| `POST /vehicles/:vin/ownership-changes` | `day`, `owner` |
+| `POST /vehicles/:vin/readings` | `day`, `miles` |
+| `POST /vehicles/:vin/faults` | `description`, `day`, `miles` |
+| `POST /vehicles/:vin/repair-orders` | `day` and `miles` on arrival |
+| `POST /repair-orders/:id/lines` | `part`, `description`, `cents`, `fault_id`? |
+| `GET /repair-orders/:id/estimate` | The shares, and each line's payer and reasons |
+| `POST /repair-orders/:id/close` | `day`. Saves the estimate as the bill, and guarantees the repair |
+| `POST /repair-orders/:id/reopen` * | Undoes the closing of the car's latest order |
+
+- `GET` lists `/parts`, `/plans` and each of a car's five lists, by `?limit=` and `?after=`. It also shows a plan, a car or an order. `/healthz` needs no token.
+- `DELETE` removes a mistake: an open order, `/repair-orders/:id/lines/:id`, or an item of a car's `coverages` *, `ownership-changes`, `readings` or `faults`, by its id.
+- A plan's `kind` is `repair_guarantee`, `factory_basic`, `factory_powertrain` or `extended`. Its miles count from the coverage's `start_miles`, which is 0 for a plan that counts from new.
+- A `reason` for passing a plan over is `part_not_covered`, `not_started`, `past_date_limit`, `past_mileage_limit`, `car_sold` or `outranked`.
+- A write that's sent again with the same `Idempotency-Key` header is done once. A refusal is `{"error": …}`, with a `code` or a `field` where one applies.
+
+## What's proved
+For any coverages and lines that the estimate is given (src/coverage.stet, choice.stet, bill.stet and estimates.stet):
+- A plan pays for a line only if it lists the part, had started when the car arrived, and hadn't ended by date, mileage or sale when the fault was first reported.
+- If any plan meets those terms, one of them pays, and none that meets them comes earlier in the order of payers. Reporting a fault sooner, or repairing it later, never makes a coverage stop applying.
+- For a plan's lines the customer pays its deductible once, or the cost of those lines if that's less.
+- Each line is paid for exactly, no share is negative, and the shares add up to the total.
+- Every other coverage is listed for each line, with a `reason` that's true of it.
+
+## What's only tested, or checked as it runs
+- **Tested:** loading those coverages and lines from the database, which includes finding a line's first report and giving one plan's coverages the same terms; issuing guarantees; the ranks of the four kinds; the explanations' wording and the JSON; roles, retries and requests that race; and the largest order (test/largest.py).
+- **Checked by the database on every write:** the odometer never runs backward, a car has one open order and one for each day of arrival, and a closed order's lines and bill don't change unless it's reopened.
