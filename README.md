@@ -74,5 +74,5 @@ For any coverages and lines that the estimate is given (src/coverage.stet, choic
 - Every other coverage is listed for each line, with a `reason` that's true of it.
 
 ## What's only tested, or checked as it runs
-- **Tested:** loading those coverages and lines from the database, which includes finding a line's first report and giving one plan's coverages the same terms; issuing guarantees; the ranks of the four kinds; the explanations' wording and the JSON; roles, retries and requests that race; and the largest order (test/largest.py).
+- **Tested:** loading those coverages and lines from the database, which includes finding a line's first report and giving one plan's coverages the same terms; issuing guarantees; copying the worked-out lines and shares into the reply, beyond their totals; the ranks of the four kinds; the explanations' wording and the JSON; roles, retries and requests that race; and the largest order (test/largest.py).
 - **Checked by the database on every write:** the odometer never runs backward, a car has one open order and one for each day of arrival, and a closed order's lines and bill don't change unless it's reopened.

@@ -121,8 +121,21 @@ fn explain(line: Line, repair: Repair, charge: Charge, coverages: [Coverage]) ->
 }
 
 fn estimate(order: Order, owner: Str, coverages: [Coverage], lines: [Line]) -> Estimate {
-  // The record that's sent adds up, line by line and as a whole.
   claim result.lines.size == lines.size
+
+  // The customer is left with a line only if nothing covers it.
+  claim every at, line in lines {
+    repair = Repair {
+      part: line.part,
+      arrived_on: order.arrived.day,
+      first_reported: line.first_reported,
+    }
+
+    (result.lines[at].payer is none)
+      == every each in coverages { not coverage.covers(each, repair) }
+  }
+
+  // The record that's sent adds up, line by line and as a whole.
   claim every at, line in result.lines { line.plan_cents + line.customer_cents == lines[at].cents }
   claim result.total_cents == lines.sum(line => line.cents)
   claim result.plans.sum(share => share.cents) + result.customer.cents == result.total_cents
