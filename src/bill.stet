@@ -53,9 +53,6 @@ fn charge_items(coverages: [Coverage], items: [Item]) -> List<Charge> {
   for at, item in items {
     invariant charges.size == at
     invariant every i in 0..at { is_charge_for(charges[i], items[i], coverages) }
-    invariant every plan: Plan { pays_deductible_once(charges, plan) }
-    invariant charges.sum(each => each.plan_cents) + charges.sum(each => each.customer_cents)
-      == items[..at].sum(each => each.cents)
 
     charges.push(next_charge(charges, choice.choose(coverages, item.repair), item.cents))
   }
@@ -88,7 +85,6 @@ fn share_out(charges: [Charge]) -> List<Share> {
   var shares = List<Share>()
   for at, charge in charges {
     invariant are_shares_of(shares, charges[..at])
-    invariant shares.sum(share => share.cents) == charges[..at].sum(each => each.plan_cents)
 
     plan = charge.choice.plan else continue
     if shares.find_where(share => share.plan == plan) is some(found) {

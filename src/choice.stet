@@ -62,6 +62,7 @@ fn find_payer(coverages: [Coverage], repair: Repair) -> Int? {
 
   var best: Int? = none
   for at, each in coverages {
+    // `best` is the payer among the coverages seen so far.
     invariant is_best(best, coverages, repair, at)
 
     if each.exclusion(repair) is not none { continue }

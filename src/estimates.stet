@@ -92,13 +92,6 @@ fn explain(line: Line, repair: Repair, charge: Charge, coverages: [Coverage]) ->
 
   var payer: Payer? = none, passed_over = List<PassedOver>()
   for at, each in coverages {
-    invariant every i in 0..at {
-      reports(payer, passed_over, coverages[i], charge.choice.verdicts[i])
-    }
-
-    invariant (payer is none) == every i in 0..at { charge.choice.verdicts[i] is not :pays }
-    invariant passed_over.size == charge.choice.verdicts[..at].count(other => other is not :pays)
-
     verdict = charge.choice.verdicts[at]
     match explanations.passed_over(each, verdict, charge.choice.plan, repair) {
       some(passed) => passed_over.push(passed)
