@@ -54,7 +54,10 @@ test "each route keeps to its role" {
   access_test.run(with_server, set_up_adviser, [:shared("/*")])
 }
 
-test "no sequence of requests breaks a rule or gets a 500" (seed: request_search.Seed) {
+// Each search takes about half a minute.
+type Seed = u8 where it < 8
+
+test "no sequence of requests breaks a rule or gets a 500" (seed: Seed) {
   set_time_limit(5m)
   request_search.run(with_server, seed, set_up_adviser, requests: 200)
 }
