@@ -1,6 +1,6 @@
 // Divides one visit's cost among its payers.
 import ./choice { Choice }
-import ./coverage { Cents, Coverage, Plan, Repair }
+import ./coverage { Cents, Coverage, Plan, Repair, agree_on_terms }
 
 pub data Item { repair: Repair, cents: Cents }
 
@@ -13,18 +13,22 @@ pub data Share { plan: Plan, cents: Int, deductible_cents: Int }
 // There's a charge for each item, in their order.
 pub data Bill { charges: List<Charge>, shares: List<Share>, customer_cents: Int, total_cents: Int }
 
-spec fn paid_by_plan(charges: [Charge], plan: Plan) -> Int {
-  charges.sum(charge => if charge.choice.plan == some(plan) { charge.plan_cents } else { 0 })
+spec fn paid_by_plan(charges: [Charge], plan_id: Int) -> Int {
+  charges.sum(charge => if charge.choice.plan?.id == some(plan_id) { charge.plan_cents } else { 0 })
 }
 
-spec fn deductible_paid(charges: [Charge], plan: Plan) -> Int {
-  charges.sum(charge => if charge.choice.plan == some(plan) { charge.customer_cents } else { 0 })
+spec fn deductible_paid(charges: [Charge], plan_id: Int) -> Int {
+  charges.sum(charge => if charge.choice.plan?.id == some(plan_id) {
+    charge.customer_cents
+  } else {
+    0
+  })
 }
 
 // The deductible is paid once and in full, unless the plan's lines cost less than that.
 spec fn pays_deductible_once(charges: [Charge], plan: Plan) -> Bool {
-  paid = deductible_paid(charges, plan)
-  paid == min(plan.deductible_cents, paid + paid_by_plan(charges, plan))
+  paid = deductible_paid(charges, plan.id)
+  paid == min(plan.deductible_cents, paid + paid_by_plan(charges, plan.id))
 }
 
 spec fn is_charge_for(charge: Charge, item: Item, coverages: [Coverage]) -> Bool {
@@ -37,15 +41,17 @@ spec fn is_charge_for(charge: Charge, item: Item, coverages: [Coverage]) -> Bool
 // it. It's taken from the plan's lines in order, until it has been met.
 fn next_charge(earlier: [Charge], take chosen: Choice, cents: Cents) -> Charge {
   plan = chosen.plan else return Charge { choice: chosen, plan_cents: 0, customer_cents: cents }
-  paid = earlier.sum(each => if each.choice.plan == some(plan) { each.customer_cents } else { 0 })
+  paid =
+    earlier.sum(each => if each.choice.plan?.id == some(plan.id) { each.customer_cents } else { 0 })
   due = min(plan.deductible_cents - paid, cents)
   Charge { choice: chosen, plan_cents: cents - due, customer_cents: due }
 }
 
 fn charge_items(coverages: [Coverage], items: [Item]) -> List<Charge> {
+  proved require agree_on_terms(coverages)
   claim result.size == items.size
   claim every at, item in items { is_charge_for(result[at], item, coverages) }
-  claim every plan: Plan { pays_deductible_once(result, plan) }
+  claim every each in coverages { pays_deductible_once(result, each.plan) }
   claim result.sum(each => each.plan_cents) + result.sum(each => each.customer_cents)
     == items.sum(item => item.cents)
 
@@ -53,6 +59,7 @@ fn charge_items(coverages: [Coverage], items: [Item]) -> List<Charge> {
   for at, item in items {
     invariant charges.size == at
     invariant every i in 0..at { is_charge_for(charges[i], items[i], coverages) }
+    invariant every each in coverages { pays_deductible_once(charges, each.plan) }
 
     charges.push(next_charge(charges, choice.choose(coverages, item.repair), item.cents))
   }
@@ -60,17 +67,20 @@ fn charge_items(coverages: [Coverage], items: [Item]) -> List<Charge> {
   charges
 }
 
-// Each plan that's chosen for a line has one share, which is the sum of its lines.
+// Each plan that's chosen for a line has one share, which is the sum of its lines. No other has
+// any.
 spec fn are_shares_of(shares: [Share], charges: [Charge]) -> Bool {
   (every share in shares {
-    share.cents == paid_by_plan(charges, share.plan)
-      and share.deductible_cents == deductible_paid(charges, share.plan)
+    share.cents == paid_by_plan(charges, share.plan.id)
+      and share.deductible_cents == deductible_paid(charges, share.plan.id)
+      and any charge in charges { charge.choice.plan == some(share.plan) }
   })
     and (every i, a in shares {
-      every j, b in shares { i == j or a.plan != b.plan }
+      every j, b in shares { i == j or a.plan.id != b.plan.id }
     })
     and every charge in charges {
-      charge.choice.plan is none or any share in shares { charge.choice.plan == some(share.plan) }
+      charge.choice.plan is none
+        or any share in shares { charge.choice.plan?.id == some(share.plan.id) }
     }
 }
 
@@ -87,7 +97,7 @@ fn share_out(charges: [Charge]) -> List<Share> {
     invariant are_shares_of(shares, charges[..at])
 
     plan = charge.choice.plan else continue
-    if shares.find_where(share => share.plan == plan) is some(found) {
+    if shares.find_where(share => share.plan.id == plan.id) is some(found) {
       shares[found].cents += charge.plan_cents
       shares[found].deductible_cents += charge.customer_cents
     } else {
@@ -99,11 +109,13 @@ fn share_out(charges: [Charge]) -> List<Share> {
 }
 
 pub fn divide(coverages: [Coverage], items: [Item]) -> Bill {
+  proved require agree_on_terms(coverages)
+
   // Each line has the right payer, and is paid for exactly.
   claim result.charges.size == items.size
   claim every at, item in items { is_charge_for(result.charges[at], item, coverages) }
 
-  claim every plan: Plan { pays_deductible_once(result.charges, plan) }
+  claim every each in coverages { pays_deductible_once(result.charges, each.plan) }
 
   // The shares agree with the lines, and add up to the total.
   claim are_shares_of(result.shares, result.charges)

@@ -36,6 +36,19 @@ test "two guarantees under one plan share its deductible" {
   expect customer_parts(bill) == [25_00, 0] and bill.shares.size == 1
 }
 
+test "two plans that differ only in their ids each have a deductible" {
+  first = Coverage { ..warranty(1, :extended, 25_00), parts: ["pump"] }
+  second = Coverage {
+    ..copy first,
+    id: 2,
+    plan: Plan { ..copy first.plan, id: 2 },
+    parts: ["radio"],
+  }
+
+  bill = divide([first, second], [item("pump", 100_00), item("radio", 100_00)])
+  expect customer_parts(bill) == [25_00, 25_00] and bill.shares.size == 2
+}
+
 test "an empty order costs nothing" {
   expect divide([warranty(1, :extended, 100_00)], [])
     == Bill { charges: [], shares: [], customer_cents: 0, total_cents: 0 }

@@ -128,17 +128,47 @@ fn list_coverages(_: SignedIn<Text>, edit tx: Tx, vin: Vin, paging: Paging) -> P
   tx.page<Contract>(contracts_of(vin), "id", paging.page())
 }
 
-// Returns all of the car's coverages, including those that have ended, for the rules to judge.
-pub fn coverages_of(edit tx: Tx, vin: Vin) -> List<Coverage> {
-  sales = vehicles.sale_days(edit tx, vin)
-  tx.all<Contract>("select * from {contracts_of(vin)} order by id").map(each => Coverage {
+// A coverage without its plan's name, kind and deductible, which are loaded once for each plan.
+data Loaded is Row {
+  id: Int,
+  plan_id: Int,
+  is_transferable: Bool,
+  parts: List<Text>,
+  starts_on: Date,
+  last_day: Date?,
+  last_mile: Int?,
+}
+
+fn with_terms(rows: [Loaded], terms: [Plan], sales: [Date]) -> List<Coverage> {
+  claim coverage.agree_on_terms(result)
+
+  // Each row becomes one coverage, with its own plan and limits.
+  claim result.size == rows.size
+  claim every at, loaded in rows {
+    each = result[at]
+    each.id == loaded.id
+      and each.plan.id == loaded.plan_id
+      and terms.has(each.plan)
+      and each.parts == loaded.parts
+      and each.starts_on == loaded.starts_on
+      and each.last_day == loaded.last_day
+      and each.last_mile == loaded.last_mile
+  }
+
+  // Only a plan that isn't transferable is ended by a sale, and by the first one after it started.
+  claim every at, loaded in rows {
+    match result[at].ended_by_sale_on {
+      none => loaded.is_transferable or every sale in sales { sale <= loaded.starts_on }
+      some(sold) => not loaded.is_transferable
+        and sales.has(sold)
+        and sold > loaded.starts_on
+        and every sale in sales { sale <= loaded.starts_on or sold <= sale }
+    }
+  }
+
+  rows.map(each => Coverage {
     id: each.id,
-    plan: Plan {
-      id: each.plan_id,
-      name: each.name,
-      kind: each.kind,
-      deductible_cents: each.deductible_cents,
-    },
+    plan: terms.first_where(plan => plan.id == each.plan_id) else panic("its plan was loaded"),
     parts: each.parts,
     starts_on: each.starts_on,
     last_day: each.last_day,
@@ -149,4 +179,17 @@ pub fn coverages_of(edit tx: Tx, vin: Vin) -> List<Coverage> {
       coverage.first_sale_after(each.starts_on, sales)
     },
   })
+}
+
+// Returns all of the car's coverages, including those that have ended, for the rules to judge.
+pub fn coverages_of(edit tx: Tx, vin: Vin) -> List<Coverage> {
+  claim if succeeds { coverage.agree_on_terms(result) }
+
+  rows = tx.all<Loaded>("select * from {contracts_of(vin)} order by id")
+  plan_ids = rows.map(each => each.plan_id)
+  terms = tx.all<Plan>(
+    "select id, name, kind, deductible_cents from {access.plans()} where id = any({plan_ids})"
+  )
+
+  with_terms(rows, terms, vehicles.sale_days(edit tx, vin))
 }

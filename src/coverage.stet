@@ -19,7 +19,7 @@ pub type Cents = Int where 0 <= it <= 1_000_000_000
 pub data Reading is Json, Row { day: Date, miles: Int }
 
 // A plan, as the payer of a line.
-pub data Plan is Json { id: Int, name: Text, kind: Kind, deductible_cents: Cents }
+pub data Plan is Json, Row { id: Int, name: Text, kind: Kind, deductible_cents: Cents }
 
 // One car's contract under a plan. A car can have several under one plan, such as the guarantees of
 // two repairs. The last day and the last mile are both covered, and none means no limit.
@@ -31,6 +31,13 @@ pub data Coverage {
   last_day: Date? = none,
   last_mile: Int? = none,
   ended_by_sale_on: Date? = none,
+}
+
+// Whether the coverages of each plan all give it the same terms, so that it has one deductible.
+pub spec fn agree_on_terms(coverages: [Coverage]) -> Bool {
+  every a in coverages {
+    every b in coverages { a.plan.id != b.plan.id or a.plan == b.plan }
+  }
 }
 
 // The facts about a repair line that decide who covers it.

@@ -114,6 +114,7 @@ fn explain(line: Line, repair: Repair, charge: Charge, coverages: [Coverage]) ->
 }
 
 fn estimate(order: Order, owner: Str, coverages: [Coverage], lines: [Line]) -> Estimate {
+  proved require coverage.agree_on_terms(coverages)
   claim result.lines.size == lines.size
 
   // The customer is left with a line only if nothing covers it.
