@@ -9,7 +9,7 @@ pub type Verdict = pays | outranked | excluded(Exclusion)
 pub data Choice { plan: Plan?, verdicts: List<Verdict> }
 
 // The order of payers, for claims: by kind, then the lower deductible, then the older record.
-spec fn comes_before(a: Coverage, b: Coverage) -> Bool {
+pub spec fn comes_before(a: Coverage, b: Coverage) -> Bool {
   if a.plan.kind.rank != b.plan.kind.rank { return a.plan.kind.rank < b.plan.kind.rank }
   if a.plan.deductible_cents != b.plan.deductible_cents {
     return a.plan.deductible_cents < b.plan.deductible_cents

@@ -140,7 +140,8 @@ data Loaded is Row {
 }
 
 fn with_terms(rows: [Loaded], terms: [Plan], sales: [Date]) -> List<Coverage> {
-  claim coverage.agree_on_terms(result)
+  require every at in 1..rows.size { rows[at - 1].id < rows[at].id }
+  claim coverage.agree_on_terms(result) and coverage.are_in_recorded_order(result)
 
   // Each row becomes one coverage, with its own plan and limits.
   claim result.size == rows.size
@@ -183,7 +184,9 @@ fn with_terms(rows: [Loaded], terms: [Plan], sales: [Date]) -> List<Coverage> {
 
 // Returns all of the car's coverages, including those that have ended, for the rules to judge.
 pub fn coverages_of(edit tx: Tx, vin: Vin) -> List<Coverage> {
-  claim if succeeds { coverage.agree_on_terms(result) }
+  claim if succeeds {
+    coverage.agree_on_terms(result) and coverage.are_in_recorded_order(result)
+  }
 
   rows = tx.all<Loaded>("select * from {contracts_of(vin)} order by id")
   plan_ids = rows.map(each => each.plan_id)

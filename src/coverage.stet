@@ -11,6 +11,11 @@ pub table Kind       | rank: Int {
   extended           | 4
 }
 
+claim Kind.repair_guarantee.rank
+  < Kind.factory_basic.rank
+  < Kind.factory_powertrain.rank
+  < Kind.extended.rank
+
 pub Kind is Json, Row
 
 pub type Cents = Int where 0 <= it <= 1_000_000_000
@@ -37,6 +42,13 @@ pub data Coverage {
 pub spec fn agree_on_terms(coverages: [Coverage]) -> Bool {
   every a in coverages {
     every b in coverages { a.plan.id != b.plan.id or a.plan == b.plan }
+  }
+}
+
+// Whether their ids rise, so that no two share one.
+pub spec fn are_in_recorded_order(coverages: [Coverage]) -> Bool {
+  every i, a in coverages {
+    every j, b in coverages { i >= j or a.id < b.id }
   }
 }
 

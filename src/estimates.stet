@@ -9,7 +9,7 @@ import ./access
 import ./bill { Charge, Item }
 import ./choice { Verdict }
 import ./contracts
-import ./coverage { Coverage, Plan, Reading, Repair }
+import ./coverage { Coverage, Plan, Reading, Repair, covers }
 import ./explanations { PassedOver }
 import ./orders { Line, Order }
 import ./vehicles
@@ -55,6 +55,51 @@ pub data Estimate {
 
 pub Estimate is Json { writes_null = true }
 
+// ## What an estimate promises
+// For claims. These read the record that's sent, and not the bill that it was made from.
+
+spec fn repair_of(line: Line, order: Order) -> Repair {
+  Repair { part: line.part, arrived_on: order.arrived.day, first_reported: line.first_reported }
+}
+
+// Whether the payer that's named covers the repair, and comes before every other that does.
+spec fn is_payer(payer: Payer, at: Int, coverages: [Coverage], repair: Repair) -> Bool {
+  chosen = coverages.get(at) else return false
+  payer.coverage_id == chosen.id
+    and payer.plan_id == chosen.plan.id
+    and payer.plan == chosen.plan.name
+    and covers(chosen, repair)
+    and every i, other in coverages {
+      i == at or not covers(other, repair) or choice.comes_before(chosen, other)
+    }
+}
+
+spec fn are_true_reasons(
+  passed_over: [PassedOver],
+  others: [Coverage],
+  payer: Coverage?,
+  repair: Repair,
+) -> Bool {
+  passed_over.size == others.size and every at, each in others {
+    explanations.is_true_reason(passed_over[at], each, payer, repair)
+  }
+}
+
+// The line names the right payer, or none if nothing covers it. It lists each other coverage once,
+// with a true reason.
+spec fn is_explained(sent: EstimateLine, coverages: [Coverage], repair: Repair) -> Bool {
+  match sent.payer {
+    none => (every each in coverages { not covers(each, repair) })
+      and are_true_reasons(sent.passed_over, coverages, none, repair)
+    some(payer) => any at, chosen in coverages {
+      is_payer(payer, at, coverages, repair)
+        and are_true_reasons(sent.passed_over, coverages.without(at), chosen, repair)
+    }
+  }
+}
+
+// ## Working it out
+
 fn item_of(line: Line, order: Order) -> Item {
   Item {
     repair: Repair {
@@ -66,36 +111,29 @@ fn item_of(line: Line, order: Order) -> Item {
   }
 }
 
-// Whether the line reports this verdict on the coverage.
-spec fn reports(
-  payer: Payer?,
-  passed_over: [PassedOver],
-  each: Coverage,
-  verdict: Verdict,
-) -> Bool {
-  if verdict is :pays { return payer is some(named) and named.coverage_id == each.id }
-  any passed in passed_over {
-    passed.coverage_id == each.id and explanations.gives(passed.reason, verdict)
-  }
-}
-
 fn explain(line: Line, repair: Repair, charge: Charge, coverages: [Coverage]) -> EstimateLine {
   proved require choice.is_right(charge.choice, coverages, repair)
-  claim every at, each in coverages {
-    reports(result.payer, result.passed_over, each, charge.choice.verdicts[at])
-  }
-
-  claim (result.payer is none) == (charge.choice.plan is none)
-  claim result.passed_over.size == charge.choice.verdicts.count(verdict => verdict is not :pays)
+  proved require coverage.are_in_recorded_order(coverages)
+  claim is_explained(result, coverages, repair)
+  claim result.payer?.plan_id == charge.choice.plan?.id
   claim result.cents == line.cents
   claim result.plan_cents == charge.plan_cents and result.customer_cents == charge.customer_cents
 
-  var payer: Payer? = none, passed_over = List<PassedOver>()
+  verdicts = charge.choice.verdicts
+  payer_at = verdicts.find_where(verdict => verdict is :pays)
+  chosen: read Coverage? = if payer_at is some(at) { coverages[at] } else { none }
+  var passed_over = List<PassedOver>()
   for at, each in coverages {
-    verdict = charge.choice.verdicts[at]
-    match explanations.passed_over(each, verdict, charge.choice.plan, repair) {
-      some(passed) => passed_over.push(passed)
-      none => payer = Payer { coverage_id: each.id, plan_id: each.plan.id, plan: each.plan.name }
+    // The payer is skipped, so the reasons after it are one place behind their coverages.
+    invariant passed_over.size
+      == if payer_at is some(skipped) and skipped < at { at - 1 } else { at }
+    invariant every i, passed in passed_over {
+      place = if payer_at is some(skipped) and skipped <= i { i + 1 } else { i }
+      explanations.is_true_reason(passed, coverages[place], chosen, repair)
+    }
+
+    if explanations.passed_over(each, verdicts[at], chosen, repair) is some(passed) {
+      passed_over.push(passed)
     }
   }
 
@@ -105,7 +143,11 @@ fn explain(line: Line, repair: Repair, charge: Charge, coverages: [Coverage]) ->
     description: line.description,
     cents: line.cents,
     first_reported: line.first_reported,
-    payer,
+    payer: chosen.map(each => Payer {
+      coverage_id: each.id,
+      plan_id: each.plan.id,
+      plan: each.plan.name,
+    }),
     plan_cents: charge.plan_cents,
     customer_cents: charge.customer_cents,
     explanation: explanations.who_pays(charge, repair),
@@ -114,19 +156,18 @@ fn explain(line: Line, repair: Repair, charge: Charge, coverages: [Coverage]) ->
 }
 
 fn estimate(order: Order, owner: Str, coverages: [Coverage], lines: [Line]) -> Estimate {
-  proved require coverage.agree_on_terms(coverages)
+  proved require coverage.agree_on_terms(coverages), coverage.are_in_recorded_order(coverages)
   claim result.lines.size == lines.size
+
+  // Each line names the right payer, and gives a true reason for passing over each other coverage.
+  claim every at, line in lines {
+    is_explained(result.lines[at], coverages, repair_of(line, order))
+  }
 
   // The customer is left with a line only if nothing covers it.
   claim every at, line in lines {
-    repair = Repair {
-      part: line.part,
-      arrived_on: order.arrived.day,
-      first_reported: line.first_reported,
-    }
-
     (result.lines[at].payer is none)
-      == every each in coverages { not coverage.covers(each, repair) }
+      == every each in coverages { not covers(each, repair_of(line, order)) }
   }
 
   // The record that's sent adds up, line by line and as a whole.

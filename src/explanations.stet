@@ -2,7 +2,7 @@
 import json { Json }
 import ./bill { Charge }
 import ./choice { Verdict }
-import ./coverage { Cents, Coverage, Exclusion, Kind, Plan, Repair }
+import ./coverage { Cents, Coverage, Exclusion, Kind, Plan, Repair, covers, is_true_of }
 
 pub type Reason =
   | part_not_covered
@@ -19,6 +19,67 @@ pub data PassedOver is Json {
   reason: Reason,
   explanation: Text,
 }
+
+// ## What makes a reason true
+// For claims. Each sentence stands beside the facts that it states.
+
+spec fn name_of(kind: Kind) -> Str {
+  match kind {
+    :repair_guarantee => "a repair guarantee"
+    :factory_basic => "a basic factory warranty"
+    :factory_powertrain => "a powertrain warranty"
+    :extended => "an extended plan"
+  }
+}
+
+spec fn says_what_outranked(says: Str, each: Coverage, payer: Coverage) -> Bool {
+  (own, other) = (each.plan, payer.plan)
+  start = "It covers this line too, but {other.name} pays, because"
+  if other.kind != own.kind {
+    other.kind.rank < own.kind.rank
+      and says == "{start} {name_of(other.kind)} comes before {name_of(own.kind)}."
+  } else if other.deductible_cents < own.deductible_cents {
+    says == "{start} it has the lower deductible."
+  } else {
+    other.deductible_cents == own.deductible_cents
+      and payer.id < each.id
+      and says == "{start} its coverage was recorded first."
+  }
+}
+
+// Whether `passed` names this coverage, and both its reason and its sentence are true of it.
+pub spec fn is_true_reason(
+  passed: PassedOver,
+  each: Coverage,
+  payer: Coverage?,
+  repair: Repair,
+) -> Bool {
+  (says, reported) = (passed.explanation, repair.first_reported)
+  on_day = "The fault was first reported on {reported.day}"
+  at_miles = "The fault was first reported at {reported.miles.with_commas()} miles"
+  passed.coverage_id == each.id
+    and passed.plan_id == each.plan.id
+    and passed.plan == each.plan.name
+    and match passed.reason {
+      :part_not_covered =>
+        not each.parts.has(repair.part) and says == "It doesn't cover the part {repair.part}."
+      :not_started => repair.arrived_on < each.starts_on
+        and says == "It starts on {each.starts_on}, after the car arrived."
+      :past_date_limit => each.last_day is some(last)
+        and reported.day > last
+        and says == "{on_day}, after its limit of {last}."
+      :past_mileage_limit => each.last_mile is some(last)
+        and reported.miles > last
+        and says == "{at_miles}, past its limit of {last.with_commas()}."
+      :car_sold => each.ended_by_sale_on is some(sold)
+        and reported.day >= sold
+        and says == "{on_day}, and it ended when the car was sold on {sold}."
+      :outranked =>
+        covers(each, repair) and payer is some(winner) and says_what_outranked(says, each, winner)
+    }
+}
+
+// ## The words
 
 fn dollars(cents: Cents) -> Text { "${(cents / 100).with_commas()}.{(cents % 100).zero_pad(2)}" }
 
@@ -54,28 +115,25 @@ fn why_outranked(plan: Plan, payer: Plan) -> Text {
   "It covers this line too, but {payer.name} pays, because {because}."
 }
 
-pub spec fn gives(reason: Reason, verdict: Verdict) -> Bool {
-  match reason {
-    :part_not_covered => verdict is :excluded(:part_not_covered)
-    :not_started => verdict is :excluded(:not_started(_))
-    :past_date_limit => verdict is :excluded(:past_date_limit(_))
-    :past_mileage_limit => verdict is :excluded(:past_mileage_limit(_))
-    :car_sold => verdict is :excluded(:car_sold(_))
-    :outranked => verdict is :outranked
-  }
-}
-
 // Returns none for the coverage that pays.
-pub fn passed_over(each: Coverage, verdict: Verdict, payer: Plan?, repair: Repair) -> PassedOver? {
-  claim (result is none) == (verdict is :pays)
-  claim if result is some(passed) {
-    passed.coverage_id == each.id and gives(passed.reason, verdict)
+pub fn passed_over(
+  each: Coverage,
+  verdict: Verdict,
+  payer: read Coverage?,
+  repair: Repair,
+) -> PassedOver? {
+  proved require if verdict is :excluded(exclusion) { is_true_of(exclusion, each, repair) }
+  proved require if verdict is :outranked {
+    covers(each, repair) and payer is some(winner) and choice.comes_before(winner, each)
   }
+
+  claim (result is none) == (verdict is :pays)
+  claim if result is some(passed) { is_true_reason(passed, each, payer, repair) }
 
   (reason, explanation) = match verdict {
     :pays => return none
     :outranked =>
-      (Reason.outranked, why_outranked(each.plan, payer else panic("another plan pays")))
+      (Reason.outranked, why_outranked(each.plan, payer?.plan else panic("another plan pays")))
     :excluded(exclusion) => why_excluded(exclusion, repair)
   }
 

@@ -2,7 +2,8 @@ import ./examples { day, repair, warranty }
 
 fn said(each: Coverage, fixing: Repair, rival: Coverage = warranty(0)) -> Text {
   chosen = choice.choose([each, rival], fixing)
-  passed = passed_over(each, chosen.verdicts[0], chosen.plan, fixing) else return "pays"
+  payer = if chosen.verdicts[1] is :pays { some(rival) } else { none }
+  passed = passed_over(each, chosen.verdicts[0], payer, fixing) else return "pays"
   "{passed.reason}: {passed.explanation}"
 }
 
