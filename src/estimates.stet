@@ -98,6 +98,27 @@ spec fn is_explained(sent: EstimateLine, coverages: [Coverage], repair: Repair) 
   }
 }
 
+spec fn is_copy_of(sent: EstimateLine, line: Line) -> Bool {
+  sent.id == line.id
+    and sent.part == line.part
+    and sent.description == line.description
+    and sent.cents == line.cents
+    and sent.first_reported == line.first_reported
+}
+
+// The line is paid for exactly, and wholly by the customer if it has no payer.
+spec fn is_paid(sent: EstimateLine) -> Bool {
+  sent.plan_cents >= 0
+    and sent.customer_cents >= 0
+    and sent.plan_cents + sent.customer_cents == sent.cents
+    and (sent.payer is not none or sent.plan_cents == 0)
+}
+
+// Adds up an amount over the lines that name this plan as their payer.
+spec fn sum_for(plan_id: Int, lines: [EstimateLine], amount: fn(EstimateLine) -> Int) -> Int {
+  lines.sum(line => if line.payer?.plan_id == some(plan_id) { amount(line) } else { 0 })
+}
+
 // ## Working it out
 
 fn item_of(line: Line, order: Order) -> Item {
@@ -116,7 +137,7 @@ fn explain(line: Line, repair: Repair, charge: Charge, coverages: [Coverage]) ->
   proved require coverage.are_in_recorded_order(coverages)
   claim is_explained(result, coverages, repair)
   claim result.payer?.plan_id == charge.choice.plan?.id
-  claim result.cents == line.cents
+  claim is_copy_of(result, line)
   claim result.plan_cents == charge.plan_cents and result.customer_cents == charge.customer_cents
 
   verdicts = charge.choice.verdicts
@@ -170,8 +191,39 @@ fn estimate(order: Order, owner: Str, coverages: [Coverage], lines: [Line]) -> E
       == every each in coverages { not covers(each, repair_of(line, order)) }
   }
 
-  // The record that's sent adds up, line by line and as a whole.
-  claim every at, line in result.lines { line.plan_cents + line.customer_cents == lines[at].cents }
+  // It repeats the order and its lines, and each line is paid for exactly.
+  claim result.order_id == order.id and result.vin == order.vin and result.customer.name == owner
+  claim result.arrived == order.arrived and result.closed_on == order.closed_on
+  claim every at, sent in result.lines { is_copy_of(sent, lines[at]) and is_paid(sent) }
+
+  // For a plan's lines the customer pays its deductible once, or their cost if that's less.
+  claim every each in coverages {
+    sum_for(each.plan.id, result.lines, line => line.customer_cents)
+      == min(each.plan.deductible_cents, sum_for(each.plan.id, result.lines, line => line.cents))
+  }
+
+  // Each plan that's named as a payer has one share, and no other plan has any.
+  claim every sent in result.lines {
+    sent.payer is none or any share in result.plans { sent.payer?.plan_id == some(share.plan.id) }
+  }
+
+  claim every i, a in result.plans {
+    every j, b in result.plans { i == j or a.plan.id != b.plan.id }
+  }
+
+  claim every share in result.plans {
+    (any sent in result.lines { sent.payer?.plan_id == some(share.plan.id) })
+      and any each in coverages { each.plan == share.plan }
+  }
+
+  // Each share is the sum of its lines, and the shares add up to the total.
+  claim every share in result.plans {
+    share.cents == sum_for(share.plan.id, result.lines, line => line.plan_cents)
+      and share.deductible_charged_cents
+        == sum_for(share.plan.id, result.lines, line => line.customer_cents)
+  }
+
+  claim result.customer.cents == result.lines.sum(line => line.customer_cents)
   claim result.total_cents == lines.sum(line => line.cents)
   claim result.plans.sum(share => share.cents) + result.customer.cents == result.total_cents
   claim every share in result.plans {
