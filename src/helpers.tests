@@ -56,8 +56,11 @@ pub fn add_car(client: TestClient, path: Str = car) {
   expect client.put(path, `{"description":"2024 sedan","first_owner":"Ada"}`).status() == 204
 }
 
-pub fn sell(client: TestClient, day: Str, owner: Str) -> Reply {
-  client.post("{car}/ownership-changes", json.object().put("day", day).put("owner", owner).finish())
+pub fn sell(client: TestClient, day: Str, owner: Str, path: Str = car) -> Reply {
+  client.post(
+    "{path}/ownership-changes",
+    json.object().put("day", day).put("owner", owner).finish(),
+  )
 }
 
 // The start of a body that has an odometer reading.

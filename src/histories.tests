@@ -1,0 +1,308 @@
+// Takes drawn histories of three cars through the routes, and compares the service with the model.
+import json { Json }
+import keys
+import random { Rng }
+import time { Date }
+import server/scenarios { Reply, TestClient }
+import ./books { Books, Refused, Step }
+import ./helpers { admin }
+import ./model { Car, Cover, Estimate, Line, Listed, Order, Plan, Point, Sale, Terms }
+
+// ## Drawing a history
+// Days and miles are drawn from beside the car's limits, since those are where a slip shows.
+
+const parts: List<Text> = ["pump", "radio", "tire"]
+
+fn pick<T: Copy>(edit rng: Rng, items: [T]) -> T {
+  rng.choice(items) else panic("there's no choice")
+}
+
+fn draw_parts(edit rng: Rng) -> List<Text> { rng.sample(parts, pick(edit rng, [1, 2, 3, 3])) }
+
+fn draw_terms(edit rng: Rng) -> Terms {
+  Terms {
+    name: "Plan {rng.below(4)}",
+    deductible_cents: pick(edit rng, [0, 50_00, 50_00, 100_01]),
+    parts: if rng.chance(0.1) { [] } else { draw_parts(edit rng) },
+  }
+}
+
+fn draw_plan(edit rng: Rng, kind: Str) -> Plan {
+  months = if rng.chance(0.8) { rng.choice([1, 3, 12]) } else { none }
+  miles = if months is none or rng.chance(0.8) { rng.choice([500, 3000, 12_000]) } else { none }
+  Plan { kind, months, miles, is_transferable: rng.chance(0.5), terms: draw_terms(edit rng) }
+}
+
+// Returns one of the nearest values from `now` on, or sometimes one from just before it.
+fn draw_near(edit rng: Rng, edges: [Int], now: Int) -> Int {
+  values = Set.of(edges.flat_map(edge => [edge - 1, edge, edge + 1])).keys().sorted()
+  ahead = values.partition_point(value => value < now)
+  pick(edit rng, values[max(ahead - if rng.chance(0.25) { 4 } else { 0 }, 0)..].first_items(8))
+}
+
+fn draw_point(edit rng: Rng, car: Car, plans: [Plan]) -> Point {
+  readings = books.odometer(car)
+  now = readings.max_by(each => (each.day, each.miles)) else model.point("2000-01-30", 100)
+  covers = car.covers.map(cover => cover.listed(plans))
+  days = [now.day]
+    + covers.map(each => each.starts_on)
+    + covers.filter_map(each => each.last_day)
+    + car.sales.map(sale => sale.day)
+    + car.orders.filter_map(order => order.bill?.closed_on)
+  today = Int(now.day.day_number())
+  day = Date.from_day_number(
+    draw_near(edit rng, days.map(each => Int(each.day_number())) + [today + 30], today)
+  )
+
+  // Most readings are made to fit the odometer.
+  miles = draw_near(
+    edit rng,
+    covers.filter_map(each => each.last_mile) + [now.miles, now.miles + 200],
+    now.miles,
+  )
+  if rng.chance(0.1) { return Point { day, miles: max(miles, 0) } }
+  least = readings.filter(each => each.day < day).map(each => each.miles).max() else 0
+  most =
+    readings.filter(each => each.day > day).map(each => each.miles).min() else max(miles, least)
+  Point { day, miles: miles.clamp(least, most) }
+}
+
+// Returns none if the step that's drawn has no record to act on. Some steps name another car's
+// record, or an order that's closed, and have to be refused.
+fn draw_step(edit rng: Rng, all: Books, car: Car) -> Step? {
+  at = draw_point(edit rng, car, all.plans)
+  owner = if rng.chance(0.1) { pick(edit rng, all.cars) } else { copy car }
+  order = if rng.chance(0.1) { rng.choice(car.orders) } else { car.orders.last() }
+  match rng.below(40) {
+    0 => :add_plan(draw_plan(edit rng, pick(edit rng, model.kinds)))
+    1..=2 => :change_plan((try rng.choice(all.plans)).id, draw_terms(edit rng))
+    3..=7 => {
+      plan = try rng.choice(all.plans)
+      repaired = if plan.kind == "repair_guarantee" { draw_parts(edit rng) } else { [] }
+      :cover(Cover { plan_id: plan.id, start: at, parts: repaired })
+    }
+    8 => :remove_cover((try rng.choice(owner.covers)).id)
+    9..=11 => :sell(Sale { day: at.day, owner: "Owner {rng.below(100)}" })
+    12 => :remove_sale((try rng.choice(owner.sales)).id)
+    13 => :read_odometer(at)
+    14..=17 => :report(at)
+    18 => :remove_fault((try rng.choice(owner.faults)).id)
+    19 => :remove_order((try order).id)
+    20 => :remove_line((try order).id, (try rng.choice((try owner.orders.last()).lines)).id)
+    21..=22 => :reopen((try order).id)
+    else => draw_visit_step(edit rng, order, at, owner.faults.map(fault => fault.id))
+  }
+}
+
+// Mostly takes a visit forward: the car arrives, gets some lines, and the order is closed.
+fn draw_visit_step(edit rng: Rng, latest: Order?, at: Point, fault_ids: [Int]) -> Step {
+  order = latest else return :arrive(at)
+  if rng.chance(if order.bill is none { 0.05 } else { 0.85 }) { return :arrive(at) }
+  if rng.chance(if order.lines.size < 2 { 0.1 } else { 0.5 }) {
+    return :close(
+      order.id,
+      order.arrived.day.plus_days(pick(edit rng, [-1, 0, 0, 0, 1, 3, 3]))
+        else panic("it's in range"),
+    )
+  }
+
+  :add_line(order.id, Line {
+    part: pick(edit rng, parts),
+    cents: pick(edit rng, [0, 30_00, 50_00, 70_01, 640_10, 1_000_000_000]),
+    fault_id: if rng.chance(0.5) { rng.choice(fault_ids.last_items(3)) } else { none },
+  })
+}
+
+fn three_cars() -> List<Car> {
+  ["A", "B", "C"].map(vin => Car { vin, first_owner: "First of {vin}" })
+}
+
+// Draws a history, and has `take_step` apply each of its steps to the books, which it returns.
+fn run_history(seed: Int, take_step: fn(edit Books, Int, Step)) -> Books {
+  var rng = random.new(seed), all = Books { cars: three_cars() }
+  for kind in model.kinds { take_step(edit all, 0, :add_plan(draw_plan(edit rng, kind))) }
+  for _ in 0..200 {
+    car_at = pick(edit rng, [0, 0, 0, 1, 1, 2])
+    if draw_step(edit rng, all, all.cars[car_at]) is some(step) {
+      take_step(edit all, car_at, step)
+    }
+  }
+
+  all
+}
+
+// ## The service's side
+
+data NewPlan is Json {
+  name: Text,
+  kind: Text,
+  months: Int?,
+  miles: Int?,
+  is_transferable: Bool,
+  deductible_cents: Int,
+  parts: List<Text>,
+}
+
+data NewCover is Json { plan_id: Int, starts_on: Date, start_miles: Int, parts: List<Text> }
+
+fn send(adviser: TestClient, vin: Str, step: Step) -> Reply {
+  car = "/vehicles/{vin}"
+  match step {
+    :add_plan(Plan { kind, months, miles, is_transferable, terms, .. }) => {
+      Terms { name, deductible_cents, parts: codes } = terms
+      admin().post("/plans", json.encode(NewPlan {
+        name,
+        kind,
+        months,
+        miles,
+        is_transferable,
+        deductible_cents,
+        parts: codes,
+      }))
+    }
+    :change_plan(id, terms) => admin().patch("/plans/{id}", json.encode(terms))
+    :cover(cover) => admin().post("{car}/coverages", json.encode(NewCover {
+      plan_id: cover.plan_id,
+      starts_on: cover.start.day,
+      start_miles: cover.start.miles,
+      parts: cover.parts,
+    }))
+    :remove_cover(id) => admin().delete("{car}/coverages/{id}")
+    :sell(sale) => helpers.sell(adviser, "{sale.day}", sale.owner, car)
+    :remove_sale(id) => adviser.delete("{car}/ownership-changes/{id}")
+    :read_odometer(at) => adviser.post("{car}/readings", json.encode(at))
+    :report(at) => helpers.report(adviser, "{at.day}", at.miles, car)
+    :remove_fault(id) => adviser.delete("{car}/faults/{id}")
+    :arrive(at) => adviser.post("{car}/repair-orders", json.encode(at))
+    :remove_order(id) => adviser.delete("/repair-orders/{id}")
+    :add_line(id, line) =>
+      helpers.enter_line(adviser, "/repair-orders/{id}", line.part, line.cents, line.fault_id)
+    :remove_line(id, line_id) => adviser.delete("/repair-orders/{id}/lines/{line_id}")
+    :close(id, day) => helpers.close_order(adviser, "/repair-orders/{id}", "{day}")
+    :reopen(id) => admin().post("/repair-orders/{id}/reopen", "")
+  }
+}
+
+table status_when_done(step: Step) -> Int {
+  :add_plan(_) or :cover(_) or :sell(_) or :read_odometer(_) or :report(_) or :arrive(_) or :add_line(_, _) => 201
+  :close(_, _) => 200
+  else         => 204
+}
+
+data Identified is Json { id: Int }
+
+// Compares the car's coverages, and these of its orders.
+fn compare(adviser: TestClient, plans: [Plan], car: Car, orders: [Order]) {
+  listed = adviser.get("/vehicles/{car.vin}/coverages").json_at("items")
+  expect json.decode<List<Listed>>(listed) == car.covers.map(cover => cover.listed(plans))
+  for order in orders {
+    path = "/repair-orders/{order.id}"
+    expect json.decode<Estimate>(adviser.get("{path}/estimate").body) == car.estimate(plans, order)
+    reminded = json.decode<List<Identified>>(adviser.get(path).json_at("other_faults"))
+    expect reminded.map(fault => fault.id) == books.other_faults(car, order)
+  }
+}
+
+// ## The tests
+
+const seeds = 32
+
+type Seed = Int where 0 <= it < seeds
+
+test "the service agrees with the model through a drawn history" (seed: Seed)
+    with scenarios, keys.Keys, KeyChecks = helpers.server_keys() {
+  set_time_limit(5m)
+  helpers.with_server(() => {
+    helpers.add_parts()
+    ann = helpers.add_adviser("ann")
+    for car in three_cars() {
+      details = json.object().put("description", "A car").put("first_owner", car.first_owner)
+      expect ann.put("/vehicles/{car.vin}", details.finish()).status() == 204
+    }
+
+    final = run_history(seed, (all, car_at, step) => {
+      reply = send(ann, all.cars[car_at].vin, step)
+      var expected = status_when_done(step)
+      all.apply(
+        car_at,
+        step,
+        if reply.status() == 201 { reply.int_at("id") } else { 0 },
+      ) catch refused {
+        expected = refused.status
+      }
+
+      expect (step, reply.status()) == (step, expected)
+      car = all.cars[car_at]
+      if step is :close(id, _) and expected == 200 {
+        bill = car.orders.last()?.bill else panic("order {id} was closed")
+        expect reply.int_at("total_cents") == bill.total_cents
+        expect reply.int_at("customer_cents") == bill.customer.cents
+      }
+
+      compare(ann, all.plans, car, car.orders.last_items(1))
+    })
+
+    // Every bill is still what it was on closing, whatever has been changed since.
+    scenarios.kill()
+    scenarios.start([])
+    for car in final.cars { compare(ann, final.plans, car, car.orders) }
+  })
+}
+
+// Names what's notable about the car's open order, if it has one.
+fn cases_in(plans: [Plan], car: Car) -> List<Text> {
+  order = car.orders.first_where(each => each.bill is none) else return []
+  estimate = car.estimate(plans, order)
+  var cases = estimate.plans.map(share => "{share.plan.kind} pays")
+  for line in estimate.lines {
+    cases += line.passed_over.map(passed => passed.reason)
+    payer = car.covers.first_where(cover => some(cover.id) == line.payer?.coverage_id) else continue
+    (limits, reported) = (payer.listed(plans), line.first_reported)
+    for (name, is_so) in [
+      ("reported on the last day", limits.last_day == some(reported.day)),
+      ("reported at the last mile", limits.last_mile == some(reported.miles)),
+      ("arrived after the last day", limits.last_day is some(last) and order.arrived.day > last),
+      ("arrived past the last mile", limits.last_mile is some(last) and order.arrived.miles > last),
+      ("started on the day of a sale", car.sales.any(sale => sale.day == limits.starts_on)),
+      (
+        "sold since the report",
+        car.sales.any(sale => reported.day < sale.day <= order.arrived.day),
+      ),
+      ("guaranteed by an earlier order", payer.order_id is not none),
+      (
+        "shares a deductible with another coverage",
+        line.customer_cents > 0 and estimate.lines.any(other => {
+          other.payer?.plan_id == some(payer.plan_id) and other.payer != line.payer
+        }),
+      ),
+    ] {
+      if is_so { cases.push(name) }
+    }
+  }
+
+  cases
+}
+
+// Otherwise a change to the drawing could leave the test above comparing empty orders.
+test "the drawn histories reach each of the hard cases" {
+  var counts = Map<Text, Int>(), id = 0
+  for seed in 0..seeds {
+    var reached = Set<Text>()
+    _ = run_history(seed, (all, car_at, step) => {
+      id += 1
+      covers = all.cars[car_at].covers.size
+      all.apply(car_at, step, id) catch _ { return }
+      if step is :reopen(_) and all.cars[car_at].covers.size < covers {
+        reached.add("a guarantee is withdrawn")
+      }
+
+      reached.extend(cases_in(all.plans, all.cars[car_at]))
+    })
+
+    for case in reached { counts.increment(case) }
+  }
+
+  // There are 4 kinds, 6 reasons, the 8 cases above and the withdrawal.
+  expect counts.size == 19
+  expect counts.filter((_, histories) => histories < 4).is_empty()
+}
