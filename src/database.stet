@@ -165,5 +165,7 @@ pub Migrations is db.Schema {
       "repair_order",
       "old.bill is null or new.bill is null",
     ),
+    // Rules are checked at the commit, so the lines' rule doesn't see an order that went with them.
+    db_rules.on_delete("order_removed_while_open", "repair_order", "old.bill is null"),
   ]
 }
