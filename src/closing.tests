@@ -1,7 +1,7 @@
 import keys
 import tasks
 import server/db
-import server/scenarios
+import server/scenarios { TestClient }
 import server/test_db
 import ./helpers {
   SamplePlan, add_plan, admin, arrive, car, close_order, cover, enter_line, new_order, report, sell,
@@ -134,5 +134,52 @@ test "a reopened order takes a forgotten line without a second deductible" {
 
     _ = new_order(ann, "2025-04-01", 11_000)
     expect admin().post("{order}/reopen", "").text_at("code") == "not_latest"
+  })
+}
+
+// Returns an open order for a pump, which a plan covers and which closing will guarantee.
+fn order_to_guarantee(ann: TestClient) -> Text {
+  _ = cover(add_plan(SamplePlan { kind: :extended, deductible_cents: 100_00 }), "2024-01-15")
+  _ = add_plan(SamplePlan { kind: :repair_guarantee })
+  order = new_order(ann, "2025-03-01", 10_000)
+  _ = enter_line(ann, order, "pump", 500_00)
+  order
+}
+
+fn count_guarantees(ann: TestClient) -> Int { ann.get("{car}/coverages").int_at("items.size") - 1 }
+
+test "whatever fails, an order has a guarantee exactly when it has a bill" {
+  with_server(() => {
+    ann = set_up()
+    order = order_to_guarantee(ann)
+    is_reopening = each(false, true)
+    if is_reopening { _ = close_order(ann, order, "2025-03-01") }
+    reply = simulate(() => if is_reopening {
+      admin().post("{order}/reopen", "")
+    } else {
+      close_order(ann, order, "2025-03-01")
+    })
+
+    estimate = ann.get("{order}/estimate")
+    is_closed = estimate.json_at("closed_on") != "null"
+    if reply.end is :status(200 | 204) { expect is_closed != is_reopening }
+    expect count_guarantees(ann) == if is_closed { 1 } else { 0 }
+    expect estimate.int_at("customer.cents") == 100_00  // Its own guarantee never pays for it.
+  })
+}
+
+test "a reopening that races the next visit leaves one open order" {
+  with_server(() => {
+    ann = set_up()
+    order = order_to_guarantee(ann)
+    _ = close_order(ann, order, "2025-03-01")
+    replies = simulate(only: [], () => tasks.map_index(2, i => {
+      if i == 0 { admin().post("{order}/reopen", "") } else { arrive(ann, "2025-04-01", 11_000) }
+    }))
+
+    is_reopened = replies[0].status() == 204
+    expect replies.map(reply => reply.status()) == if is_reopened { [204, 409] } else { [409, 201] }
+    expect ann.get("{car}/repair-orders").int_at("items.size") == if is_reopened { 1 } else { 2 }
+    expect count_guarantees(ann) == if is_reopened { 0 } else { 1 }
   })
 }

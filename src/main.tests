@@ -23,6 +23,8 @@ fn set_up_adviser(name: Str) -> Customer {
   )
   _ = adviser.post("{car}/ownership-changes", `{"day":"2024-06-01","owner":"Bo"}`)
   _ = adviser.post("{car}/readings", reading("2024-06-01", 1).finish())
+  mistyped = adviser.post("{car}/readings", reading("2024-06-02", 900).finish()).int_at("id")
+  _ = adviser.delete("{car}/readings/{mistyped}")
   fault_id = helpers.report(adviser, "2025-01-01", 2, car).int_at("id")
 
   for day in ["2025-03-01", "2025-04-01"] {
