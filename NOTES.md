@@ -24,6 +24,7 @@
 - Reports can be backdated, as far as the odometer allows. Each shows who entered it, and when.
 - Closing an order guarantees its parts under every `repair_guarantee` plan that lists them, whoever paid. The guarantee runs from the day of closing and the mileage on arrival. To stop offering one, empty its plan's `parts`. Reopening the order withdraws it.
 - A change to a plan's deductible or parts applies to every car that has the plan, in every open order. But a guarantee keeps the parts that it was given with.
+- A guarantee that an administrator enters by hand covers the parts that it names, even if its plan doesn't list them.
 - A plan needs a limit in months or miles. If the last month is too short, the limit is that month's last day.
 - A deductible is taken from the plan's lines in the order that they were entered. Two coverages under one plan share it.
 - Where several reasons rule a plan out, the estimate gives the first in README.md's list.

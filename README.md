@@ -66,13 +66,22 @@ Send a token as `Authorization: Bearer …`. Those marked * are for administrato
 - A write that's sent again with the same `Idempotency-Key` header is done once. A refusal is `{"error": …}`, with a `code` or a `field` where one applies.
 
 ## What's proved
-For any coverages and lines that the estimate is given (src/coverage.stet, choice.stet, bill.stet and estimates.stet):
+Of the estimate's record, as it's about to be sent or saved as a bill, for any coverages and lines that were loaded (`estimate`, in src/estimates.stet):
 - A plan pays for a line only if it lists the part, had started when the car arrived, and hadn't ended by date, mileage or sale when the fault was first reported.
-- If any plan meets those terms, one of them pays, and none that meets them comes earlier in the order of payers. Reporting a fault sooner, or repairing it later, never makes a coverage stop applying.
-- For a plan's lines the customer pays its deductible once, or the cost of those lines if that's less.
-- Each line is paid for exactly, no share is negative, and the shares add up to the total.
-- Every other coverage is listed for each line, with a `reason` that's true of it.
+- If any coverage meets those terms, the line names the one that comes first: a guarantee, then basic, powertrain and extended, then the lower deductible, then the older record.
+- Every other coverage is listed once for the line, with a `reason` and a sentence that are true of it. That includes the dates and miles that it quotes, and whether it was outranked by kind, by deductible or by the older record.
+- For all the lines that name a plan's id, the customer pays its deductible once, or the cost of those lines if that's less.
+- Each line is paid for exactly, and no part of it is negative. Each plan that's named has one share, and no other has any. Each share, including the customer's, is the sum of its lines, and the shares add up to the total.
+
+Of the steps before it (src/contracts.stet and coverage.stet):
+- All of a plan's coverages get the same deductible, and each keeps the parts and limits of the row that was loaded.
+- Of the sales that were loaded, the first after a coverage's start ends it, unless its plan is transferable.
+- Reporting a fault sooner, or repairing it later, never makes a coverage stop applying.
+
+The proofs stop at the SQL on one side and the JSON on the other. They're about an estimate that's returned, so it's only tested that working one out doesn't fail.
 
 ## What's only tested, or checked as it runs
-- **Tested:** loading those coverages and lines from the database, which includes finding a line's first report and giving one plan's coverages the same terms; issuing guarantees; copying the worked-out lines and shares into the reply, beyond their totals; the ranks of the four kinds; the explanations' wording and the JSON; roles, retries and requests that race; and the largest order (test/largest.py).
-- **Checked by the database on every write:** the odometer never runs backward, a car has one open order and one for each day of arrival, and a closed order's lines and bill don't change unless it's reopened.
+- **Tested against a separate model:** what's stored and loaded, which includes a line's first report, a coverage's parts and limits, sales, the customer's name, and the guarantees that closing gives and reopening withdraws; which reason is given where several are true; which lines a deductible is taken from; the JSON; and that a bill outlasts later changes. src/histories.tests takes 32 drawn histories of three cars through the routes, and compares them after each step with src/model.tests and books.tests. A plain `stet test` runs only a few of them, and `--thorough` runs them all.
+- **Tested by examples and simulations:** the sentence that says who pays a line; roles, retries and requests that race; closing and reopening through crashes; and the largest order (test/largest.py).
+- **Checked on every estimate:** its coverages were loaded in the order of their ids, with none repeated. The proofs of "the older record" rely on that.
+- **Checked by the database on every write:** the odometer never runs backward, a car has one open order and one for each day of arrival, and a closed order, its lines and its bill are neither changed nor removed unless it's reopened.
