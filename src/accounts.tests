@@ -1,6 +1,7 @@
 import keys
+import tasks
 import server/scenarios { anonymous }
-import ./helpers { add_adviser, admin, with_server }
+import ./helpers { hire, add_adviser, admin, new_token, with_server }
 
 with scenarios
 with Keys, keys.KeyChecks = helpers.server_keys()
@@ -13,5 +14,29 @@ test "only administrators hand out tokens, and a new token ends the last one" {
     expect ann.post("/accounts/2/token", "").status() == 403
     expect admin().post("/accounts/2/token", "").status() == 201
     expect ann.get("/parts").status() == 401
+  })
+}
+
+// Starts a request with the account's token, and replaces that token before the body has all come.
+// The body takes under 3 s, since after that the server library signs the caller in again itself.
+fn status_if_dismissed_during(id: Int, method: Str, path: Str) -> Int {
+  eve = new_token("eve", id).with_slow_body(2s)
+  statuses = tasks.map_index(2, i => {
+    if i == 0 {
+      return eve.call(method, path, `{"name":"Sent slowly"}`).status()
+    }
+
+    scenarios.wait(1s)
+    admin().post("/accounts/{id}/token", "").status()
+  })
+
+  expect statuses[1] == 201
+  statuses[0]
+}
+
+test "a dismissed administrator can't get a new token from a request that she began earlier" {
+  with_server(() => {
+    id = hire("eve", "administrator")
+    expect status_if_dismissed_during(id, "POST", "/accounts/{id}/token") == 401
   })
 }

@@ -22,11 +22,16 @@ fn with_token(name: Str, token: Str) -> TestClient {
 
 pub fn admin() -> TestClient { with_token("admin", admin_token) }
 
-pub fn add_adviser(name: Str) -> TestClient {
-  body = json.object().put("name", name).put("role", "adviser").finish()
-  id = admin().post("/accounts", body).int_at("id")
+pub fn hire(name: Str, role: Str) -> Int {
+  admin().post("/accounts", json.object().put("name", name).put("role", role).finish()).int_at("id")
+}
+
+// Replaces the account's token, and returns a client who has the new one.
+pub fn new_token(name: Str, id: Int) -> TestClient {
   with_token(name, admin().post("/accounts/{id}/token", "").text_at("token"))
 }
+
+pub fn add_adviser(name: Str) -> TestClient { new_token(name, hire(name, "adviser")) }
 
 pub fn with_server(scene: fn()) { test_db.run(main.main, database.Migrations.steps, scene) }
 
