@@ -40,3 +40,16 @@ test "a dismissed administrator can't get a new token from a request that she be
     expect status_if_dismissed_during(id, "POST", "/accounts/{id}/token") == 401
   })
 }
+
+// This covers routes that are added later. The caller is checked before the path and the body are.
+test "no route writes for a token that has ended, whenever its request began" {
+  with_server(() => {
+    id = hire("eve", "administrator")
+    writes = scenarios.served_routes().filter(((method, _)) => method != "GET")
+    let_in = writes.filter(((method, pattern)) => {
+      status_if_dismissed_during(id, method, scenarios.fill_in_path(pattern, ["1"])[0]) != 401
+    })
+
+    expect not writes.is_empty() and let_in == []
+  })
+}
