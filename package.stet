@@ -8,3 +8,6 @@ limits src/main.stet
   // One file says which rows a statement can reach. Plain SQL can reach any.
   only src/access may use server/tables
   nobody may use db.unchecked
+
+  // A handler takes one of access's callers, which check the token again in its transaction.
+  only src/access may use http.SignedIn.admit, http.Staff.admit, http.MaybeStaff.admit

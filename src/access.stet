@@ -1,16 +1,19 @@
 // Who is calling, and which rows they may reach. A statement takes each table from one of these
 // functions. Everyone at the dealership may read everything but the accounts, and what only
-// administrators may change is handed out only for a Staff.
+// administrators may change is handed out only for an Admin.
 
+import error
 import json { Json }
 import keys
 import sql { Row }
 import server/auth
+import server/db { Tx }
 import server/http { SignedIn, Staff }
 import server/tables
+import server/verbs
 
 // ## Callers
-// A handler's first parameter is a SignedIn for any employee, or a Staff for an administrator.
+// A handler's first parameter is an Employee for any account, or an Admin for an administrator.
 
 // In order of rank, since the library knows a role by its number.
 pub type Role = adviser | administrator
@@ -18,28 +21,66 @@ pub Role is Json
 pub Role is Row
 
 // The first migration adds this account, which is an administrator.
-const admin_id: Str = "1"
+const admin_id = 1
+
+// What a caller signed in with. There's no hash for the admin's token.
+pub type Credential { account_id: Int, token_hash: [u8; 32]? }
 
 data TokenOwner is Row { id: Int, role: Role }
 
 // The admin's token is a setting. Every other is stored, as its hash.
-pub fn sign_in(request: http.SignInRequest, admin_token: keys.Key) -> auth.SignIn<Text> {
+pub fn sign_in(request: http.SignInRequest, admin_token: keys.Key) -> auth.SignIn<Credential> {
   proof = auth.verify_key("ADMIN_TOKEN", request.bearer(), admin_token) catch e {
     return auth.key_unavailable(e)
   }
 
   if proof is not none {
-    return auth.by_proof_lookup(proof, _ => :found(copy admin_id, Int(Role.administrator)))
+    return auth.by_proof_lookup_with_id(
+      proof,
+      _ => :found(Credential { account_id: admin_id, token_hash: none }, Int(Role.administrator)),
+      found => "{found.account_id}",
+    )
   }
 
-  auth.by_hash(request.bearer(), hash => {
-    owner = Accounts.whole().find_by_token<TokenOwner>("token_hash", hash) else return :unknown
-    :found("{owner.id}", Int(owner.role))
-  })
+  auth.by_hash_with_id(
+    request.bearer(),
+    hash => {
+      owner = Accounts.whole().find_by_token<TokenOwner>("token_hash", hash) else return :unknown
+      :found(Credential { account_id: owner.id, token_hash: hash }, Int(owner.role))
+    },
+    found => "{found.account_id}",
+  )
 }
 
-pub fn account_id(caller: SignedIn<Text>) -> Int {
-  caller.id.to_int() else panic("sign_in only gives out accounts' ids")
+// A token can be replaced while its request's body is still coming. So it's checked again in the
+// handler's own transaction.
+fn check_token(edit tx: Tx, me: auth.Owner, credential: Credential) {
+  hash = credential.token_hash else return
+  if tx.one<Int>("select id from {Accounts.readable(me)} where token_hash = {hash}") is none {
+    fail error.new(401, code: "token_ended")
+  }
+}
+
+pub check Employee { pub readonly account_id: Int }
+
+pub Employee is verbs.Caller<Credential> {
+  checks = ["current token"]
+
+  fn admit(take by: SignedIn<Credential>, _given: (), edit tx: Tx) -> Employee {
+    check_token(edit tx, by.owner(), by.id)
+    Employee { account_id: by.id.account_id }
+  }
+}
+
+pub check Admin { staff: Staff<Credential> }
+
+pub Admin is verbs.Caller<Credential> {
+  checks = ["current token"]
+
+  fn admit(take by: Staff<Credential>, _given: (), edit tx: Tx) -> Admin {
+    check_token(edit tx, http.caller_of_staff(by).owner(), by.id)
+    Admin { staff: by }
+  }
 }
 
 // ## Tables
@@ -51,21 +92,21 @@ Accounts is tables.OfMember {
   member_column = "id"
 }
 
-pub fn accounts_for_admin(admin: Staff<Text>) -> sql.Writable<Accounts, sql.Everyone> {
-  Accounts.whole().for_staff(admin)
+pub fn accounts_for_admin(admin: Admin) -> sql.Writable<Accounts, sql.Everyone> {
+  Accounts.whole().for_staff(admin.staff)
 }
 
 pub type Parts {}
 Parts is tables.Shared { name = "part" }
 
 pub fn parts() -> sql.Rows<Parts> { Parts.rows().read_only() }
-pub fn parts_for_admin(_: Staff<Text>) -> sql.Writable<Parts, sql.Everyone> { Parts.rows() }
+pub fn parts_for_admin(_: Admin) -> sql.Writable<Parts, sql.Everyone> { Parts.rows() }
 
 pub type Plans {}
 Plans is tables.Shared { name = "plan" }
 
 pub fn plans() -> sql.Rows<Plans> { Plans.rows().read_only() }
-pub fn plans_for_admin(_: Staff<Text>) -> sql.Writable<Plans, sql.Everyone> { Plans.rows() }
+pub fn plans_for_admin(_: Admin) -> sql.Writable<Plans, sql.Everyone> { Plans.rows() }
 
 pub type Vehicles {}
 Vehicles is tables.Shared { name = "vehicle" }
@@ -87,9 +128,7 @@ Coverages is tables.Shared { name = "coverage" }
 
 pub fn coverages() -> sql.Rows<Coverages> { Coverages.rows().read_only() }
 
-pub fn coverages_for_admin(_: Staff<Text>) -> sql.Writable<Coverages, sql.Everyone> {
-  Coverages.rows()
-}
+pub fn coverages_for_admin(_: Admin) -> sql.Writable<Coverages, sql.Everyone> { Coverages.rows() }
 
 // An adviser's only way to give coverage is to close an order.
 pub fn guarantees_of(order_id: Int) -> sql.Writable<Coverages, sql.Everyone> {

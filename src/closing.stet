@@ -2,15 +2,15 @@
 import error
 import json { Json }
 import server/db { Tx }
-import server/http { SignedIn, Staff }
+import server/http
 import server/verbs { Verbs }
-import ./access
+import ./access { Admin, Credential, Employee }
 import ./contracts
 import ./estimates
 import ./fields { Day }
 import ./orders { Order }
 
-pub fn add_routes(edit router: http.Router<Text>) {
+pub fn add_routes(edit router: http.Router<Credential>) {
   router.with(estimates.options, group => group.change("POST /repair-orders/:id/close", close))
   router.change("POST /repair-orders/:id/reopen", reopen)
 }
@@ -18,7 +18,7 @@ pub fn add_routes(edit router: http.Router<Text>) {
 data Closing is Json { day: Day }
 data Closed is Json { total_cents: Int, customer_cents: Int }
 
-fn close(_: SignedIn<Text>, edit tx: Tx, id: Int, closing: Closing) -> Closed {
+fn close(_: Employee, edit tx: Tx, id: Int, closing: Closing) -> Closed {
   order = orders.find_open(edit tx, id)
   fields.check_not_future(edit tx, closing.day)
   if closing.day < order.arrived.day {
@@ -39,7 +39,7 @@ fn close(_: SignedIn<Text>, edit tx: Tx, id: Int, closing: Closing) -> Closed {
 
 // Undoes a closing. Only the car's latest order can be reopened, since a later one may rely on its
 // guarantees.
-fn reopen(_: Staff<Text>, edit tx: Tx, id: Int) {
+fn reopen(_: Admin, edit tx: Tx, id: Int) {
   order = orders.find(edit tx, id)
   if order.closed_on is none {
     fail error.conflict("That order is open.", code: "order_open")

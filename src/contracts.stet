@@ -4,10 +4,10 @@ import json { Json }
 import sql { Row }
 import time { Date }
 import server/db { Page, Tx }
-import server/http { Created, SignedIn, Staff }
+import server/http { Created }
 import server/row
 import server/verbs { Verbs }
-import ./access
+import ./access { Admin, Credential, Employee }
 import ./coverage { Cents, Coverage, Kind, Plan }
 import ./fields { Added, Day, Miles, Paging }
 import ./orders { Order }
@@ -15,7 +15,7 @@ import ./parts { PartCodes }
 import ./plans { PlanRow }
 import ./vehicles { Vin }
 
-pub fn add_routes(edit router: http.Router<Text>) {
+pub fn add_routes(edit router: http.Router<Credential>) {
   router.query("GET /vehicles/:vin/coverages", list_coverages)
   router.change("POST /vehicles/:vin/coverages", add_coverage)
   router.change("DELETE /vehicles/:vin/coverages/:id", remove_coverage)
@@ -44,7 +44,7 @@ fn limits_of(plan: PlanRow, starts_on: Day, start_miles: Miles) -> Limits {
   }
 }
 
-fn add_coverage(admin: Staff<Text>, edit tx: Tx, vin: Vin, new: NewCoverage) -> Created<Added> {
+fn add_coverage(admin: Admin, edit tx: Tx, vin: Vin, new: NewCoverage) -> Created<Added> {
   vehicles.check_known(edit tx, vin)
   plan = error.check_field("plan_id", tx.find<PlanRow>(access.plans(), new.plan_id), "isn't a plan")
   if (plan.kind is :repair_guarantee) == new.parts.is_empty() {
@@ -91,7 +91,7 @@ pub fn guarantee(edit tx: Tx, order: Order, closed_on: Day) {
   }
 }
 
-fn remove_coverage(admin: Staff<Text>, edit tx: Tx, vin: Vin, id: Int) {
+fn remove_coverage(admin: Admin, edit tx: Tx, vin: Vin, id: Int) {
   tx.must_change("delete from {access.coverages_for_admin(admin)} where vin = {vin} and id = {id}")
 }
 
@@ -123,7 +123,7 @@ fn contracts_of(vin: Vin) -> sql.Rows<Contract> {
     """
 }
 
-fn list_coverages(_: SignedIn<Text>, edit tx: Tx, vin: Vin, paging: Paging) -> Page<Contract> {
+fn list_coverages(_: Employee, edit tx: Tx, vin: Vin, paging: Paging) -> Page<Contract> {
   vehicles.check_known(edit tx, vin)
   tx.page<Contract>(contracts_of(vin), "id", paging.page())
 }

@@ -3,9 +3,9 @@ import error
 import json { Json }
 import time { Date }
 import server/db { Tx }
-import server/http { SignedIn }
+import server/http
 import server/verbs { Verbs }
-import ./access
+import ./access { Credential, Employee }
 import ./bill { Charge, Item }
 import ./choice { Verdict }
 import ./contracts
@@ -17,7 +17,7 @@ import ./vehicles
 // The largest order has 200 lines, and explains a hundred coverages or more for each.
 pub const options = http.Options { cpu: 5s }
 
-pub fn add_routes(edit router: http.Router<Text>) {
+pub fn add_routes(edit router: http.Router<Credential>) {
   router.with(options, group => group.query("GET /repair-orders/:id/estimate", show_estimate))
 }
 
@@ -260,7 +260,7 @@ pub fn work_out(edit tx: Tx, order: Order) -> Estimate {
 }
 
 // A closed order's estimate is the one that was saved as its bill.
-fn show_estimate(_: SignedIn<Text>, edit tx: Tx, id: Int) -> http.Response {
+fn show_estimate(_: Employee, edit tx: Tx, id: Int) -> http.Response {
   saved = error.found(tx.one<Text?>("select bill from {access.orders()} where id = {id}"))
   http.json(200, saved else json.encode(work_out(edit tx, orders.find(edit tx, id))))
 }

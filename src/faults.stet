@@ -4,15 +4,15 @@ import json { Json }
 import sql { Row }
 import time { Date }
 import server/db { Page, Tx }
-import server/http { Created, SignedIn }
+import server/http { Created }
 import server/row
 import server/verbs { Verbs }
-import ./access
+import ./access { Credential, Employee }
 import ./fields { Added, Day, Description, Miles, Paging }
 import ./odometer { NewReading }
 import ./vehicles { Vin }
 
-pub fn add_routes(edit router: http.Router<Text>) {
+pub fn add_routes(edit router: http.Router<Credential>) {
   router.query("GET /vehicles/:vin/faults", list_faults)
   router.change("POST /vehicles/:vin/faults", report_fault)
   router.change("DELETE /vehicles/:vin/faults/:id", remove_fault)
@@ -40,23 +40,23 @@ pub fn faults_of(vin: Str) -> sql.Rows<Fault> {
     """
 }
 
-fn list_faults(_: SignedIn<Text>, edit tx: Tx, vin: Vin, paging: Paging) -> Page<Fault> {
+fn list_faults(_: Employee, edit tx: Tx, vin: Vin, paging: Paging) -> Page<Fault> {
   vehicles.check_known(edit tx, vin)
   tx.page<Fault>(faults_of(vin), "id", paging.page())
 }
 
 data NewFault is Json { description: Description, day: Day, miles: Miles }
 
-fn report_fault(caller: SignedIn<Text>, edit tx: Tx, vin: Vin, new: NewFault) -> Created<Added> {
+fn report_fault(caller: Employee, edit tx: Tx, vin: Vin, new: NewFault) -> Created<Added> {
   reading = odometer.record(edit tx, vin, NewReading { day: new.day, miles: new.miles })
   Created(row.required(tx.execute_one<Added>("""
     insert into {access.faults()} (vin, reading_id, description, entered_by)
-    values ({vin}, {reading.id}, {new.description}, {access.account_id(caller)})
+    values ({vin}, {reading.id}, {new.description}, {caller.account_id})
     returning id
     """)))
 }
 
-fn remove_fault(_: SignedIn<Text>, edit tx: Tx, vin: Vin, id: Int) {
+fn remove_fault(_: Employee, edit tx: Tx, vin: Vin, id: Int) {
   reading_id = error.found(
     tx.execute_one<Int>(
       "delete from {access.faults()} where vin = {vin} and id = {id} returning reading_id"

@@ -8,7 +8,7 @@ import system
 import server/config
 import server/db { Db, Tx }
 import server/http
-import ./access { Role }
+import ./access { Credential, Role }
 import ./accounts
 import ./closing
 import ./contracts
@@ -21,7 +21,7 @@ import ./parts
 import ./plans
 import ./vehicles
 
-fn add_routes(edit router: http.Router<Text>) {
+fn add_routes(edit router: http.Router<Credential>) {
   accounts.add_routes(edit router)
   parts.add_routes(edit router)
   plans.add_routes(edit router)

@@ -3,14 +3,14 @@ import json { Json }
 import sql { Row }
 import time { Date }
 import server/db { Page, Tx }
-import server/http { Created, SignedIn }
+import server/http { Created }
 import server/row
 import server/verbs { Verbs }
-import ./access
+import ./access { Credential, Employee }
 import ./fields { Added, Day, Miles, Paging }
 import ./vehicles { Vin }
 
-pub fn add_routes(edit router: http.Router<Text>) {
+pub fn add_routes(edit router: http.Router<Credential>) {
   router.query("GET /vehicles/:vin/readings", list_readings)
   router.change("POST /vehicles/:vin/readings", add_reading)
   router.change("DELETE /vehicles/:vin/readings/:id", remove_reading)
@@ -34,14 +34,14 @@ pub fn remove(edit tx: Tx, vin: Str, id: Int) {
 
 data Listed is Json, Row { id: Int, day: Date, miles: Int }
 
-fn list_readings(_: SignedIn<Text>, edit tx: Tx, vin: Vin, paging: Paging) -> Page<Listed> {
+fn list_readings(_: Employee, edit tx: Tx, vin: Vin, paging: Paging) -> Page<Listed> {
   vehicles.check_known(edit tx, vin)
   tx.page<Listed>(access.readings().where("vin = {vin}"), "day, miles, id", paging.page())
 }
 
-fn add_reading(_: SignedIn<Text>, edit tx: Tx, vin: Vin, new: NewReading) -> Created<Added> {
+fn add_reading(_: Employee, edit tx: Tx, vin: Vin, new: NewReading) -> Created<Added> {
   Created(record(edit tx, vin, new))
 }
 
 // A mistyped reading has to be removable, or it could block every later one.
-fn remove_reading(_: SignedIn<Text>, edit tx: Tx, vin: Vin, id: Int) { remove(edit tx, vin, id) }
+fn remove_reading(_: Employee, edit tx: Tx, vin: Vin, id: Int) { remove(edit tx, vin, id) }

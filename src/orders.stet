@@ -5,10 +5,10 @@ import json { Json }
 import sql { Row }
 import time { Date }
 import server/db { Page, Tx }
-import server/http { Created, SignedIn }
+import server/http { Created }
 import server/row
 import server/verbs { Verbs }
-import ./access
+import ./access { Credential, Employee }
 import ./coverage { Cents, Reading }
 import ./faults { Fault }
 import ./fields { Added, Description, Paging, PartCode }
@@ -16,7 +16,7 @@ import ./odometer { NewReading }
 import ./vehicles { Vin }
 import ./parts
 
-pub fn add_routes(edit router: http.Router<Text>) {
+pub fn add_routes(edit router: http.Router<Credential>) {
   router.query("GET /vehicles/:vin/repair-orders", list_orders)
   router.change("POST /vehicles/:vin/repair-orders", open_order)
   router.query("GET /repair-orders/:id", show_order)
@@ -51,7 +51,7 @@ pub fn find_open(edit tx: Tx, id: Int) -> Order {
   order
 }
 
-fn list_orders(_: SignedIn<Text>, edit tx: Tx, vin: Vin, paging: Paging) -> Page<Order> {
+fn list_orders(_: Employee, edit tx: Tx, vin: Vin, paging: Paging) -> Page<Order> {
   vehicles.check_known(edit tx, vin)
   tx.page<Order>(all_orders().where("vin = {vin}"), "id", paging.page())
 }
@@ -74,7 +74,7 @@ fn check_new_visit(last: Order, day: Date) {
   }
 }
 
-fn open_order(_: SignedIn<Text>, edit tx: Tx, vin: Vin, arrived: NewReading) -> Created<Added> {
+fn open_order(_: Employee, edit tx: Tx, vin: Vin, arrived: NewReading) -> Created<Added> {
   if latest_order(edit tx, vin) is some(last) { check_new_visit(last, arrived.day) }
 
   reading = odometer.record(edit tx, vin, arrived)
@@ -90,7 +90,7 @@ fn open_order(_: SignedIn<Text>, edit tx: Tx, vin: Vin, arrived: NewReading) -> 
 data OrderView { order: format.Flat<Order>, lines: List<Line>, other_faults: List<Fault> }
 OrderView is Json { writes_null = true }
 
-fn show_order(_: SignedIn<Text>, edit tx: Tx, id: Int) -> OrderView {
+fn show_order(_: Employee, edit tx: Tx, id: Int) -> OrderView {
   order = find(edit tx, id)
   other_faults = tx.all<Fault>("""
     select * from {faults.faults_of(order.vin)}
@@ -102,7 +102,7 @@ fn show_order(_: SignedIn<Text>, edit tx: Tx, id: Int) -> OrderView {
   OrderView { order: format.Flat(order), lines: lines_of(edit tx, id), other_faults }
 }
 
-fn remove_order(_: SignedIn<Text>, edit tx: Tx, id: Int) {
+fn remove_order(_: Employee, edit tx: Tx, id: Int) {
   order = find_open(edit tx, id)
   tx.execute("delete from {access.lines()} where order_id = {id}")
   reading_id = row.required(
@@ -159,7 +159,7 @@ data NewLine is Json {
   fault_id: Int? = none,
 }
 
-fn add_line(_: SignedIn<Text>, edit tx: Tx, id: Int, new: NewLine) -> Created<Added> {
+fn add_line(_: Employee, edit tx: Tx, id: Int, new: NewLine) -> Created<Added> {
   order = find_open(edit tx, id)
   parts.check_known(edit tx, "part", [new.part])
   if new.fault_id is some(fault_id) { check_fault(edit tx, order, fault_id) }
@@ -176,7 +176,7 @@ fn add_line(_: SignedIn<Text>, edit tx: Tx, id: Int, new: NewLine) -> Created<Ad
     """)))
 }
 
-fn remove_line(_: SignedIn<Text>, edit tx: Tx, id: Int, line_id: Int) {
+fn remove_line(_: Employee, edit tx: Tx, id: Int, line_id: Int) {
   _ = find_open(edit tx, id)
   tx.must_change("delete from {access.lines()} where order_id = {id} and id = {line_id}")
 }

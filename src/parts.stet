@@ -4,12 +4,12 @@ import error
 import json { Json }
 import sql { Row }
 import server/db { Page, Tx }
-import server/http { SignedIn, Staff }
+import server/http
 import server/verbs { Verbs }
-import ./access
+import ./access { Admin, Credential, Employee }
 import ./fields { Name, Paging, PartCode }
 
-pub fn add_routes(edit router: http.Router<Text>) {
+pub fn add_routes(edit router: http.Router<Credential>) {
   router.read("GET /parts", list_parts)
   router.change("PUT /parts/:code", put_part)
 }
@@ -17,12 +17,12 @@ pub fn add_routes(edit router: http.Router<Text>) {
 data Part is Json, Row { code: PartCode, name: Name }
 data PartName is Json { name: Name }
 
-fn list_parts(_: SignedIn<Text>, paging: Paging) -> Page<Part> {
+fn list_parts(_: Employee, paging: Paging) -> Page<Part> {
   db.page<Part>(access.parts(), "code", paging.page())
 }
 
 // Adds a part, or renames it.
-fn put_part(admin: Staff<Text>, edit tx: Tx, code: PartCode, part: PartName) {
+fn put_part(admin: Admin, edit tx: Tx, code: PartCode, part: PartName) {
   tx.execute("""
     insert into {access.parts_for_admin(admin)} (code, name) values ({code}, {part.name})
     on conflict (code) do update set name = excluded.name

@@ -3,15 +3,15 @@ import error
 import json { Json }
 import sql { Row }
 import server/db { Page, Tx }
-import server/http { Created, SignedIn, Staff }
+import server/http { Created }
 import server/row
 import server/verbs { Verbs }
-import ./access
+import ./access { Admin, Credential, Employee }
 import ./coverage { Cents, Kind }
 import ./fields { Added, Miles, Name, Paging }
 import ./parts { PartCodes }
 
-pub fn add_routes(edit router: http.Router<Text>) {
+pub fn add_routes(edit router: http.Router<Credential>) {
   router.read("GET /plans", list_plans)
   router.query("GET /plans/:id", show_plan)
   router.change("POST /plans", add_plan)
@@ -37,11 +37,11 @@ pub data PlanRow {
 pub PlanRow is Row
 pub PlanRow is Json { writes_null = true }
 
-fn list_plans(_: SignedIn<Text>, paging: Paging) -> Page<PlanRow> {
+fn list_plans(_: Employee, paging: Paging) -> Page<PlanRow> {
   db.page<PlanRow>(access.plans(), "id", paging.page())
 }
 
-fn show_plan(_: SignedIn<Text>, edit tx: Tx, id: Int) -> PlanRow {
+fn show_plan(_: Employee, edit tx: Tx, id: Int) -> PlanRow {
   error.found(tx.find<PlanRow>(access.plans(), id))
 }
 
@@ -55,7 +55,7 @@ data NewPlan is Json {
   parts: PartCodes,
 }
 
-fn add_plan(admin: Staff<Text>, edit tx: Tx, new: NewPlan) -> Created<Added> {
+fn add_plan(admin: Admin, edit tx: Tx, new: NewPlan) -> Created<Added> {
   if new.months is none and new.miles is none {
     fail error.bad_request("A plan needs a limit in months, in miles or in both.", code: "no_limit")
   }
@@ -72,7 +72,7 @@ fn add_plan(admin: Staff<Text>, edit tx: Tx, new: NewPlan) -> Created<Added> {
 
 data Editable is Row { id: Int, terms: Terms }
 
-fn change_plan(admin: Staff<Text>, edit tx: Tx, id: Int, patch: http.Patch<Terms>) {
+fn change_plan(admin: Admin, edit tx: Tx, id: Int, patch: http.Patch<Terms>) {
   plans = access.plans_for_admin(admin)
   before = error.found(tx.find<Editable>(plans, id))
   terms = patch.applied_to(before.terms)

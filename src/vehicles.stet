@@ -4,12 +4,12 @@ import json { Json }
 import sql { Row }
 import time { Date }
 import server/db { Page, Tx }
-import server/http { Created, SignedIn }
+import server/http { Created }
 import server/verbs { Verbs }
-import ./access
+import ./access { Credential, Employee }
 import ./fields { Added, Day, Name, Paging }
 
-pub fn add_routes(edit router: http.Router<Text>) {
+pub fn add_routes(edit router: http.Router<Credential>) {
   router.query("GET /vehicles/:vin", show_vehicle)
   router.change("PUT /vehicles/:vin", put_vehicle)
   router.query("GET /vehicles/:vin/ownership-changes", list_sales)
@@ -43,13 +43,13 @@ pub fn sale_days(edit tx: Tx, vin: Vin) -> List<Date> {
 
 data Vehicle is Json { vin: Vin, description: Text, first_owner: Text, owner: Text }
 
-fn show_vehicle(_: SignedIn<Text>, edit tx: Tx, vin: Vin) -> Vehicle {
+fn show_vehicle(_: Employee, edit tx: Tx, vin: Vin) -> Vehicle {
   Details { description, first_owner } = find(edit tx, vin)
   Vehicle { vin, description, first_owner, owner: owner_on(edit tx, vin, fields.today(edit tx)) }
 }
 
 // Adds a car, or corrects its details.
-fn put_vehicle(_: SignedIn<Text>, edit tx: Tx, vin: Vin, details: Details) {
+fn put_vehicle(_: Employee, edit tx: Tx, vin: Vin, details: Details) {
   tx.execute("""
     insert into {access.vehicles()} (vin, description, first_owner)
     values ({vin}, {details.description}, {details.first_owner})
@@ -60,14 +60,14 @@ fn put_vehicle(_: SignedIn<Text>, edit tx: Tx, vin: Vin, details: Details) {
 
 data Sale is Json, Row { id: Int, day: Date, owner: Text }
 
-fn list_sales(_: SignedIn<Text>, edit tx: Tx, vin: Vin, paging: Paging) -> Page<Sale> {
+fn list_sales(_: Employee, edit tx: Tx, vin: Vin, paging: Paging) -> Page<Sale> {
   check_known(edit tx, vin)
   tx.page<Sale>(access.sales().where("vin = {vin}"), "day, id", paging.page())
 }
 
 data NewSale is Json { day: Day, owner: Name }
 
-fn add_sale(_: SignedIn<Text>, edit tx: Tx, vin: Vin, new: NewSale) -> Created<Added> {
+fn add_sale(_: Employee, edit tx: Tx, vin: Vin, new: NewSale) -> Created<Added> {
   check_known(edit tx, vin)
   fields.check_not_future(edit tx, new.day)
   Created(
@@ -79,6 +79,6 @@ fn add_sale(_: SignedIn<Text>, edit tx: Tx, vin: Vin, new: NewSale) -> Created<A
   )
 }
 
-fn remove_sale(_: SignedIn<Text>, edit tx: Tx, vin: Vin, id: Int) {
+fn remove_sale(_: Employee, edit tx: Tx, vin: Vin, id: Int) {
   tx.must_change("delete from {access.sales()} where vin = {vin} and id = {id}")
 }
