@@ -53,3 +53,10 @@ test "no route writes for a token that has ended, whenever its request began" {
     expect not writes.is_empty() and let_in == []
   })
 }
+
+test "the first account isn't given a token beside ADMIN_TOKEN" {
+  with_server(() => {
+    reply = admin().post("/accounts/1/token", "")
+    expect reply.status() == 409 and reply.text_at("code") == "token_is_setting"
+  })
+}
