@@ -1,6 +1,6 @@
 import keys
 import tasks
-import server/scenarios { anonymous }
+import server/scenarios { TestClient, anonymous }
 import ./helpers { hire, add_adviser, admin, new_token, with_server }
 
 with scenarios
@@ -58,5 +58,39 @@ test "the first account isn't given a token beside ADMIN_TOKEN" {
   with_server(() => {
     reply = admin().post("/accounts/1/token", "")
     expect reply.status() == 409 and reply.text_at("code") == "token_is_setting"
+  })
+}
+
+// A new token comes from the route, for an account's id, or from a restart with a new ADMIN_TOKEN.
+type Renewal = by_route(Int) | by_setting
+
+test "of all the tokens that an account has had, only the newest works" {
+  renewals =
+    List.filled_by(3, _ => each(Renewal.by_route(1), Renewal.by_route(2), Renewal.by_setting))
+  with_server(() => {
+    expect hire("eve", "administrator") == 2
+    var issued: List<(Int, TestClient)> = [(1, admin())], newest = Map.of_pairs([(1, 0)])
+    for renewal in renewals {
+      (id, token) = match renewal {
+        :by_route(account) => {
+          reply = issued[newest[1]].1.post("/accounts/{account}/token", "")
+          if account == 1 and reply.status() == 409 { continue }
+          (account, reply.text_at("token"))
+        }
+        :by_setting => {
+          setting = "the admin's token, number {issued.size}"
+          scenarios.kill()
+          Keys.put("ADMIN_TOKEN", setting.bytes)
+          scenarios.start([])
+          (1, setting)
+        }
+      }
+
+      newest[id] = issued.size
+      issued.push((id, helpers.with_token("holder", token)))
+      for at, (account, holder) in issued {
+        expect holder.get("/parts").status() == if newest[account] == at { 200 } else { 401 }
+      }
+    }
   })
 }
