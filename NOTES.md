@@ -16,7 +16,7 @@
 5. For every line, the estimate gives a true reason for each plan that was passed over.
 6. A car's odometer never runs backward.
 7. A closed order's bill doesn't change, unless an administrator reopens it.
-8. A token that has been replaced starts no change, even for a request that was already on its way.
+8. An account has at most one token that works. One that has been replaced starts no change, even for a request that was already on its way.
 
 ## Other rules
 - A line is judged by an earlier report only if its `fault_id` names it. Otherwise it's judged by the car's arrival. An order shows the unrepaired reports that none of its lines name, as `other_faults`.

@@ -44,7 +44,7 @@ Send a token as `Authorization: Bearer …`. Those marked * are for administrato
 | Route | Body, or what it does |
 |-|-|
 | `POST /accounts` * | `name`, `role` (`adviser` or `administrator`) |
-| `POST /accounts/:id/token` * | Returns a new token, and ends the last one |
+| `POST /accounts/:id/token` * | Returns a new token, and ends the last one. Account 1 is refused, since its token is `ADMIN_TOKEN` |
 | `PUT /parts/:code` * | `name`. A code has lower-case letters, digits, `-` and `_` |
 | `POST /plans` * | `name`, `kind`, `months`?, `miles`?, `is_transferable`, `deductible_cents`, `parts` |
 | `PATCH /plans/:id` * | `name`?, `deductible_cents`?, `parts`? |
@@ -84,4 +84,4 @@ The proofs stop at the SQL on one side and the JSON on the other. They're about 
 - **Tested against a separate model:** what's stored and loaded, which includes a line's first report, a coverage's parts and limits, sales, the customer's name, and the guarantees that closing gives and reopening withdraws; which reason is given where several are true; which lines a deductible is taken from; the JSON; and that a bill outlasts later changes. src/histories.tests takes 32 drawn histories of three cars through the routes, and compares them after each step with src/model.tests and books.tests. A plain `stet test` runs only a few of them, and `--thorough` runs them all.
 - **Tested by examples and simulations:** the sentence that says who pays a line; roles, retries and requests that race; that every route that writes refuses a token that ends during its request; closing and reopening through crashes; and the largest order (test/largest.py).
 - **Checked on every estimate:** its coverages were loaded in the order of their ids, with none repeated. The proofs of "the older record" rely on that.
-- **Checked by the database on every write:** the odometer never runs backward, a car has one open order and one for each day of arrival, and a closed order, its lines and its bill are neither changed nor removed unless it's reopened.
+- **Checked by the database on every write:** account 1 has no stored token, the odometer never runs backward, a car has one open order and one for each day of arrival, and a closed order, its lines and its bill are neither changed nor removed unless it's reopened.

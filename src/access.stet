@@ -21,7 +21,7 @@ pub Role is Json
 pub Role is Row
 
 // The first migration adds this account, which is an administrator.
-const admin_id = 1
+pub const admin_id = 1
 
 // What a caller signed in with. There's no hash for the admin's token.
 pub type Credential { account_id: Int, token_hash: [u8; 32]? }

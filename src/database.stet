@@ -167,5 +167,14 @@ pub Migrations is db.Schema {
     ),
     // Rules are checked at the commit, so the lines' rule doesn't see an order that went with them.
     db_rules.on_delete("order_removed_while_open", "repair_order", "old.bill is null"),
+    // The first account's token is ADMIN_TOKEN, and a stored one would outlast a change to that.
+    db.step(
+      "admin_token_is_setting",
+      """
+        update account set token_hash = null where id = 1;
+        alter table account
+          add constraint admin_token_is_setting check (id <> 1 or token_hash is null)
+        """,
+    ),
   ]
 }

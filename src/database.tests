@@ -5,6 +5,7 @@ import server/scenarios
 import server/test_db
 import ./access
 import ./helpers { close_order, enter_line, new_order, set_up, with_server }
+import ./main
 
 with scenarios
 with keys.Keys, KeyChecks = helpers.server_keys()
@@ -63,4 +64,20 @@ test "the database refuses a second order for a visit, and an odometer that runs
       ) fails _
     }
   })
+}
+
+test "an upgrade ends a token that was stored for the first account, and keeps the others" {
+  earlier = Migrations.steps[..21]  // those before admin_token_is_setting
+  test_db.run(
+    main.main,
+    earlier,
+    inserts: [
+      "update account set token_hash = sha256('the-first-accounts-token') where id = 1",
+      "insert into account (name, role, token_hash) values ('ann', 'adviser', sha256('anns-own-stored-token'))",
+    ],
+    () => {
+      expect helpers.with_token("admin", "the-first-accounts-token").get("/parts").status() == 401
+      expect helpers.with_token("ann", "anns-own-stored-token").get("/parts").status() == 200
+    },
+  )
 }
