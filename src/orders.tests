@@ -76,3 +76,17 @@ test "a retry doesn't add a line twice, even if a reply is lost" {
     expect ann.get(order).int_at("lines.size") == 1
   })
 }
+
+test "an order doesn't offer a report from a road test after the car arrived" {
+  with_server(() => {
+    ann = set_up()
+    order = new_order(ann, "2027-02-01", 40_000)
+    on_arrival = report(ann, "2027-02-01", 40_000).int_at("id")
+    on_road_test = report(ann, "2027-02-01", 40_005).int_at("id")
+    expect enter_line(ann, order, "pump", 1, on_road_test).status() == 409
+
+    shown = ann.get(order)
+    expect shown.int_at("other_faults.size") == 1
+      and shown.int_at("other_faults.0.id") == on_arrival
+  })
+}
