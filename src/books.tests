@@ -51,9 +51,8 @@ fn is_repaired(car: Car, fault_id: Int) -> Bool {
 pub fn other_faults(car: Car, order: Order) -> List<Int> {
   car.faults
     .filter(fault => {
-      fault.reported.day <= order.arrived.day
-        and not is_repaired(car, fault.id)
-        and not is_named([order], fault.id)
+      check_fault(car, order, fault.id) catch _ { return false }
+      not is_named([order], fault.id)
     })
     .map(fault => fault.id)
 }

@@ -254,6 +254,12 @@ fn cases_in(plans: [Plan], car: Car) -> List<Text> {
   order = car.orders.first_where(each => each.bill is none) else return []
   estimate = car.estimate(plans, order)
   var cases = estimate.plans.map(share => "{share.plan.kind} pays")
+  for fault in car.faults {
+    if fault.reported.day == order.arrived.day and fault.reported.miles > order.arrived.miles {
+      cases.push("reported later on the day of arrival")
+    }
+  }
+
   for line in estimate.lines {
     cases += line.passed_over.map(passed => passed.reason)
     payer = car.covers.first_where(cover => some(cover.id) == line.payer?.coverage_id) else continue
@@ -302,7 +308,7 @@ test "the drawn histories reach each of the hard cases" {
     for case in reached { counts.increment(case) }
   }
 
-  // There are 4 kinds, 6 reasons, the 8 cases above and the withdrawal.
-  expect counts.size == 19
+  // There are 4 kinds, 6 reasons, the 9 cases above and the withdrawal.
+  expect counts.size == 20
   expect counts.filter((_, histories) => histories < 4).is_empty()
 }
