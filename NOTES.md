@@ -19,7 +19,7 @@
 8. An account has at most one token that works. One that has been replaced starts no change, even for a request that was already on its way.
 
 ## Other rules
-- A line is judged by an earlier report only if its `fault_id` names it. Otherwise it's judged by the car's arrival. An order shows the unrepaired reports that none of its lines name, as `other_faults`.
+- A line is judged by an earlier report only if its `fault_id` names it. Otherwise it's judged by the car's arrival. An order shows the reports that a line could name and none does, as `other_faults`.
 - Removing a line or an order leaves no report behind, so enter a repair that the customer puts off as a fault.
 - A line can't name a fault that was reported after the car arrived, or one that a closed order has repaired. A fault that comes back is a new fault, and is for the repair's guarantee.
 - Reports can be backdated, as far as the odometer allows. Each shows who entered it, and when.

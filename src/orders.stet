@@ -85,20 +85,25 @@ fn open_order(_: Employee, edit tx: Tx, vin: Vin, arrived: NewReading) -> Create
     """)))
 }
 
-// `other_faults` reminds the adviser of reports that no line names, since a line is only judged by
-// an earlier report if it names it.
+fn Order.arrived_with(self, fault: Fault) -> Bool {
+  fault.day <= @arrived.day and fault.miles <= @arrived.miles
+}
+
+// `other_faults` reminds the adviser of reports that a line could name and none does, since a line
+// is only judged by an earlier report if it names it.
 data OrderView { order: format.Flat<Order>, lines: List<Line>, other_faults: List<Fault> }
 OrderView is Json { writes_null = true }
 
 fn show_order(_: Employee, edit tx: Tx, id: Int) -> OrderView {
   order = find(edit tx, id)
-  other_faults = tx.all<Fault>("""
+  unnamed = tx.all<Fault>("""
     select * from {faults.faults_of(order.vin)}
-    where not is_repaired and day <= {order.arrived.day} and id not in (
+    where not is_repaired and id not in (
       select line.fault_id from {access.lines()}
       where line.order_id = {id} and line.fault_id is not null)
     order by id
     """)
+  other_faults = unnamed.filter(fault => order.arrived_with(fault))
   OrderView { order: format.Flat(order), lines: lines_of(edit tx, id), other_faults }
 }
 
@@ -144,7 +149,7 @@ fn check_fault(edit tx: Tx, order: Order, fault_id: Int) {
     fail error.conflict("That fault was repaired on an earlier visit.", code: "already_repaired")
   }
 
-  if fault.day > order.arrived.day or fault.miles > order.arrived.miles {
+  if not order.arrived_with(fault) {
     fail error.conflict(
       "That fault was reported after the car arrived. Leave fault_id out for one found on this visit.",
       code: "reported_after_arrival",
