@@ -90,3 +90,17 @@ test "an order doesn't offer a report from a road test after the car arrived" {
       and shown.int_at("other_faults.0.id") == on_arrival
   })
 }
+
+test "following the advice on a fault from this visit leaves no report for a later visit to name" {
+  with_server(() => {
+    ann = set_up()
+    order = new_order(ann, "2021-01-01", 100)
+    fault_id = report(ann, "2021-01-02", 105).int_at("id")
+    advice = enter_line(ann, order, "pump", 500_00, fault_id).text_at("error")
+    expect advice.contains("remove its report and leave fault_id out")
+    expect ann.delete("{car}/faults/{fault_id}").status() == 204
+    expect enter_line(ann, order, "pump", 500_00).status() == 201
+    expect helpers.close_order(ann, order, "2021-01-03").status() == 200
+    expect ann.get(new_order(ann, "2026-12-01", 150_000)).int_at("other_faults.size") == 0
+  })
+}
