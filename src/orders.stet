@@ -151,7 +151,7 @@ fn check_fault(edit tx: Tx, order: Order, fault_id: Int) {
 
   if not order.arrived_with(fault) {
     fail error.conflict(
-      "That fault was reported after the car arrived. Leave fault_id out for one found on this visit.",
+      "That fault was reported after the car arrived. To repair it on this visit, remove its report and leave fault_id out.",
       code: "reported_after_arrival",
     )
   }
