@@ -43,7 +43,7 @@ pub data Car {
 }
 
 // ## What the service should say
-// These are read from its replies too. They leave out the sentences.
+// These are read from its replies too. They leave out the reasons' sentences, which are proved.
 
 pub data Listed is Json {
   id: Int,
@@ -66,6 +66,7 @@ pub data Priced {
   payer: Payer?,
   plan_cents: Int,
   customer_cents: Int,
+  explanation: Text,
   passed_over: List<Passed>,
 }
 
@@ -161,8 +162,21 @@ fn Car.judge(self, plans: [Plan], order: Order, line: Line) -> Priced {
     payer,
     plan_cents: 0,
     customer_cents: line.cents,
+    explanation: "No plan covers this line, so the customer pays.",
     passed_over,
   }
+}
+
+type Dollars = Decimal(2)
+
+fn in_dollars(cents: Int) -> Text { "$" + Dollars.units(cents).text().with_commas() }
+
+fn says_plan_pays(line: Priced, terms: Terms) -> Text {
+  Point { day, miles } = line.first_reported
+  covers = "{terms.name} covers this fault, first reported on {day} at {miles.with_commas()} miles."
+  if line.customer_cents == 0 { return covers }
+  (paid, whole) = (in_dollars(line.customer_cents), in_dollars(terms.deductible_cents))
+  "{covers} The customer pays {paid} of its {whole} deductible here."
 }
 
 // Returns a closed order's bill, or works out an open one's estimate.
@@ -179,6 +193,7 @@ pub fn Car.estimate(self, plans: [Plan], order: Order) -> Estimate {
       line.customer_cents -= line.plan_cents
       owed -= line.customer_cents
       cents += line.plan_cents
+      line.explanation = says_plan_pays(line, terms)
     }
 
     plan = SharePlan {
