@@ -67,7 +67,7 @@ Send a token as `Authorization: Bearer …`. Those marked * are for administrato
 
 ## What's proved
 Of the estimate's record, as it's about to be sent or saved as a bill, for any coverages and lines that were loaded (`estimate`, in src/estimates.stet):
-- A plan pays for a line only if it lists the part, had started when the car arrived, and hadn't ended by date, mileage or sale when the fault was first reported.
+- A plan pays for a line only if the car's coverage under it lists the part, had started when the car arrived, and hadn't ended by date, mileage or sale when the fault was first reported. That's by the report that the line names, or else the car's arrival, and nothing checks that the adviser named the right one.
 - If any coverage meets those terms, the line names the one that comes first: a guarantee, then basic, powertrain and extended, then the lower deductible, then the older record.
 - Every other coverage is listed once for the line, with a `reason` and a sentence that are true of it. That includes the dates and miles that it quotes, and whether it was outranked by kind, by deductible or by the older record.
 - For all the lines that name a plan's id, the customer pays its deductible once, or the cost of those lines if that's less.
@@ -78,10 +78,10 @@ Of the steps before it (src/contracts.stet and coverage.stet):
 - Of the sales that were loaded, the first after a coverage's start ends it, unless its plan is transferable.
 - Reporting a fault sooner, or repairing it later, never makes a coverage stop applying.
 
-The proofs stop at the SQL on one side and the JSON on the other. They're about an estimate that's returned, so it's only tested that working one out doesn't fail.
+The proofs stop at the SQL on one side and the JSON on the other. They're about an estimate that's returned, so it's only tested that working one out doesn't fail, and one for a car with thousands of guarantees can (NOTES.md, question 12).
 
 ## What's only tested, or checked as it runs
 - **Tested against a separate model:** what's stored and loaded, which includes a line's first report, a coverage's parts and limits, sales, the customer's name, and the guarantees that closing gives and reopening withdraws; which reason is given where several are true; which lines a deductible is taken from; the sentence that says who pays a line; the reports that an order offers; the JSON; and that a bill outlasts later changes. src/histories.tests takes 32 drawn histories of three cars through the routes, and compares them after each step with src/model.tests and books.tests. A plain `stet test` runs only a few of them, and `--thorough` runs them all.
-- **Tested by examples and simulations:** roles, retries and requests that race; that every route that writes refuses a token that ends during its request; closing and reopening through crashes; and the largest order (test/largest.py).
+- **Tested by examples and simulations:** roles, retries and requests that race; that every route that writes refuses a token that ends during its request; closing and reopening through crashes; and an order of 200 lines for a car with 200 coverages (test/largest.py).
 - **Checked on every estimate:** its coverages were loaded in the order of their ids, with none repeated. The proofs of "the older record" rely on that.
 - **Checked by the database on every write:** account 1 has no stored token, the odometer never runs backward, a car has one open order and one for each day of arrival, and a closed order, its lines and its bill are neither changed nor removed unless it's reopened.

@@ -1,5 +1,5 @@
 #!/usr/bin/env python3
-"""Runs the largest order that the limits allow through two copies of the built server."""
+"""Runs the largest order, for a car with 200 coverages, through two copies of the built server."""
 import json, os, subprocess, time, urllib.error, urllib.request
 from concurrent.futures import ThreadPoolExecutor
 
