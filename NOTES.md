@@ -1,18 +1,12 @@
 # Notes
 
 ## Open questions
-1. **Which are the four kinds of coverage?** SPEC.md names three besides the customer. Factory warranties are taken as two kinds, basic and powertrain.
-2. **Who pays when several plans could?** A repair guarantee, then the basic warranty, then the powertrain warranty, then an extended plan. Within a kind it's the lower deductible, then the coverage that was recorded first. Each line is decided by itself, so a customer can owe two plans' deductibles where one plan could have paid for both lines, or a guarantee's deductible where a factory warranty has none. The alternative is to choose the payers that cost the customer least.
-3. **Is the limit itself covered?** Yes. 36 months or 36,000 miles from 2024-01-15 covers 2027-01-15 and mile 36,000.
-4. **Is a fault that's older than the plan covered?** Yes, if the plan had started when the car arrived. SPEC.md has no exclusion for these, though many real extended plans do. So a report from 2010 has a plan of 2015 to 2018 pay in 2026. The alternative is to cover only faults that were reported while the plan ran.
-5. **What does a sale do?** It ends each plan that isn't transferable. As with the other limits, a fault that was reported before then is still honored, even for the new owner.
-6. **What is a visit?** One repair order. So that a visit can't be split and its deductible charged twice, a car has one open order at a time, and one order for each day of arrival. An order that arrives on the day that the last one closed is still a new visit, with its own deductible, even if the car never left.
-7. **Whose is a plan that isn't transferable?** It's the owner's on the day that it starts, since nothing records who bought it. So a buyer gets the seller's plan if it starts after the sale, and the guarantee of the seller's repair if the order closes on or after the day of the sale. And a buyer's own plan is ended by their purchase if it's dated from when the car was new. The alternative is to record each coverage's day of purchase.
-8. **Must a line match the report that it names?** No. A report has no part, so a radio's line can name a coolant leak from within the warranty, and the adviser is trusted not to. The alternative is for a report to list its parts.
-9. **What about a fault that's found during a visit?** Its line is judged by the car's arrival, however long the order stays open, and can't name a later report. If such a report is left after the repair, a later visit can name it, and have a plan pay that has since ended. So the refusal says to remove it. The alternative is to let the line name it, which needs a choice of whether the report or the arrival then counts.
-10. **Does a coverage wait for its starting mileage?** No. `start_miles` only sets its limit, so a plan for miles 36,000 to 72,000 pays at mile 10 once its day has come. The alternative is to need both.
-11. **Should reopening keep the terms of the first closing?** It doesn't. The order is priced and guaranteed again by the plans as they now are, so correcting a bill can lose a guarantee that's no longer offered.
-12. **Must an estimate explain guarantees that ended long ago?** It does, for every line, and nothing limits how many a car gets. An order of 200 lines closes with 1,000 of them, as a bill of 38 MB, but runs out of memory and gets a 500 with 2,000, or fewer if plans have long names. An administrator can then remove old ones. The alternative is to leave them out, or explain each once.
+- **2. Who pays when several plans could?** A repair guarantee, then the basic warranty, then the powertrain warranty, then an extended plan. Within a kind it's the lower deductible, then the coverage that was recorded first. Each line is decided by itself, so a customer can owe two plans' deductibles where one plan could have paid for both lines, or a guarantee's deductible where a factory warranty has none. The alternative is to choose the payers that cost the customer least.
+- **4. Is a fault that's older than the plan covered?** Yes, if the plan had started when the car arrived. SPEC.md has no exclusion for these, though many real extended plans do. So a report from 2010 has a plan of 2015 to 2018 pay in 2026. The alternative is to cover only faults that were reported while the plan ran.
+- **7. Whose is a plan that isn't transferable?** It's the owner's on the day that it starts, since nothing records who bought it. So a buyer gets the seller's plan if it starts after the sale, and the guarantee of the seller's repair if the order closes on or after the day of the sale. And a buyer's own plan is ended by their purchase if it's dated from when the car was new. The alternative is to record each coverage's day of purchase.
+- **8. Must a line match the report that it names?** No. A report has no part, so a radio's line can name a coolant leak from within the warranty, and the adviser is trusted not to. The alternative is for a report to list its parts.
+- **9. What about a fault that's found during a visit?** Its line is judged by the car's arrival, however long the order stays open, and can't name a later report. If such a report is left after the repair, a later visit can name it, and have a plan pay that has since ended. So the refusal says to remove it. The alternative is to let the line name it, which needs a choice of whether the report or the arrival then counts.
+- **12. Must an estimate explain guarantees that ended long ago?** It does, for every line, and nothing limits how many a car gets. An order of 200 lines closes with 1,000 of them, as a bill of 38 MB, but runs out of memory and gets a 500 with 2,000, or fewer if plans have long names. An administrator can then remove old ones. The alternative is to leave them out, or explain each once.
 
 ## Rules that must always hold
 1. No plan pays for a part that it doesn't cover, or for a fault first reported after its date or mileage limit.
@@ -25,11 +19,17 @@
 8. An account has at most one token that works. One that has been replaced starts no change, even for a request that was already on its way.
 
 ## Other rules
+- The four kinds of coverage are a repair guarantee, a basic factory warranty, a powertrain warranty and an extended plan.
+- The limit itself is covered. 36 months or 36,000 miles from 2024-01-15 covers 2027-01-15 and mile 36,000.
+- A coverage doesn't wait for its starting mileage. `start_miles` only sets its limit, so a plan for miles 36,000 to 72,000 pays at mile 10 once its day has come.
+- A sale ends each plan that isn't transferable. As with the other limits, a fault that was reported before then is still honored, even for the new owner.
+- A visit is one repair order. So that it can't be split and its deductible charged twice, a car has one open order at a time, and one order for each day of arrival. An order that arrives on the day that the last one closed is still a new visit, with its own deductible, even if the car never left.
 - A line is judged by an earlier report only if its `fault_id` names it. Otherwise it's judged by the car's arrival. An order shows the reports that a line could name and none does, as `other_faults`.
 - Removing a line or an order leaves no report behind, so enter a repair that the customer puts off as a fault.
 - A line can't name a fault that was reported after the car arrived, or one that a closed order has repaired. A fault that comes back is a new fault, and is for the repair's guarantee.
 - Reports can be backdated, as far as the odometer allows. Each shows who entered it, and when.
 - Closing an order guarantees its parts under every `repair_guarantee` plan that lists them, whoever paid. The guarantee runs from the day of closing and the mileage on arrival. To stop offering one, empty its plan's `parts`. Reopening the order withdraws it.
+- A reopened order is priced and guaranteed again by the plans as they now are, so correcting a bill can lose a guarantee that's no longer offered.
 - A change to a plan's deductible or parts applies to every car that has the plan, in every open order. But a guarantee keeps the parts that it was given with.
 - A guarantee that an administrator enters by hand covers the parts that it names, even if its plan doesn't list them.
 - A plan needs a limit in months or miles. If the last month is too short, the limit is that month's last day.
