@@ -22,6 +22,7 @@
 - The four kinds of coverage are a repair guarantee, a basic factory warranty, a powertrain warranty and an extended plan.
 - The limit itself is covered. 36 months or 36,000 miles from 2024-01-15 covers 2027-01-15 and mile 36,000.
 - A coverage doesn't wait for its starting mileage. `start_miles` only sets its limit, so a plan for miles 36,000 to 72,000 pays at mile 10 once its day has come.
+- A coverage's `bought_on` may be before or after its `starts_on`. Left out, it's `starts_on`, even a future one. A guarantee that closing gives counts as bought on its order's day of arrival. Coverages that were stored without a day get theirs by those two rules.
 - A sale ends each plan that isn't transferable. As with the other limits, a fault that was reported before then is still honored, even for the new owner.
 - A visit is one repair order. So that it can't be split and its deductible charged twice, a car has one open order at a time, and one order for each day of arrival. An order that arrives on the day that the last one closed is still a new visit, with its own deductible, even if the car never left.
 - A line is judged by an earlier report only if its `fault_id` names it. Otherwise it's judged by the car's arrival. An order shows the reports that a line could name and none does, as `other_faults`.
@@ -38,5 +39,5 @@
 - The customer is the car's owner on the day of arrival. A car is the buyer's from the day of the sale, and so is a coverage that starts on that day. A car changes hands at most once a day.
 - A new order has to arrive on a later day than the car's last one, and not before that one closed.
 - A fault's report and an order's arrival are odometer readings too. Readings of one day may differ. A fault that a line names, or a reading that belongs to a fault or an order, can't be removed.
-- A reading, a report, a sale or a closing can't be dated in the future, going by the earliest time zone (UTC+14).
+- A reading, a report, a sale, a closing or a `bought_on` that's given can't be dated in the future, going by the earliest time zone (UTC+14).
 - A line has one price, for its parts, labor and any tax, of up to $10,000,000. An order has up to 200 lines, a plan up to 2,000 parts, and a car up to 100 coverages besides the guarantees that closing gives it.

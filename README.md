@@ -49,7 +49,7 @@ Send a token as `Authorization: Bearer …`. Those marked * are for administrato
 | `POST /plans` * | `name`, `kind`, `months`?, `miles`?, `is_transferable`, `deductible_cents`, `parts` |
 | `PATCH /plans/:id` * | `name`?, `deductible_cents`?, `parts`? |
 | `PUT /vehicles/:vin` | `description`, `first_owner`. A VIN has capitals and digits |
-| `POST /vehicles/:vin/coverages` * | `plan_id`, `starts_on`, `start_miles`, and for a repair guarantee its `parts` |
+| `POST /vehicles/:vin/coverages` * | `plan_id`, `starts_on`, `start_miles`, `bought_on`?, and for a repair guarantee its `parts` |
 | `POST /vehicles/:vin/ownership-changes` | `day`, `owner` |
 | `POST /vehicles/:vin/readings` | `day`, `miles` |
 | `POST /vehicles/:vin/faults` | `description`, `day`, `miles` |

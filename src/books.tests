@@ -109,6 +109,7 @@ fn Books.close(edit self, car_at: Int, id: Int, day: Date) {
     @give(car_at, Cover {
       plan_id: plan.id,
       start: Point { day, miles: order.arrived.miles },
+      bought_on: order.arrived.day,
       parts,
       order_id: id,
     })
@@ -181,8 +182,17 @@ test "in the model, closing guarantees the repair, and reopening withdraws that"
   books.apply(0, :arrive(point("2025-01-01", 500)), 7)
   books.apply(0, :add_line(7, Line { part: "pump", cents: 1 }), 1)
   books.apply(0, :close(7, point("2025-01-03", 0).day), 0)
-  expect books.cars[0].covers
-    == [Cover { id: 1, plan_id: 1, start: point("2025-01-03", 500), parts: ["pump"], order_id: 7 }]
+  expect books.cars[0].covers == [
+    Cover {
+      id: 1,
+      plan_id: 1,
+      start: point("2025-01-03", 500),
+      bought_on: point("2025-01-01", 0).day,
+      parts: ["pump"],
+      order_id: 7,
+    },
+  ]
+
   expect books.apply(0, :remove_line(7, 1), 0) fails Refused { status: 409 }
 
   books.apply(0, :reopen(7), 0)

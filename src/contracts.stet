@@ -27,7 +27,13 @@ const max_coverages = 100
 
 // A plan's miles are counted from `start_miles`, which is 0 for a plan that counts from new. Only a
 // repair guarantee has `parts`, which are those that were repaired.
-data NewCoverage is Json { plan_id: Int, starts_on: Day, start_miles: Miles, parts: PartCodes = [] }
+data NewCoverage is Json {
+  plan_id: Int,
+  starts_on: Day,
+  start_miles: Miles,
+  bought_on: Day? = none,
+  parts: PartCodes = [],
+}
 
 data Limits { last_day: Date?, last_mile: Int? }
 
@@ -53,6 +59,8 @@ fn add_coverage(admin: Admin, edit tx: Tx, vin: Vin, new: NewCoverage) -> Create
   }
 
   parts.check_known(edit tx, "parts", new.parts)
+  if new.bought_on is some(day) { fields.check_not_future(edit tx, day, "bought_on") }
+
   count = row.required(
     tx.one<Int>("select count(*) from {access.coverages()} where vin = {vin} and order_id is null")
   )
@@ -64,9 +72,9 @@ fn add_coverage(admin: Admin, edit tx: Tx, vin: Vin, new: NewCoverage) -> Create
   limits = limits_of(plan, new.starts_on, new.start_miles)
   Created(row.required(tx.execute_one<Added>("""
     insert into {access.coverages_for_admin(admin)}
-      (vin, plan_id, starts_on, last_day, last_mile, repaired_parts)
-    values ({vin}, {plan.id}, {new.starts_on}, {limits.last_day}, {limits.last_mile},
-      {new.parts}::text[])
+      (vin, plan_id, starts_on, bought_on, last_day, last_mile, repaired_parts)
+    values ({vin}, {plan.id}, {new.starts_on}, {new.bought_on}, {limits.last_day},
+      {limits.last_mile}, {new.parts}::text[])
     returning id
     """)))
 }
@@ -106,6 +114,7 @@ data Contract {
   is_transferable: Bool,
   parts: List<Text>,
   starts_on: Date,
+  bought_on: Date,
   last_day: Date?,
   last_mile: Int?,
 }
@@ -113,13 +122,17 @@ data Contract {
 Contract is Row
 Contract is Json { writes_null = true }
 
+// A guarantee from a closing counts as bought on its order's day of arrival. Any other coverage was
+// bought on the day that it starts, unless a day was given.
 fn contracts_of(vin: Vin) -> sql.Rows<Contract> {
   """
     select coverage.id, plan_id, order_id, name, kind, deductible_cents, is_transferable,
       case when kind = 'repair_guarantee' then repaired_parts else plan.parts end as parts,
-      starts_on, last_day, last_mile
-    from {access.coverages()} join {access.plans()} on plan.id = coverage.plan_id
-    where vin = {vin}
+      starts_on, coalesce(bought_on, arrived_on, starts_on) as bought_on, last_day, last_mile
+    from {access.coverages()}
+      join {access.plans()} on plan.id = coverage.plan_id
+      left join {access.orders()} on repair_order.id = coverage.order_id
+    where coverage.vin = {vin}
     """
 }
 

@@ -27,6 +27,34 @@ test "a coverage's limits are counted from its own start" {
   })
 }
 
+test "a coverage shows the day that it was bought, which is its start unless one is given" {
+  with_server(() => {
+    _ = helpers.set_up()
+    plan_id = add_plan(SamplePlan {})
+    _ = cover(plan_id, "2025-01-15", bought_on: "2022-01-15")
+    _ = cover(plan_id, "2022-01-15", bought_on: "2027-03-01")  // That's today.
+    _ = cover(plan_id, "2025-01-15")
+    _ = cover(plan_id, "2999-01-01")
+
+    listed = admin().get("{car}/coverages")
+    expect [0, 1, 2, 3].map(at => listed.text_at("items.{at}.bought_on"))
+      == ["2022-01-15", "2027-03-01", "2025-01-15", "2999-01-01"]
+  })
+}
+
+test "a day of purchase that hasn't come, or doesn't exist, is refused" {
+  with_server(() => {
+    _ = helpers.set_up()
+    plan_id = add_plan(SamplePlan {})
+    for day in ["2027-03-02", "2999-01-01", "2024-02-30"] {
+      refused = helpers.enter_coverage(plan_id, "2022-01-15", 0, day)
+      expect refused.status() == 400 and refused.text_at("field") == "bought_on"
+    }
+
+    expect admin().get("{car}/coverages").int_at("items.size") == 0
+  })
+}
+
 test "only administrators give and remove coverage" {
   with_server(() => {
     helpers.add_parts()
@@ -80,6 +108,7 @@ test "closing an order guarantees its parts, and two guarantees share one deduct
     listed = ann.get("{car}/coverages")
     expect listed.int_at("items.size") == 1 and listed.int_at("items.0.order_id") == 1
     expect listed.json_at("items.0.parts") == `["pump"]`
+    expect listed.text_at("items.0.bought_on") == "2025-03-01"
     expect listed.text_at("items.0.last_day") == "2026-03-03"
     expect listed.int_at("items.0.last_mile") == 22_000
 

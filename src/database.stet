@@ -176,5 +176,7 @@ pub Migrations is db.Schema {
           add constraint admin_token_is_setting check (id <> 1 or token_hash is null)
         """,
     ),
+    // It's null unless a day was given, and contracts.stet then works one out as it reads the row.
+    db.step("add_coverage_bought_on", "alter table coverage add column bought_on date"),
   ]
 }

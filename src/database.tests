@@ -81,3 +81,48 @@ test "an upgrade ends a token that was stored for the first account, and keeps t
     },
   )
 }
+
+// A bill that an earlier build saved. It charges a guarantee's deductible beside a free warranty.
+const old_bill: Str = `{"order_id":2,"vin":"A","arrived":{"day":"2023-06-01","miles":18000},"closed_on":"2023-06-01","total_cents":90000,"customer":{"name":"Ada","cents":10000},"plans":[{"plan":{"id":2,"name":"Shop","kind":"repair_guarantee","deductible_cents":10000},"cents":80000,"deductible_charged_cents":10000}],"lines":[{"id":2,"part":"pump","description":"Replace","cents":90000,"first_reported":{"day":"2023-06-01","miles":18000},"payer":{"coverage_id":2,"plan_id":2,"plan":"Shop"},"plan_cents":80000,"customer_cents":10000,"explanation":"Shop covers this fault, first reported on 2023-06-01 at 18,000 miles. The customer pays $100.00 of its $100.00 deductible here.","passed_over":[{"coverage_id":1,"plan_id":1,"plan":"Basic","reason":"outranked","explanation":"It covers this line too, but Shop pays, because a repair guarantee comes before a basic factory warranty."}]}]}`
+
+test "an upgrade gives each stored coverage its day of purchase, and leaves the bills alone" {
+  earlier = Migrations.steps[..22]  // those before add_coverage_bought_on
+  test_db.run(
+    main.main,
+    earlier,
+    inserts: [
+      "insert into part values ('pump', 'Pump')",
+      "insert into vehicle values ('A', 'Sedan', 'Ada')",
+      """
+        insert into plan (name, kind, months, miles, is_transferable, deductible_cents, parts)
+        values ('Basic', 'factory_basic', 36, 36000, true, 0, array['pump']),
+          ('Shop', 'repair_guarantee', 12, 12000, false, 10000, array['pump'])
+        """,
+      """
+        insert into reading (vin, day, miles)
+        values ('A', '2023-03-01', 15000), ('A', '2023-06-01', 18000)
+        """,
+      """
+        insert into repair_order (vin, reading_id, arrived_on, closed_on, bill)
+        values ('A', 1, '2023-03-01', '2023-03-03', 'the first bill');
+        insert into repair_order (vin, reading_id, arrived_on) values ('A', 2, '2023-06-01')
+        """,
+      """
+        insert into line (id, order_id, part, description, cents)
+        values (2, 2, 'pump', 'Replace', 90000)
+        """,
+      """
+        insert into coverage (vin, plan_id, order_id, starts_on, last_day, last_mile, repaired_parts)
+        values ('A', 1, null, '2022-01-15', '2025-01-15', 36000, array[]::text[]),
+          ('A', 2, 1, '2023-03-03', '2024-03-03', 27000, array['pump'])
+        """,
+      "update repair_order set closed_on = '2023-06-01', bill = {old_bill} where id = 2",
+    ],
+    () => {
+      listed = helpers.admin().get("/vehicles/A/coverages")
+      expect [0, 1].map(at => listed.text_at("items.{at}.bought_on"))
+        == ["2022-01-15", "2023-03-01"]
+      expect helpers.admin().get("/repair-orders/2/estimate").body == old_bill
+    },
+  )
+}

@@ -29,10 +29,10 @@ pub fn today(edit tx: Tx) -> Date {
   time.date(row.required(tx.one<Moment>("select now()")) + 14h)
 }
 
-// Refuses a request whose field `day` is for something that can't have happened yet.
-pub fn check_not_future(edit tx: Tx, day: Day) {
+// Refuses a request whose field has a day for something that can't have happened yet.
+pub fn check_not_future(edit tx: Tx, day: Day, field: Literal = "day") {
   if day > today(edit tx) {
-    fail error.with_field(error.bad_request("That day hasn't come yet.", code: "future_day"), "day")
+    fail error.with_field(error.bad_request("That day hasn't come yet.", code: "future_day"), field)
   }
 }
 

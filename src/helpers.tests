@@ -73,10 +73,16 @@ pub fn reading(day: Str, miles: Int) -> json.Writer {
   json.object().put("day", day).put("miles", miles)
 }
 
+data SampleCoverage is Json { plan_id: Int, starts_on: Text, start_miles: Int, bought_on: Text? }
+
+pub fn enter_coverage(plan_id: Int, starts_on: Str, start_miles: Int, bought_on: Str?) -> Reply {
+  body = SampleCoverage { plan_id, starts_on, start_miles, bought_on }
+  admin().post("{car}/coverages", json.encode(body))
+}
+
 // Gives the car a coverage, and returns its id.
-pub fn cover(plan_id: Int, starts_on: Str, start_miles: Int = 0) -> Int {
-  body = json.object().put("plan_id", plan_id).put("starts_on", starts_on)
-  admin().post("{car}/coverages", body.put("start_miles", start_miles).finish()).int_at("id")
+pub fn cover(plan_id: Int, starts_on: Str, start_miles: Int = 0, bought_on: Str? = none) -> Int {
+  enter_coverage(plan_id, starts_on, start_miles, bought_on).int_at("id")
 }
 
 pub fn report(client: TestClient, day: Str, miles: Int, path: Str = car) -> Reply {

@@ -45,7 +45,7 @@ fn draw_point(edit rng: Rng, car: Car, plans: [Plan]) -> Point {
   now = readings.max_by(each => (each.day, each.miles)) else model.point("2000-01-30", 100)
   covers = car.covers.map(cover => cover.listed(plans))
   days = [now.day]
-    + covers.map(each => each.starts_on)
+    + covers.flat_map(each => [each.starts_on, each.bought_on])
     + covers.filter_map(each => each.last_day)
     + car.sales.map(sale => sale.day)
     + car.orders.filter_map(order => order.bill?.closed_on)
@@ -79,7 +79,13 @@ fn draw_step(edit rng: Rng, all: Books, car: Car) -> Step? {
     3..=7 => {
       plan = try rng.choice(all.plans)
       repaired = if plan.kind == "repair_guarantee" { draw_parts(edit rng) } else { [] }
-      :cover(Cover { plan_id: plan.id, start: at, parts: repaired })
+      bought_on = if rng.chance(0.5) {
+        some(draw_point(edit rng, car, all.plans).day)
+      } else {
+        none
+      }
+
+      :cover(Cover { plan_id: plan.id, start: at, bought_on, parts: repaired })
     }
     8 => :remove_cover((try rng.choice(owner.covers)).id)
     9..=11 => :sell(Sale { day: at.day, owner: "Owner {rng.below(100)}" })
@@ -143,7 +149,13 @@ data NewPlan is Json {
   parts: List<Text>,
 }
 
-data NewCover is Json { plan_id: Int, starts_on: Date, start_miles: Int, parts: List<Text> }
+data NewCover is Json {
+  plan_id: Int,
+  starts_on: Date,
+  start_miles: Int,
+  bought_on: Date?,
+  parts: List<Text>,
+}
 
 fn send(adviser: TestClient, vin: Str, step: Step) -> Reply {
   car = "/vehicles/{vin}"
@@ -165,6 +177,7 @@ fn send(adviser: TestClient, vin: Str, step: Step) -> Reply {
       plan_id: cover.plan_id,
       starts_on: cover.start.day,
       start_miles: cover.start.miles,
+      bought_on: cover.bought_on,
       parts: cover.parts,
     }))
     :remove_cover(id) => admin().delete("{car}/coverages/{id}")

@@ -22,6 +22,7 @@ pub data Cover {
   id: Int = 0,
   plan_id: Int,
   start: Point,
+  bought_on: Date? = none,
   parts: List<Text> = [],
   order_id: Int? = none,
 }
@@ -51,6 +52,7 @@ pub data Listed is Json {
   order_id: Int?,
   parts: List<Text>,
   starts_on: Date,
+  bought_on: Date,
   last_day: Date?,
   last_mile: Int?,
 }
@@ -114,6 +116,7 @@ pub fn Cover.listed(self, plans: [Plan]) -> Listed {
     order_id: @order_id,
     parts: if plan.kind == "repair_guarantee" { @parts } else { plan.terms.parts },
     starts_on: @start.day,
+    bought_on: @bought_on else @start.day,
     last_day: plan.months.map(months => months_after(@start.day, months)),
     last_mile: plan.miles.map(miles => @start.miles + miles),
   }
