@@ -1,7 +1,8 @@
 import keys
 import server/scenarios { Reply, TestClient }
 import ./helpers {
-  SamplePlan, add_plan, admin, cover, enter_line, new_order, report, sell, set_up, with_server,
+  SamplePlan, add_plan, admin, close_order, cover, enter_line, new_order, report, sell, set_up,
+  with_server,
 }
 
 with scenarios
@@ -92,5 +93,78 @@ test "an open order follows corrections to its plan, and ignores other cars' cov
     expect ann.get("{order}/estimate").int_at("customer.cents") == 90_00
     _ = admin().patch("/plans/{plan_id}", `{"parts":["tire"],"deductible_cents":500}`)
     expect ann.get("{order}/estimate").int_at("customer.cents") == 5_00
+  })
+}
+
+// ## Who pays for a $900 pump
+
+const plus = SamplePlan {
+  name: "Plus",
+  kind: :extended,
+  months: 84,
+  miles: 100_000,
+  is_transferable: false,
+  deductible_cents: 100_00,
+}
+
+const shop = SamplePlan {
+  name: "Shop",
+  kind: :repair_guarantee,
+  months: 12,
+  miles: 12_000,
+  is_transferable: false,
+  deductible_cents: 100_00,
+}
+
+// Opens an order for the pump, and returns its path.
+fn pump_order(ann: TestClient, day: Str, miles: Int, fault_id: Int? = none) -> Text {
+  order = new_order(ann, day, miles)
+  expect enter_line(ann, order, "pump", 900_00, fault_id).status() == 201
+  order
+}
+
+// Lists each share in cents, and then why each other plan was passed over.
+fn outcome(ann: TestClient, order: Str) -> List<Text> {
+  reply = ann.get("{order}/estimate")
+  shares = List.filled_by(reply.int_at("plans.size"), at => {
+    "{reply.text_at("plans.{at}.plan.name")} {reply.int_at("plans.{at}.cents")}"
+  })
+
+  shares + ["{reply.text_at("customer.name")} {reply.int_at("customer.cents")}"] + reasons(reply, 0)
+}
+
+test "a buyer's own plan serves him, even if it counts from new" {
+  with_server(() => {
+    ann = set_up()
+    _ = sell(ann, "2024-06-01", "Ben")
+    is_bens = each(true, false)
+    _ = cover(add_plan(plus), "2022-01-15", 0, if is_bens { "2024-06-01" } else { "2024-05-31" })
+    expect outcome(ann, pump_order(ann, "2025-03-01", 50_000))
+      == if is_bens { ["Plus 80000", "Ben 10000"] } else { ["Ben 90000", "Plus car_sold"] }
+  })
+}
+
+test "a seller's plan doesn't serve the buyer, even if it starts after the sale" {
+  with_server(() => {
+    ann = set_up()
+    _ = sell(ann, "2024-06-01", "Ben")
+    is_adas = each(true, false)
+    _ = cover(add_plan(plus), "2025-01-15", 36_000, if is_adas { "2022-01-15" } else { none })
+    expect outcome(ann, pump_order(ann, "2025-03-01", 50_000))
+      == if is_adas { ["Ben 90000", "Plus car_sold"] } else { ["Plus 80000", "Ben 10000"] }
+  })
+}
+
+test "a repair's guarantee is for whoever owned the car as it arrived" {
+  with_server(() => {
+    ann = set_up()
+    _ = add_plan(shop)
+    first = pump_order(ann, "2025-05-30", 50_000)
+    is_adas = each(true, false)
+    _ = sell(ann, if is_adas { "2025-06-01" } else { "2025-05-30" }, "Ben")
+    _ = close_order(ann, first, "2025-06-02")
+    expect ann.get("{helpers.car}/coverages").text_at("items.0.bought_on") == "2025-05-30"
+    expect outcome(ann, pump_order(ann, "2025-08-01", 52_000))
+      == if is_adas { ["Ben 90000", "Shop car_sold"] } else { ["Shop 80000", "Ben 10000"] }
   })
 }
