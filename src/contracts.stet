@@ -8,7 +8,7 @@ import server/http { Created }
 import server/row
 import server/verbs { Verbs }
 import ./access { Admin, Credential, Employee }
-import ./coverage { Cents, Coverage, Kind, Plan }
+import ./coverage { Cents, Coverage, Kind, Plan, Repair }
 import ./fields { Added, Day, Miles, Paging }
 import ./orders { Order }
 import ./parts { PartCodes }
@@ -148,6 +148,7 @@ data Loaded is Row {
   is_transferable: Bool,
   parts: List<Text>,
   starts_on: Date,
+  bought_on: Date,
   last_day: Date?,
   last_mile: Int?,
 }
@@ -169,14 +170,22 @@ fn with_terms(rows: [Loaded], terms: [Plan], sales: [Date]) -> List<Coverage> {
       and each.last_mile == loaded.last_mile
   }
 
-  // Only a plan that isn't transferable is ended by a sale, and by the first one after it started.
+  // Only a plan that isn't transferable is ended by a sale, and by the first since it was bought.
   claim every at, loaded in rows {
     match result[at].ended_by_sale_on {
-      none => loaded.is_transferable or every sale in sales { sale <= loaded.starts_on }
+      none => loaded.is_transferable or every sale in sales { sale <= loaded.bought_on }
       some(sold) => not loaded.is_transferable
         and sales.has(sold)
-        and sold > loaded.starts_on
-        and every sale in sales { sale <= loaded.starts_on or sold <= sale }
+        and sold > loaded.bought_on
+        and every sale in sales { sale <= loaded.bought_on or sold <= sale }
+    }
+  }
+
+  // Such a plan covers no fault that's first reported once its holder has sold the car.
+  claim every at, loaded in rows {
+    every repair: Repair {
+      is_sold = any sale in sales { loaded.bought_on < sale <= repair.first_reported.day }
+      if is_sold and not loaded.is_transferable { not coverage.covers(result[at], repair) }
     }
   }
 

@@ -262,6 +262,24 @@ test "the service agrees with the model through a drawn history" (seed: Seed)
   })
 }
 
+// Names what's notable about a coverage that was passed over.
+fn cases_in_passing(
+  plans: [Plan],
+  car: Car,
+  line: model.Priced,
+  passed: model.Passed,
+) -> List<Text> {
+  cover = car.covers.first_where(each => each.id == passed.coverage_id) else panic("it's the car's")
+  (limits, reported) = (cover.listed(plans), line.first_reported)
+  var cases: List<Text> = [passed.reason]
+  is_sold_since_start = car.sales.any(sale => limits.starts_on < sale.day <= reported.day)
+  if passed.reason == "car_sold" and not is_sold_since_start {
+    cases.push("sold before it started")
+  }
+
+  cases
+}
+
 // Names what's notable about the car's open order, if it has one.
 fn cases_in(plans: [Plan], car: Car) -> List<Text> {
   order = car.orders.first_where(each => each.bill is none) else return []
@@ -274,15 +292,27 @@ fn cases_in(plans: [Plan], car: Car) -> List<Text> {
   }
 
   for line in estimate.lines {
-    cases += line.passed_over.map(passed => passed.reason)
+    cases += line.passed_over.flat_map(passed => cases_in_passing(plans, car, line, passed))
     payer = car.covers.first_where(cover => some(cover.id) == line.payer?.coverage_id) else continue
     (limits, reported) = (payer.listed(plans), line.first_reported)
+    is_personal = not model.plan_of(plans, payer.plan_id).is_transferable
     for (name, is_so) in [
       ("reported on the last day", limits.last_day == some(reported.day)),
       ("reported at the last mile", limits.last_mile == some(reported.miles)),
       ("arrived after the last day", limits.last_day is some(last) and order.arrived.day > last),
       ("arrived past the last mile", limits.last_mile is some(last) and order.arrived.miles > last),
       ("started on the day of a sale", car.sales.any(sale => sale.day == limits.starts_on)),
+      (
+        "bought on the day of a sale",
+        is_personal and car.sales.any(sale => sale.day == limits.bought_on),
+      ),
+      (
+        "bought by a later owner than it started under",
+        is_personal
+          and car.sales.any(
+            sale => limits.starts_on < sale.day <= min(limits.bought_on, reported.day)
+          ),
+      ),
       (
         "sold since the report",
         car.sales.any(sale => reported.day < sale.day <= order.arrived.day),
@@ -321,7 +351,7 @@ test "the drawn histories reach each of the hard cases" {
     for case in reached { counts.increment(case) }
   }
 
-  // There are 4 kinds, 6 reasons, the 9 cases above and the withdrawal.
-  expect counts.size == 20
+  // There are 4 kinds, 6 reasons, the 12 cases above and the withdrawal.
+  expect counts.size == 23
   expect counts.filter((_, histories) => histories < 4).is_empty()
 }

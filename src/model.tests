@@ -129,7 +129,7 @@ fn Car.objection(self, plans: [Plan], cover: Cover, order: Order, line: Line) ->
   if listed.starts_on > order.arrived.day { return "not_started" }
   if listed.last_day is some(last) and last < reported.day { return "past_date_limit" }
   if listed.last_mile is some(last) and last < reported.miles { return "past_mileage_limit" }
-  was_sold = @sales.any(sale => listed.starts_on < sale.day <= reported.day)
+  was_sold = @sales.any(sale => listed.bought_on < sale.day <= reported.day)
   if was_sold and not plan_of(plans, cover.plan_id).is_transferable { return "car_sold" }
   none
 }
