@@ -3,7 +3,6 @@
 ## Open questions
 - **2. Who pays when several plans could?** A repair guarantee, then the basic warranty, then the powertrain warranty, then an extended plan. Within a kind it's the lower deductible, then the coverage that was recorded first. Each line is decided by itself, so a customer can owe two plans' deductibles where one plan could have paid for both lines, or a guarantee's deductible where a factory warranty has none. The alternative is to choose the payers that cost the customer least.
 - **4. Is a fault that's older than the plan covered?** Yes, if the plan had started when the car arrived. SPEC.md has no exclusion for these, though many real extended plans do. So a report from 2010 has a plan of 2015 to 2018 pay in 2026. The alternative is to cover only faults that were reported while the plan ran.
-- **7. Whose is a plan that isn't transferable?** It's the owner's on the day that it starts, since nothing records who bought it. So a buyer gets the seller's plan if it starts after the sale, and the guarantee of the seller's repair if the order closes on or after the day of the sale. And a buyer's own plan is ended by their purchase if it's dated from when the car was new. The alternative is to record each coverage's day of purchase.
 - **8. Must a line match the report that it names?** No. A report has no part, so a radio's line can name a coolant leak from within the warranty, and the adviser is trusted not to. The alternative is for a report to list its parts.
 - **9. What about a fault that's found during a visit?** Its line is judged by the car's arrival, however long the order stays open, and can't name a later report. If such a report is left after the repair, a later visit can name it, and have a plan pay that has since ended. So the refusal says to remove it. The alternative is to let the line name it, which needs a choice of whether the report or the arrival then counts.
 - **12. Must an estimate explain guarantees that ended long ago?** It does, for every line, and nothing limits how many a car gets. An order of 200 lines closes with 1,000 of them, as a bill of 38 MB, but runs out of memory and gets a 500 with 2,000, or fewer if plans have long names. An administrator can then remove old ones. The alternative is to leave them out, or explain each once.
@@ -17,13 +16,14 @@
 6. A car's odometer never runs backward.
 7. A closed order's bill doesn't change, unless an administrator reopens it.
 8. An account has at most one token that works. One that has been replaced starts no change, even for a request that was already on its way.
+9. A plan that isn't transferable never pays for a fault first reported once its holder has sold the car. Its holder is the car's owner on the day that it was bought.
 
 ## Other rules
 - The four kinds of coverage are a repair guarantee, a basic factory warranty, a powertrain warranty and an extended plan.
 - The limit itself is covered. 36 months or 36,000 miles from 2024-01-15 covers 2027-01-15 and mile 36,000.
 - A coverage doesn't wait for its starting mileage. `start_miles` only sets its limit, so a plan for miles 36,000 to 72,000 pays at mile 10 once its day has come.
 - A coverage's `bought_on` may be before or after its `starts_on`. Left out, it's `starts_on`, even a future one. A guarantee that closing gives counts as bought on its order's day of arrival. Coverages that were stored without a day get theirs by those two rules.
-- A sale ends each plan that isn't transferable. As with the other limits, a fault that was reported before then is still honored, even for the new owner.
+- A coverage that isn't transferable is ended by the first sale after its `bought_on`. As with the other limits, a fault that was reported before then is still honored, even for the new owner.
 - A visit is one repair order. So that it can't be split and its deductible charged twice, a car has one open order at a time, and one order for each day of arrival. An order that arrives on the day that the last one closed is still a new visit, with its own deductible, even if the car never left.
 - A line is judged by an earlier report only if its `fault_id` names it. Otherwise it's judged by the car's arrival. An order shows the reports that a line could name and none does, as `other_faults`.
 - Removing a line or an order leaves no report behind, so enter a repair that the customer puts off as a fault.
@@ -36,7 +36,7 @@
 - A plan needs a limit in months or miles. If the last month is too short, the limit is that month's last day.
 - A deductible is taken from the plan's lines in the order that they were entered. Two coverages under one plan share it.
 - Where several reasons rule a plan out, the estimate gives the first in README.md's list.
-- The customer is the car's owner on the day of arrival. A car is the buyer's from the day of the sale, and so is a coverage that starts on that day. A car changes hands at most once a day.
+- The customer is the car's owner on the day of arrival. A car is the buyer's from the day of the sale, and so is a coverage that's bought on that day. A car changes hands at most once a day.
 - A new order has to arrive on a later day than the car's last one, and not before that one closed.
 - A fault's report and an order's arrival are odometer readings too. Readings of one day may differ. A fault that a line names, or a reading that belongs to a fault or an order, can't be removed.
 - A reading, a report, a sale, a closing or a `bought_on` that's given can't be dated in the future, going by the earliest time zone (UTC+14).

@@ -75,13 +75,13 @@ Of the estimate's record, as it's about to be sent or saved as a bill, for any c
 
 Of the steps before it (src/contracts.stet and coverage.stet):
 - All of a plan's coverages get the same deductible, and each keeps the parts and limits of the row that was loaded.
-- Of the sales that were loaded, the first after a coverage's start ends it, unless its plan is transferable.
+- Of the sales that were loaded, the first after a coverage's `bought_on` ends it, unless its plan is transferable. It then applies to no fault first reported on or after the day of that sale.
 - Reporting a fault sooner, or repairing it later, never makes a coverage stop applying.
 
 The proofs stop at the SQL on one side and the JSON on the other. They're about an estimate that's returned, so it's only tested that working one out doesn't fail, and one for a car with thousands of guarantees can (NOTES.md, question 12).
 
 ## What's only tested, or checked as it runs
-- **Tested against a separate model:** what's stored and loaded, which includes a line's first report, a coverage's parts and limits, sales, the customer's name, and the guarantees that closing gives and reopening withdraws; which reason is given where several are true; which lines a deductible is taken from; the sentence that says who pays a line; the reports that an order offers; the JSON; and that a bill outlasts later changes. src/histories.tests takes 32 drawn histories of three cars through the routes, and compares them after each step with src/model.tests and books.tests. A plain `stet test` runs only a few of them, and `--thorough` runs them all.
+- **Tested against a separate model:** what's stored and loaded, which includes a line's first report, a coverage's parts, limits and day of purchase, sales, the customer's name, and the guarantees that closing gives and reopening withdraws; which reason is given where several are true; which lines a deductible is taken from; the sentence that says who pays a line; the reports that an order offers; the JSON; and that a bill outlasts later changes. src/histories.tests takes 32 drawn histories of three cars through the routes, and compares them after each step with src/model.tests and books.tests. A plain `stet test` runs only a few of them, and `--thorough` runs them all.
 - **Tested by examples and simulations:** roles, retries and requests that race; that every route that writes refuses a token that ends during its request; closing and reopening through crashes; and an order of 200 lines for a car with 200 coverages (test/largest.py).
 - **Checked on every estimate:** its coverages were loaded in the order of their ids, with none repeated. The proofs of "the older record" rely on that.
 - **Checked by the database on every write:** account 1 has no stored token, the odometer never runs backward, a car has one open order and one for each day of arrival, and a closed order, its lines and its bill are neither changed nor removed unless it's reopened.

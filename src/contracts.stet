@@ -199,7 +199,7 @@ fn with_terms(rows: [Loaded], terms: [Plan], sales: [Date]) -> List<Coverage> {
     ended_by_sale_on: if each.is_transferable {
       none
     } else {
-      coverage.first_sale_after(each.starts_on, sales)
+      coverage.first_sale_after(each.bought_on, sales)
     },
   })
 }

@@ -107,15 +107,15 @@ pub proof fn early_report_and_late_repair_are_safe(coverage: Coverage, a: Repair
   claim if coverage.exclusion(a) is none { coverage.exclusion(b) is none }
 }
 
-// Returns the sale that ends a coverage which isn't transferable. One that starts on the day of a
-// sale is the buyer's, so that sale doesn't count.
-pub fn first_sale_after(starts_on: Date, sales: [Date]) -> Date? {
-  claim (result is none) == every sale in sales { sale <= starts_on }
+// Returns the sale that ends a coverage which isn't transferable. One that's bought on the day of
+// a sale is the buyer's, so that sale doesn't count.
+pub fn first_sale_after(bought_on: Date, sales: [Date]) -> Date? {
+  claim (result is none) == every sale in sales { sale <= bought_on }
   claim if result is some(first) {
     sales.has(first)
-      and first > starts_on
-      and every sale in sales { sale <= starts_on or first <= sale }
+      and first > bought_on
+      and every sale in sales { sale <= bought_on or first <= sale }
   }
 
-  sales.filter(sale => sale > starts_on).min()
+  sales.filter(sale => sale > bought_on).min()
 }
