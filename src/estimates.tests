@@ -168,3 +168,48 @@ test "a repair's guarantee is for whoever owned the car as it arrived" {
       == if is_adas { ["Ben 90000", "Shop car_sold"] } else { ["Shop 80000", "Ben 10000"] }
   })
 }
+
+fn first_sentence(ann: TestClient, order: Str) -> Text {
+  ann.get("{order}/estimate").text_at("lines.0.passed_over.0.explanation")
+}
+
+test "an extended plan pays only for a fault that's first reported once it has begun" {
+  with_server(() => {
+    ann = set_up()
+    if each(true, false) {
+      _ = cover(add_plan(plus), "2022-01-15", 0, "2024-06-01")
+    } else {
+      _ = cover(add_plan(plus), "2024-06-01", 40_000)
+    }
+
+    is_older = each(true, false)
+    fault_id = report(ann, if is_older { "2024-05-31" } else { "2024-06-01" }, 40_000).int_at("id")
+    order = pump_order(ann, "2024-07-01", 41_000, fault_id)
+    if is_older {
+      expect outcome(ann, order) == ["Ada 90000", "Plus reported_before_plan"]
+      expect first_sentence(ann, order)
+        == "The fault was first reported on 2024-05-31, before the plan began on 2024-06-01."
+    } else {
+      expect outcome(ann, order) == ["Plus 80000", "Ada 10000"]
+    }
+  })
+}
+
+test "a factory warranty pays for a fault that's older than it" {
+  with_server(() => {
+    ann = set_up()
+    _ = cover(add_plan(SamplePlan {}), "2022-01-15")
+    fault_id = report(ann, "2022-01-10", 5).int_at("id")
+    expect outcome(ann, pump_order(ann, "2022-02-01", 300, fault_id)) == ["Basic 90000", "Ada 0"]
+  })
+}
+
+test "a plan that's bought while the car is in the shop doesn't pay for that visit" {
+  with_server(() => {
+    ann = set_up()
+    order = pump_order(ann, "2024-05-20", 40_000)
+    _ = cover(add_plan(plus), "2022-01-15", 0, "2024-06-01")
+    expect outcome(ann, order) == ["Ada 90000", "Plus not_started"]
+    expect first_sentence(ann, order) == "It starts on 2024-06-01, after the car arrived."
+  })
+}
