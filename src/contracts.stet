@@ -166,6 +166,7 @@ fn with_terms(rows: [Loaded], terms: [Plan], sales: [Date]) -> List<Coverage> {
       and terms.has(each.plan)
       and each.parts == loaded.parts
       and each.starts_on == loaded.starts_on
+      and each.bought_on == loaded.bought_on
       and each.last_day == loaded.last_day
       and each.last_mile == loaded.last_mile
   }
@@ -194,6 +195,7 @@ fn with_terms(rows: [Loaded], terms: [Plan], sales: [Date]) -> List<Coverage> {
     plan: terms.first_where(plan => plan.id == each.plan_id) else panic("its plan was loaded"),
     parts: each.parts,
     starts_on: each.starts_on,
+    bought_on: each.bought_on,
     last_day: each.last_day,
     last_mile: each.last_mile,
     ended_by_sale_on: if each.is_transferable {

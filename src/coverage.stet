@@ -33,6 +33,7 @@ pub data Coverage {
   plan: Plan,
   parts: List<Text>,
   starts_on: Date,
+  bought_on: Date,
   last_day: Date? = none,
   last_mile: Int? = none,
   ended_by_sale_on: Date? = none,

@@ -191,6 +191,24 @@ fn estimate(order: Order, owner: Str, coverages: [Coverage], lines: [Line]) -> E
       == every each in coverages { not covers(each, repair_of(line, order)) }
   }
 
+  // Nothing pays for a visit from before it started or was bought, and an extended plan doesn't pay
+  // for a fault that was first reported before then.
+  claim every sent in result.lines {
+    every each in coverages {
+      if sent.payer?.coverage_id == some(each.id) {
+        each.starts_on <= order.arrived.day and each.bought_on <= order.arrived.day
+      }
+    }
+  }
+
+  claim every sent in result.lines {
+    every each in coverages {
+      if sent.payer?.coverage_id == some(each.id) and each.plan.kind is :extended {
+        each.starts_on <= sent.first_reported.day and each.bought_on <= sent.first_reported.day
+      }
+    }
+  }
+
   // It repeats the order and its lines, and each line is paid for exactly.
   claim result.order_id == order.id and result.vin == order.vin and result.customer.name == owner
   claim result.arrived == order.arrived and result.closed_on == order.closed_on

@@ -11,6 +11,7 @@ pub fn warranty(id: Int, kind: Kind = :factory_basic, deductible_cents: Cents = 
     plan: Plan { id, name: "Plan {id}", kind, deductible_cents },
     parts: ["pump", "radio"],
     starts_on: day("2024-01-15"),
+    bought_on: day("2024-01-15"),
     last_day: day("2027-01-15"),
     last_mile: 36_000,
   }

@@ -67,6 +67,20 @@ fn draw_point(edit rng: Rng, car: Car, plans: [Plan]) -> Point {
   Point { day, miles: miles.clamp(least, most) }
 }
 
+// Some plans come with the car, and some are sold at the counter as it arrives for a repair.
+fn draw_cover(edit rng: Rng, car: Car, plans: [Plan], at: Point) -> Cover {
+  plan = pick(edit rng, plans)
+  repaired = if plan.kind == "repair_guarantee" { draw_parts(edit rng) } else { [] }
+  start = if rng.chance(0.3) { car.orders.last()?.arrived else at } else { at }
+  bought_on: Date? = match rng.below(5) {
+    0..=1 => none
+    2 => car.sales.map(sale => sale.day).max()
+    else => draw_point(edit rng, car, plans).day
+  }
+
+  Cover { plan_id: plan.id, start, bought_on, parts: repaired }
+}
+
 // Returns none if the step that's drawn has no record to act on. Some steps name another car's
 // record, or an order that's closed, and have to be refused.
 fn draw_step(edit rng: Rng, all: Books, car: Car) -> Step? {
@@ -76,17 +90,7 @@ fn draw_step(edit rng: Rng, all: Books, car: Car) -> Step? {
   match rng.below(40) {
     0 => :add_plan(draw_plan(edit rng, pick(edit rng, model.kinds)))
     1..=2 => :change_plan((try rng.choice(all.plans)).id, draw_terms(edit rng))
-    3..=7 => {
-      plan = try rng.choice(all.plans)
-      repaired = if plan.kind == "repair_guarantee" { draw_parts(edit rng) } else { [] }
-      bought_on = if rng.chance(0.5) {
-        some(draw_point(edit rng, car, all.plans).day)
-      } else {
-        none
-      }
-
-      :cover(Cover { plan_id: plan.id, start: at, bought_on, parts: repaired })
-    }
+    3..=7 => :cover(draw_cover(edit rng, car, all.plans, at))
     8 => :remove_cover((try rng.choice(owner.covers)).id)
     9..=11 => :sell(Sale { day: at.day, owner: "Owner {rng.below(100)}" })
     12 => :remove_sale((try rng.choice(owner.sales)).id)
@@ -266,6 +270,7 @@ test "the service agrees with the model through a drawn history" (seed: Seed)
 fn cases_in_passing(
   plans: [Plan],
   car: Car,
+  order: Order,
   line: model.Priced,
   passed: model.Passed,
 ) -> List<Text> {
@@ -275,6 +280,10 @@ fn cases_in_passing(
   is_sold_since_start = car.sales.any(sale => limits.starts_on < sale.day <= reported.day)
   if passed.reason == "car_sold" and not is_sold_since_start {
     cases.push("sold before it started")
+  }
+
+  if passed.reason == "not_started" and limits.starts_on <= order.arrived.day {
+    cases.push("bought since the arrival")
   }
 
   cases
@@ -292,11 +301,14 @@ fn cases_in(plans: [Plan], car: Car) -> List<Text> {
   }
 
   for line in estimate.lines {
-    cases += line.passed_over.flat_map(passed => cases_in_passing(plans, car, line, passed))
+    cases += line.passed_over.flat_map(passed => cases_in_passing(plans, car, order, line, passed))
     payer = car.covers.first_where(cover => some(cover.id) == line.payer?.coverage_id) else continue
     (limits, reported) = (payer.listed(plans), line.first_reported)
-    is_personal = not model.plan_of(plans, payer.plan_id).is_transferable
+    plan = model.plan_of(plans, payer.plan_id)
+    (is_personal, began) = (not plan.is_transferable, max(limits.starts_on, limits.bought_on))
     for (name, is_so) in [
+      ("reported before it began", reported.day < began),
+      ("reported as an extended plan began", plan.kind == "extended" and reported.day == began),
       ("reported on the last day", limits.last_day == some(reported.day)),
       ("reported at the last mile", limits.last_mile == some(reported.miles)),
       ("arrived after the last day", limits.last_day is some(last) and order.arrived.day > last),
@@ -351,7 +363,7 @@ test "the drawn histories reach each of the hard cases" {
     for case in reached { counts.increment(case) }
   }
 
-  // There are 4 kinds, 6 reasons, the 12 cases above and the withdrawal.
-  expect counts.size == 23
+  // There are 4 kinds, 7 reasons, the 15 cases above and the withdrawal.
+  expect counts.size == 27
   expect counts.filter((_, histories) => histories < 4).is_empty()
 }

@@ -126,7 +126,10 @@ pub fn Cover.listed(self, plans: [Plan]) -> Listed {
 fn Car.objection(self, plans: [Plan], cover: Cover, order: Order, line: Line) -> Text? {
   (listed, reported) = (cover.listed(plans), @first_report(order, line))
   if not listed.parts.has(line.part) { return "part_not_covered" }
-  if listed.starts_on > order.arrived.day { return "not_started" }
+  began = [listed.starts_on, listed.bought_on]
+  if began.any(day => day > order.arrived.day) { return "not_started" }
+  is_extended = plan_of(plans, cover.plan_id).kind == "extended"
+  if is_extended and began.any(day => day > reported.day) { return "reported_before_plan" }
   if listed.last_day is some(last) and last < reported.day { return "past_date_limit" }
   if listed.last_mile is some(last) and last < reported.miles { return "past_mileage_limit" }
   was_sold = @sales.any(sale => listed.bought_on < sale.day <= reported.day)
