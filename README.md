@@ -62,21 +62,21 @@ Send a token as `Authorization: Bearer …`. Those marked * are for administrato
 - `GET` lists `/parts`, `/plans` and each of a car's five lists, by `?limit=` and `?after=`. It also shows a plan, a car or an order. `/healthz` needs no token.
 - `DELETE` removes a mistake: an open order, `/repair-orders/:id/lines/:id`, or an item of a car's `coverages` *, `ownership-changes`, `readings` or `faults`, by its id.
 - A plan's `kind` is `repair_guarantee`, `factory_basic`, `factory_powertrain` or `extended`. Its miles count from the coverage's `start_miles`, which is 0 for a plan that counts from new.
-- A `reason` for passing a plan over is `part_not_covered`, `not_started`, `past_date_limit`, `past_mileage_limit`, `car_sold` or `outranked`.
+- A `reason` for passing a plan over is `part_not_covered`, `not_started`, `reported_before_plan`, `past_date_limit`, `past_mileage_limit`, `car_sold` or `outranked`.
 - A write that's sent again with the same `Idempotency-Key` header is done once. A refusal is `{"error": …}`, with a `code` or a `field` where one applies.
 
 ## What's proved
 Of the estimate's record, as it's about to be sent or saved as a bill, for any coverages and lines that were loaded (`estimate`, in src/estimates.stet):
-- A plan pays for a line only if the car's coverage under it lists the part, had started when the car arrived, and hadn't ended by date, mileage or sale when the fault was first reported. That's by the report that the line names, or else the car's arrival, and nothing checks that the adviser named the right one.
+- A plan pays for a line only if the car's coverage under it lists the part, had started and been bought when the car arrived, and hadn't ended by date, mileage or sale when the fault was first reported. An extended plan also has to have started and been bought by that first report. That's by the report that the line names, or else the car's arrival, and nothing checks that the adviser named the right one.
 - If any coverage meets those terms, the line names the one that comes first: a guarantee, then basic, powertrain and extended, then the lower deductible, then the older record.
 - Every other coverage is listed once for the line, with a `reason` and a sentence that are true of it. That includes the dates and miles that it quotes, and whether it was outranked by kind, by deductible or by the older record.
 - For all the lines that name a plan's id, the customer pays its deductible once, or the cost of those lines if that's less.
 - Each line is paid for exactly, and no part of it is negative. Each plan that's named has one share, and no other has any. Each share, including the customer's, is the sum of its lines, and the shares add up to the total.
 
 Of the steps before it (src/contracts.stet and coverage.stet):
-- All of a plan's coverages get the same deductible, and each keeps the parts and limits of the row that was loaded.
+- All of a plan's coverages get the same deductible, and each keeps the parts, days and limits of the row that was loaded.
 - Of the sales that were loaded, the first after a coverage's `bought_on` ends it, unless its plan is transferable. It then applies to no fault first reported on or after the day of that sale.
-- Reporting a fault sooner, or repairing it later, never makes a coverage stop applying.
+- Reporting a fault sooner, or repairing it later, never makes a coverage stop applying, unless it's an extended plan and the report then comes before it began.
 
 The proofs stop at the SQL on one side and the JSON on the other. They're about an estimate that's returned, so it's only tested that working one out doesn't fail, and one for a car with thousands of guarantees can (NOTES.md, question 12).
 

@@ -39,6 +39,13 @@ pub data Coverage {
   ended_by_sale_on: Date? = none,
 }
 
+pub fn Coverage.begins_on(self) -> Date {
+  claim result == @starts_on or result == @bought_on
+  claim result >= @starts_on and result >= @bought_on
+
+  max(@starts_on, @bought_on)
+}
+
 // Whether the coverages of each plan all give it the same terms, so that it has one deductible.
 pub spec fn agree_on_terms(coverages: [Coverage]) -> Bool {
   every a in coverages {
@@ -60,16 +67,18 @@ pub data Repair { part: Text, arrived_on: Date, first_reported: Reading }
 pub type Exclusion =
   | part_not_covered
   | not_started(Date)
+  | reported_before_plan(Date)
   | past_date_limit(Date)
   | past_mileage_limit(Int)
   | car_sold(Date)
 
-// The rule, for claims. Only the start is judged by the visit. Every end is judged by the fault's
-// first report.
+// The rule, for claims. The beginning is judged by the visit, and for an extended plan by the
+// fault's first report too. Every end is judged by that report.
 pub spec fn covers(coverage: Coverage, repair: Repair) -> Bool {
   reported = repair.first_reported
   coverage.parts.has(repair.part)
-    and coverage.starts_on <= repair.arrived_on
+    and coverage.begins_on() <= repair.arrived_on
+    and (coverage.plan.kind is not :extended or coverage.begins_on() <= reported.day)
     and (if coverage.last_day is some(last) { reported.day <= last } else { true })
     and (if coverage.last_mile is some(last) { reported.miles <= last } else { true })
     and (if coverage.ended_by_sale_on is some(sold) { reported.day < sold } else { true })
@@ -79,7 +88,9 @@ pub spec fn is_true_of(exclusion: Exclusion, coverage: Coverage, repair: Repair)
   reported = repair.first_reported
   match exclusion {
     :part_not_covered => not coverage.parts.has(repair.part)
-    :not_started(start) => coverage.starts_on == start and repair.arrived_on < start
+    :not_started(start) => coverage.begins_on() == start and repair.arrived_on < start
+    :reported_before_plan(start) =>
+      coverage.plan.kind is :extended and coverage.begins_on() == start and reported.day < start
     :past_date_limit(last) => coverage.last_day == some(last) and reported.day > last
     :past_mileage_limit(last) => coverage.last_mile == some(last) and reported.miles > last
     :car_sold(sold) => coverage.ended_by_sale_on == some(sold) and reported.day >= sold
@@ -91,21 +102,29 @@ pub fn Coverage.exclusion(self, repair: Repair) -> Exclusion? {
   claim (result is none) == covers(self, repair)
   claim if result is some(exclusion) { is_true_of(exclusion, self, repair) }
 
-  reported = repair.first_reported
+  (reported, start) = (repair.first_reported, @begins_on())
   if not @parts.has(repair.part) { return :part_not_covered }
-  if repair.arrived_on < @starts_on { return :not_started(@starts_on) }
+  if repair.arrived_on < start { return :not_started(start) }
+  if @plan.kind is :extended and reported.day < start { return :reported_before_plan(start) }
   if @last_day is some(last) and reported.day > last { return :past_date_limit(last) }
   if @last_mile is some(last) and reported.miles > last { return :past_mileage_limit(last) }
   if @ended_by_sale_on is some(sold) and reported.day >= sold { return :car_sold(sold) }
   none
 }
 
-// Nobody loses coverage by reporting a fault sooner, or by coming in for the repair later.
+// Nobody loses coverage by reporting a fault sooner, or by coming in for the repair later, unless
+// the report then comes before an extended plan began.
 pub proof fn early_report_and_late_repair_are_safe(coverage: Coverage, a: Repair, b: Repair) {
   require b.part == a.part, b.arrived_on >= a.arrived_on
   require b.first_reported.day <= a.first_reported.day
   require b.first_reported.miles <= a.first_reported.miles
-  claim if coverage.exclusion(a) is none { coverage.exclusion(b) is none }
+  claim if coverage.exclusion(a) is none {
+    if coverage.plan.kind is :extended and b.first_reported.day < coverage.begins_on() {
+      coverage.exclusion(b) is some(:reported_before_plan(_))
+    } else {
+      coverage.exclusion(b) is none
+    }
+  }
 }
 
 // Returns the sale that ends a coverage which isn't transferable. One that's bought on the day of

@@ -14,6 +14,21 @@ test "a coverage applies from its first day, and only to its parts" {
   expect basic.exclusion(repair("tire")) == :part_not_covered
 }
 
+test "every kind begins once it's bought, and only an extended plan refuses an older fault" {
+  kind = each(Kind.all)
+  bought = Coverage { ..warranty(1, kind), bought_on: day("2025-06-01") }
+  expect bought.exclusion(repair("pump", "2025-06-01")) is none
+  expect bought.exclusion(repair("pump", "2025-05-31")) == :not_started(day("2025-06-01"))
+
+  older = Repair { ..repair("pump", "2025-05-31"), arrived_on: day("2025-06-01") }
+  expect bought.exclusion(older)
+    == if kind is :extended {
+      some(Exclusion.reported_before_plan(day("2025-06-01")))
+    } else {
+      none
+    }
+}
+
 test "a fault that was reported in time is honored years later" {
   late = Repair { ..repair("pump", "2027-01-15", 36_000), arrived_on: day("2031-05-05") }
   expect warranty(1).exclusion(late) is none

@@ -7,6 +7,7 @@ import ./coverage { Cents, Coverage, Exclusion, Kind, Plan, Repair, covers, is_t
 pub type Reason =
   | part_not_covered
   | not_started
+  | reported_before_plan
   | past_date_limit
   | past_mileage_limit
   | car_sold
@@ -63,8 +64,11 @@ pub spec fn is_true_reason(
     and match passed.reason {
       :part_not_covered =>
         not each.parts.has(repair.part) and says == "It doesn't cover the part {repair.part}."
-      :not_started => repair.arrived_on < each.starts_on
-        and says == "It starts on {each.starts_on}, after the car arrived."
+      :not_started => repair.arrived_on < each.begins_on()
+        and says == "It starts on {each.begins_on()}, after the car arrived."
+      :reported_before_plan => each.plan.kind is :extended
+        and reported.day < each.begins_on()
+        and says == "{on_day}, before the plan began on {each.begins_on()}."
       :past_date_limit => each.last_day is some(last)
         and reported.day > last
         and says == "{on_day}, after its limit of {last}."
@@ -96,6 +100,8 @@ fn why_excluded(exclusion: Exclusion, repair: Repair) -> (Reason, Text) {
   match exclusion {
     :part_not_covered => (:part_not_covered, "It doesn't cover the part {repair.part}.")
     :not_started(start) => (:not_started, "It starts on {start}, after the car arrived.")
+    :reported_before_plan(start) =>
+      (:reported_before_plan, "{on_day}, before the plan began on {start}.")
     :past_date_limit(last) => (:past_date_limit, "{on_day}, after its limit of {last}.")
     :past_mileage_limit(last) =>
       (:past_mileage_limit, "{at_miles}, past its limit of {last.with_commas()}.")
