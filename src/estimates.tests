@@ -213,3 +213,41 @@ test "a plan that's bought while the car is in the shop doesn't pay for that vis
     expect first_sentence(ann, order) == "It starts on 2024-06-01, after the car arrived."
   })
 }
+
+// Returns the order for a pump that fails again under Shop's guarantee, on a car with these plans.
+fn repeat_repair(ann: TestClient, plans: [SamplePlan]) -> Text {
+  for plan in plans { _ = cover(add_plan(plan), "2022-01-15") }
+  _ = add_plan(shop)
+  _ = close_order(ann, pump_order(ann, "2023-03-01", 15_000), "2023-03-01")
+  pump_order(ann, "2023-06-01", 18_000)
+}
+
+const basic_50 = SamplePlan { name: "Basic 50", deductible_cents: 50_00 }
+
+test "a free warranty pays before a guarantee that has a deductible" {
+  with_server(() => {
+    ann = set_up()
+    order = repeat_repair(ann, [SamplePlan {}])
+    expect outcome(ann, order) == ["Basic 90000", "Ada 0", "Shop outranked"]
+    expect first_sentence(ann, order)
+      == "It covers this line too, but Basic pays, because it has no deductible and this plan has one."
+  })
+}
+
+test "a free powertrain warranty pays before a basic one that has a deductible" {
+  with_server(() => {
+    ann = set_up()
+    power = SamplePlan { name: "Power", kind: :factory_powertrain, months: 60, miles: 60_000 }
+    expect outcome(ann, repeat_repair(ann, [basic_50, power]))
+      == ["Power 90000", "Ada 0", "Basic 50 outranked", "Shop outranked"]
+  })
+}
+
+test "an extended plan is last, even a free one" {
+  with_server(() => {
+    ann = set_up()
+    free = SamplePlan { name: "Free", kind: :extended, months: 84, miles: 100_000 }
+    expect outcome(ann, repeat_repair(ann, [basic_50, free]))
+      == ["Shop 80000", "Ada 10000", "Basic 50 outranked", "Free outranked"]
+  })
+}
