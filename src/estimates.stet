@@ -209,6 +209,14 @@ fn estimate(order: Order, owner: Str, coverages: [Coverage], lines: [Line]) -> E
     }
   }
 
+  // The customer pays nothing for a line that a free guarantee or factory warranty covers.
+  claim every at, line in lines {
+    every each in coverages {
+      is_free = each.plan.kind is not :extended and each.plan.deductible_cents == 0
+      if is_free and covers(each, repair_of(line, order)) { result.lines[at].customer_cents == 0 }
+    }
+  }
+
   // It repeats the order and its lines, and each line is paid for exactly.
   claim result.order_id == order.id and result.vin == order.vin and result.customer.name == owner
   claim result.arrived == order.arrived and result.closed_on == order.closed_on

@@ -286,6 +286,17 @@ fn cases_in_passing(
     cases.push("bought since the arrival")
   }
 
+  if passed.reason == "outranked" and line.payer is some(payer) {
+    (own, other) = (model.plan_of(plans, passed.plan_id), model.plan_of(plans, payer.plan_id))
+    if own.kind == "repair_guarantee" and other.kind != own.kind {
+      cases.push("outranked by a free warranty")
+    }
+
+    if own.terms.deductible_cents == 0 and other.terms.deductible_cents > 0 {
+      cases.push("free, but still last")
+    }
+  }
+
   cases
 }
 
@@ -363,7 +374,7 @@ test "the drawn histories reach each of the hard cases" {
     for case in reached { counts.increment(case) }
   }
 
-  // There are 4 kinds, 7 reasons, the 15 cases above and the withdrawal.
-  expect counts.size == 27
+  // There are 4 kinds, 7 reasons, the 17 cases above and the withdrawal.
+  expect counts.size == 29
   expect counts.filter((_, histories) => histories < 4).is_empty()
 }

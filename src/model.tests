@@ -89,7 +89,7 @@ pub data Estimate is Json {
 
 // ## Who pays
 
-// In the order that they pay.
+// In the order that they pay, after any guarantee or factory warranty that has no deductible.
 pub const kinds: List<Text> = [
   "repair_guarantee", "factory_basic", "factory_powertrain", "extended",
 ]
@@ -149,10 +149,16 @@ fn Car.judge(self, plans: [Plan], order: Order, line: Line) -> Priced {
     (kinds.find(plan.kind) else panic("there's no such kind"), plan.terms.deductible_cents)
   })
 
+  free = able.first_where(cover => {
+    plan = plan_of(plans, cover.plan_id)
+    plan.kind != "extended" and plan.terms.deductible_cents == 0
+  })
+
+  chosen = free else able.first()
   var payer: Payer? = none, passed_over = List<Passed>()
   for cover in @covers {
     plan = plan_of(plans, cover.plan_id).terms.name
-    if able.first() == some(cover) {
+    if chosen == some(cover) {
       payer = Payer { coverage_id: cover.id, plan_id: cover.plan_id, plan }
     } else {
       reason = @objection(plans, cover, order, line) else "outranked"
