@@ -1,7 +1,6 @@
 # Notes
 
 ## Open questions
-- **2. Who pays when several plans could?** A repair guarantee, then the basic warranty, then the powertrain warranty, then an extended plan. Within a kind it's the lower deductible, then the coverage that was recorded first. Each line is decided by itself, so a customer can owe two plans' deductibles where one plan could have paid for both lines, or a guarantee's deductible where a factory warranty has none. The alternative is to choose the payers that cost the customer least.
 - **8. Must a line match the report that it names?** No. A report has no part, so a radio's line can name a coolant leak from within the warranty, and the adviser is trusted not to. A line can also leave its report out, and is then judged by the car's arrival, so an extended plan that began after the report pays. The order still shows that report in `other_faults`. The alternative is for a report to list its parts.
 - **9. What about a fault that's found during a visit?** Its line is judged by the car's arrival, however long the order stays open, and can't name a later report. If such a report is left after the repair, a later visit can name it, and have a plan pay that has since ended. So the refusal says to remove it. The alternative is to let the line name it, which needs a choice of whether the report or the arrival then counts.
 - **12. Must an estimate explain guarantees that ended long ago?** It does, for every line, and nothing limits how many a car gets. An order of 200 lines closes with 1,000 of them, as a bill of 38 MB, but runs out of memory and gets a 500 with 2,000, or fewer if plans have long names. An administrator can then remove old ones. The alternative is to leave them out, or explain each once.
@@ -17,9 +16,12 @@
 8. An account has at most one token that works. One that has been replaced starts no change, even for a request that was already on its way.
 9. A plan that isn't transferable never pays for a fault first reported once its holder has sold the car. Its holder is the car's owner on the day that it was bought.
 10. An extended plan never pays for a fault first reported before it began.
+11. I pay nothing for a line that a guarantee or factory warranty with no deductible covers.
 
 ## Other rules
 - The four kinds of coverage are a repair guarantee, a basic factory warranty, a powertrain warranty and an extended plan.
+- Of the coverages that apply to a line, guarantees and factory warranties with no deductible come first, and all the others follow. Each of those two groups goes by kind, in the order above, then by the lower deductible, then by the coverage that was recorded first. So an extended plan is last, even a free one. Each line is decided by itself.
+- An `outranked` coverage's sentence says that the payer has no deductible where that alone put it ahead of an earlier kind.
 - The limit itself is covered. 36 months or 36,000 miles from 2024-01-15 covers 2027-01-15 and mile 36,000.
 - A coverage doesn't wait for its starting mileage. `start_miles` only sets its limit, so a plan for miles 36,000 to 72,000 pays at mile 10 once its day has come.
 - A coverage's `bought_on` may be before or after its `starts_on`. Left out, it's `starts_on`, even a future one. A guarantee that closing gives counts as bought on its order's day of arrival. Coverages that were stored without a day get theirs by those two rules.

@@ -2,6 +2,8 @@
 
 An HTTP service on Postgres that divides a repair order among factory warranties, extended plans, the guarantees of earlier repairs and the customer. Its estimate names a payer for every line, and says why each other plan was passed over. NOTES.md has the rules, and the choices that were made where SPEC.md is silent.
 
+Lines are decided one by one, in a fixed order of payers, and that isn't always the cheapest choice for the customer. They can owe two plans' deductibles where one plan could have paid for both lines, or a guarantee's deductible where an extended plan has none.
+
 ## Running it
 It needs Postgres 14 or later.
 
@@ -68,8 +70,9 @@ Send a token as `Authorization: Bearer …`. Those marked * are for administrato
 ## What's proved
 Of the estimate's record, as it's about to be sent or saved as a bill, for any coverages and lines that were loaded (`estimate`, in src/estimates.stet):
 - A plan pays for a line only if the car's coverage under it lists the part, had started and been bought when the car arrived, and hadn't ended by date, mileage or sale when the fault was first reported. An extended plan also has to have started and been bought by that first report. That's by the report that the line names, or else the car's arrival, and nothing checks that the adviser named the right one.
-- If any coverage meets those terms, the line names the one that comes first: a guarantee, then basic, powertrain and extended, then the lower deductible, then the older record.
-- Every other coverage is listed once for the line, with a `reason` and a sentence that are true of it. That includes the dates and miles that it quotes, and whether it was outranked by kind, by deductible or by the older record.
+- If any coverage meets those terms, the line names the one that comes first. Guarantees and factory warranties with no deductible come before all others. Otherwise it's a guarantee, then basic, powertrain and extended, then the lower deductible, then the older record.
+- The customer pays nothing for a line if a guarantee or factory warranty with no deductible meets those terms.
+- Every other coverage is listed once for the line, with a `reason` and a sentence that are true of it. That includes the dates and miles that it quotes, and whether it was outranked by a free warranty, by kind, by a lower deductible or by the older record.
 - For all the lines that name a plan's id, the customer pays its deductible once, or the cost of those lines if that's less.
 - Each line is paid for exactly, and no part of it is negative. Each plan that's named has one share, and no other has any. Each share, including the customer's, is the sum of its lines, and the shares add up to the total.
 

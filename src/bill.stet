@@ -13,11 +13,11 @@ pub data Share { plan: Plan, cents: Int, deductible_cents: Int }
 // There's a charge for each item, in their order.
 pub data Bill { charges: List<Charge>, shares: List<Share>, customer_cents: Int, total_cents: Int }
 
-spec fn paid_by_plan(charges: [Charge], plan_id: Int) -> Int {
+pub spec fn paid_by_plan(charges: [Charge], plan_id: Int) -> Int {
   charges.sum(charge => if charge.choice.plan?.id == some(plan_id) { charge.plan_cents } else { 0 })
 }
 
-spec fn deductible_paid(charges: [Charge], plan_id: Int) -> Int {
+pub spec fn deductible_paid(charges: [Charge], plan_id: Int) -> Int {
   charges.sum(charge => if charge.choice.plan?.id == some(plan_id) {
     charge.customer_cents
   } else {
@@ -116,6 +116,15 @@ pub fn divide(coverages: [Coverage], items: [Item]) -> Bill {
   claim every at, item in items { is_charge_for(result.charges[at], item, coverages) }
 
   claim every each in coverages { pays_deductible_once(result.charges, each.plan) }
+
+  // A line that a free warranty covers costs the customer nothing.
+  claim every at, item in items {
+    every each in coverages {
+      if choice.is_free_warranty(each.plan) and coverage.covers(each, item.repair) {
+        result.charges[at].customer_cents == 0
+      }
+    }
+  }
 
   // The shares agree with the lines, and add up to the total.
   claim are_shares_of(result.shares, result.charges)

@@ -8,8 +8,15 @@ pub type Verdict = pays | outranked | excluded(Exclusion)
 // pays.
 pub data Choice { plan: Plan?, verdicts: List<Verdict> }
 
-// The order of payers, for claims: by kind, then the lower deductible, then the older record.
+pub spec fn is_free_warranty(plan: Plan) -> Bool {
+  plan.deductible_cents == 0
+    and plan.kind is :repair_guarantee | :factory_basic | :factory_powertrain
+}
+
+// The order of payers, for claims: guarantees and factory warranties with no deductible come first.
+// Otherwise it's by kind, then the lower deductible, then the older record.
 pub spec fn comes_before(a: Coverage, b: Coverage) -> Bool {
+  if is_free_warranty(a.plan) != is_free_warranty(b.plan) { return is_free_warranty(a.plan) }
   if a.plan.kind.rank != b.plan.kind.rank { return a.plan.kind.rank < b.plan.kind.rank }
   if a.plan.deductible_cents != b.plan.deductible_cents {
     return a.plan.deductible_cents < b.plan.deductible_cents
@@ -38,8 +45,9 @@ pub spec fn is_right(choice: Choice, coverages: [Coverage], repair: Repair) -> B
     }
 }
 
-fn precedence(each: Coverage) -> (Int, Int, Int) {
-  (each.plan.kind.rank, each.plan.deductible_cents, each.id)
+fn precedence(each: Coverage) -> (Int, Int, Int, Int) {
+  goes_first = each.plan.deductible_cents == 0 and each.plan.kind is not :extended
+  (if goes_first { 0 } else { 1 }, each.plan.kind.rank, each.plan.deductible_cents, each.id)
 }
 
 // Whether `best` is the position of the payer among the first `count` coverages.

@@ -35,6 +35,21 @@ test "within a kind the lower deductible pays, and then the older record" {
   expect payer_at([warranty(2, :extended, 50), warranty(1, :extended, 50)], 0) == 1
 }
 
+test "free guarantees and factory warranties come first, and then the others by kind" {
+  in_order = [
+    warranty(8, :repair_guarantee),
+    warranty(7, :factory_basic),
+    warranty(6, :factory_powertrain),
+    warranty(5, :repair_guarantee, 3),
+    warranty(4, :factory_basic, 2),
+    warranty(3, :factory_powertrain, 1),
+    warranty(2, :extended),
+    warranty(1, :extended, 1),
+  ]
+
+  for at, first in in_order { expect payer_at(in_order[at..].reversed(), 0) == first.id }
+}
+
 test "the customer pays if the car has no coverage" {
   expect choose([], repair("pump")) == Choice { plan: none, verdicts: [] }
 }

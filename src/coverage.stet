@@ -3,7 +3,8 @@ import json { Json }
 import sql { Row }
 import time { Date }
 
-// Where several coverages apply, the kind with the lowest rank pays.
+// Where several coverages apply, the kind with the lowest rank pays, unless a guarantee or factory
+// warranty among them has no deductible (choice.stet).
 pub table Kind       | rank: Int {
   repair_guarantee   | 1
   factory_basic      | 2

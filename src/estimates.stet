@@ -119,6 +119,23 @@ spec fn sum_for(plan_id: Int, lines: [EstimateLine], amount: fn(EstimateLine) ->
   lines.sum(line => if line.payer?.plan_id == some(plan_id) { amount(line) } else { 0 })
 }
 
+// Lines that repeat the bill's charges have the same sums for each plan.
+proof fn sums_are_kept(plan_id: Int, lines: [EstimateLine], charges: [Charge]) {
+  require lines.size == charges.size
+  require every at, sent in lines {
+    sent.payer?.plan_id == charges[at].choice.plan?.id
+      and sent.plan_cents == charges[at].plan_cents
+      and sent.customer_cents == charges[at].customer_cents
+      and sent.cents == sent.plan_cents + sent.customer_cents
+  }
+
+  claim sum_for(plan_id, lines, line => line.plan_cents) == bill.paid_by_plan(charges, plan_id)
+  claim sum_for(plan_id, lines, line => line.customer_cents)
+    == bill.deductible_paid(charges, plan_id)
+  claim sum_for(plan_id, lines, line => line.cents)
+    == bill.paid_by_plan(charges, plan_id) + bill.deductible_paid(charges, plan_id)
+}
+
 // ## Working it out
 
 fn item_of(line: Line, order: Order) -> Item {
@@ -258,6 +275,31 @@ fn estimate(order: Order, owner: Str, coverages: [Coverage], lines: [Line]) -> E
 
   items = lines.map(line => item_of(line, order))
   divided = bill.divide(coverages, items)
+  explained = List.filled_by(lines.size, at => {
+    explain(lines[at], items[at].repair, divided.charges[at], coverages)
+  })
+
+  prove every at, sent in explained { sent.payer?.plan_id == divided.charges[at].choice.plan?.id }
+
+  prove every sent in explained {
+    sent.payer is none or any share in divided.shares { sent.payer?.plan_id == some(share.plan.id) }
+  }
+
+  prove explained.sum(line => line.customer_cents) == divided.customer_cents
+  prove every each in coverages {
+    sum_for(each.plan.id, explained, line => line.customer_cents)
+      == min(each.plan.deductible_cents, sum_for(each.plan.id, explained, line => line.cents))
+  } by {
+    sums_are_kept(each.plan.id, explained, divided.charges)
+  }
+
+  prove every share in divided.shares {
+    share.cents == sum_for(share.plan.id, explained, line => line.plan_cents)
+      and share.deductible_cents == sum_for(share.plan.id, explained, line => line.customer_cents)
+  } by {
+    sums_are_kept(share.plan.id, explained, divided.charges)
+  }
+
   Estimate {
     order_id: order.id,
     vin: order.vin,
@@ -272,9 +314,7 @@ fn estimate(order: Order, owner: Str, coverages: [Coverage], lines: [Line]) -> E
         deductible_charged_cents: share.deductible_cents,
       }
     }),
-    lines: List.filled_by(lines.size, at => {
-      explain(lines[at], items[at].repair, divided.charges[at], coverages)
-    }),
+    lines: explained,
   }
 }
 

@@ -36,7 +36,11 @@ spec fn name_of(kind: Kind) -> Str {
 spec fn says_what_outranked(says: Str, each: Coverage, payer: Coverage) -> Bool {
   (own, other) = (each.plan, payer.plan)
   start = "It covers this line too, but {other.name} pays, because"
-  if other.kind != own.kind {
+  if other.kind.rank > own.kind.rank {
+    choice.is_free_warranty(other)
+      and own.deductible_cents > 0
+      and says == "{start} it has no deductible and this plan has one."
+  } else if other.kind != own.kind {
     other.kind.rank < own.kind.rank
       and says == "{start} {name_of(other.kind)} comes before {name_of(own.kind)}."
   } else if other.deductible_cents < own.deductible_cents {
@@ -110,7 +114,9 @@ fn why_excluded(exclusion: Exclusion, repair: Repair) -> (Reason, Text) {
 }
 
 fn why_outranked(plan: Plan, payer: Plan) -> Text {
-  because = if payer.kind != plan.kind {
+  because = if payer.kind.rank > plan.kind.rank {
+    "it has no deductible and this plan has one"
+  } else if payer.kind != plan.kind {
     "{kind_in_words(payer.kind)} comes before {kind_in_words(plan.kind)}"
   } else if payer.deductible_cents != plan.deductible_cents {
     "it has the lower deductible"

@@ -26,6 +26,10 @@ test "a plan that's outranked is told what decided it" {
     == "{start} a basic factory warranty comes before an extended plan."
   expect said(warranty(1, :factory_basic, 1), repair("pump"))
     == "{start} it has the lower deductible."
+  expect said(warranty(1, :repair_guarantee, 1), repair("pump"))
+    == "{start} it has no deductible and this plan has one."
+  expect said(warranty(1, :factory_powertrain, 1), repair("pump"))
+    == "{start} a basic factory warranty comes before a powertrain warranty."
   expect said(warranty(1), repair("pump")) == "{start} its coverage was recorded first."
   expect said(warranty(1, :repair_guarantee), repair("pump")) == "pays"
 }
