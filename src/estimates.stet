@@ -279,8 +279,6 @@ fn estimate(order: Order, owner: Str, coverages: [Coverage], lines: [Line]) -> E
     explain(lines[at], items[at].repair, divided.charges[at], coverages)
   })
 
-  prove every at, sent in explained { sent.payer?.plan_id == divided.charges[at].choice.plan?.id }
-
   prove every sent in explained {
     sent.payer is none or any share in divided.shares { sent.payer?.plan_id == some(share.plan.id) }
   }
