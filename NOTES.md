@@ -1,7 +1,7 @@
 # Notes
 
 ## Open questions
-- **8. Must a line match the report that it names?** No. A report has no part, so a radio's line can name a coolant leak from within the warranty, and the adviser is trusted not to. A line can also leave its report out, and is then judged by the car's arrival, so an extended plan that began after the report pays. The order still shows that report in `other_faults`. The alternative is for a report to list its parts.
+- **8. Must a line match the report that it names?** No. A report has no part, so a radio's line can name a coolant leak from within the warranty, and the adviser is trusted not to. The alternative is for a report to list its parts. A line can also leave its report out, and is then judged by the car's arrival, so an extended plan that began after the report pays. The order still shows that report in `other_faults`.
 - **9. What about a fault that's found during a visit?** Its line is judged by the car's arrival, however long the order stays open, and can't name a later report. If such a report is left after the repair, a later visit can name it, and have a plan pay that has since ended. So the refusal says to remove it. The alternative is to let the line name it, which needs a choice of whether the report or the arrival then counts.
 - **12. Must an estimate explain guarantees that ended long ago?** It does, for every line, and nothing limits how many a car gets. An order of 200 lines closes with 1,000 of them, as a bill of 38 MB, but runs out of memory and gets a 500 with 2,000, or fewer if plans have long names. An administrator can then remove old ones. The alternative is to leave them out, or explain each once.
 

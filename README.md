@@ -64,6 +64,7 @@ Send a token as `Authorization: Bearer …`. Those marked * are for administrato
 - `GET` lists `/parts`, `/plans` and each of a car's five lists, by `?limit=` and `?after=`. It also shows a plan, a car or an order. `/healthz` needs no token.
 - `DELETE` removes a mistake: an open order, `/repair-orders/:id/lines/:id`, or an item of a car's `coverages` *, `ownership-changes`, `readings` or `faults`, by its id.
 - A plan's `kind` is `repair_guarantee`, `factory_basic`, `factory_powertrain` or `extended`. Its miles count from the coverage's `start_miles`, which is 0 for a plan that counts from new.
+- A coverage's `bought_on` says whose it is, and it begins on the later of that day and `starts_on`. Left out, it's `starts_on`. Its months always count from `starts_on`.
 - A `reason` for passing a plan over is `part_not_covered`, `not_started`, `reported_before_plan`, `past_date_limit`, `past_mileage_limit`, `car_sold` or `outranked`.
 - A write that's sent again with the same `Idempotency-Key` header is done once. A refusal is `{"error": …}`, with a `code` or a `field` where one applies.
 
@@ -85,6 +86,6 @@ The proofs stop at the SQL on one side and the JSON on the other. They're about 
 
 ## What's only tested, or checked as it runs
 - **Tested against a separate model:** what's stored and loaded, which includes a line's first report, a coverage's parts, limits and day of purchase, sales, the customer's name, and the guarantees that closing gives and reopening withdraws; which reason is given where several are true; which lines a deductible is taken from; the sentence that says who pays a line; the reports that an order offers; the JSON; and that a bill outlasts later changes. src/histories.tests takes 32 drawn histories of three cars through the routes, and compares them after each step with src/model.tests and books.tests. A plain `stet test` runs only a few of them, and `--thorough` runs them all.
-- **Tested by examples and simulations:** roles, retries and requests that race; that every route that writes refuses a token that ends during its request; closing and reopening through crashes; and an order of 200 lines for a car with 200 coverages (test/largest.py).
+- **Tested by examples and simulations:** roles, retries and requests that race; that every route that writes refuses a token that ends during its request; closing and reopening through crashes; that an upgrade gives stored coverages their `bought_on` and leaves closed bills alone; and an order of 200 lines for a car with 200 coverages (test/largest.py).
 - **Checked on every estimate:** its coverages were loaded in the order of their ids, with none repeated. The proofs of "the older record" rely on that.
 - **Checked by the database on every write:** account 1 has no stored token, the odometer never runs backward, a car has one open order and one for each day of arrival, and a closed order, its lines and its bill are neither changed nor removed unless it's reopened.
