@@ -1,9 +1,9 @@
 # Notes
 
 ## Open questions
-- **8. Must a line match the report that it names?** No. A report has no part, so a radio's line can name a coolant leak from within the warranty, and the adviser is trusted not to. The alternative is for a report to list its parts. A line can also leave its report out, and is then judged by the car's arrival, so an extended plan that began after the report pays. The order still shows that report in `other_faults`.
-- **9. What about a fault that's found during a visit?** Its line is judged by the car's arrival, however long the order stays open, and can't name a later report. If such a report is left after the repair, a later visit can name it, and have a plan pay that has since ended. So the refusal says to remove it. The alternative is to let the line name it, which needs a choice of whether the report or the arrival then counts.
 - **12. Must an estimate explain guarantees that ended long ago?** It does, for every line, and nothing limits how many a car gets. An order of 200 lines closes with 1,000 of them, as a bill of 38 MB, but runs out of memory and gets a 500 with 2,000, or fewer if plans have long names. An administrator can then remove old ones. The alternative is to leave them out, or explain each once.
+- **13. Does reopening remove a report that the closing entered, if it has been dismissed since?** No. It stays, dismissed, since reopening undoes no dismissal. But if the line is still deferred or a diagnosis, closing again enters another, which has to be dismissed too. The alternative is to remove it with the rest.
+- **14. Should a repair inherit the report that its diagnosis names on the same order?** It doesn't. If that report has no part and the repair's line doesn't name it too, the repair is judged by the arrival. The report also stays open with no part, so a later visit can name it. The alternative is for both lines to be judged by it, and for closing to repair it.
 
 ## Rules that must always hold
 1. No plan pays for a part that it doesn't cover, or for a fault first reported after its date or mileage limit.
@@ -17,6 +17,9 @@
 9. A plan that isn't transferable never pays for a fault first reported once its holder has sold the car. Its holder is the car's owner on the day that it was bought.
 10. An extended plan never pays for a fault first reported before it began.
 11. I pay nothing for a line that a guarantee or factory warranty with no deductible covers.
+12. Once a fault in a part is on record, by a report or by a closed order's diagnosis or deferral, no line for that part is judged by a later day or mileage, until that report is repaired, dismissed or removed.
+13. Nobody pays for work that was put off.
+14. No line on a later visit is judged by a report that's been repaired.
 
 ## Other rules
 - The four kinds of coverage are a repair guarantee, a basic factory warranty, a powertrain warranty and an extended plan.
@@ -29,11 +32,18 @@
 - An extended plan covers a fault that's first reported on the day that it began, but none from before. The other three kinds cover older faults. This is the only way in which reporting a fault sooner can lose a coverage.
 - A coverage that isn't transferable is ended by the first sale after its `bought_on`. As with the other limits, a fault that was reported before then is still honored, even for the new owner.
 - A visit is one repair order. So that it can't be split and its deductible charged twice, a car has one open order at a time, and one order for each day of arrival. An order that arrives on the day that the last one closed is still a new visit, with its own deductible, even if the car never left.
-- A line is judged by an earlier report only if its `fault_id` names it. Otherwise it's judged by the car's arrival. An order shows the reports that a line could name and none does, as `other_faults`.
-- Removing a line or an order leaves no report behind, so enter a repair that the customer puts off as a fault.
-- A line can't name a fault that was reported after the car arrived, or one that a closed order has repaired. A fault that comes back is a new fault, and is for the repair's guarantee.
+- A report is open until it's repaired or dismissed, and never lapses. A fault that comes back is a new fault, and is for the repair's guarantee.
+- A line is judged by the earliest of the report that it names and the open reports for its part, by day, then miles, then id. Reports from after the car arrived don't count. With none, it's judged by the arrival. An open order follows the reports as they change, and a closed one doesn't.
+- A line may name a report for another part or for none. It can't name one that's repaired, dismissed or from after the car arrived, and is refused for the first of those that's so. A line that named a report before it was dismissed keeps it, and can still be judged by it.
+- An order's `other_faults` are the reports that a line could name and none does, apart from those for a part that's on the order, for any kind of work.
+- A diagnosis is paid for just as a repair is, but repairs nothing. A deferred line counts in no total, share or deductible, but is one of the order's 200 lines.
+- On closing, each repair line first repairs the report that it names, if that's open. It also repairs every open report for its part that's dated no later than the closing, even one from during the visit.
+- Then, in order, each deferred line must leave an open report for its part that's as early as its own first report. So must each diagnosis, unless the order repaired its part or the report that it names. If there's none, the report that it was judged by takes its part, if that report is open and has no part. Otherwise closing enters a new one, with the line's part and description, and its first report's day and miles. That one shows as entered by whoever closed the order.
+- Reopening undoes both of those steps, but no dismissal.
+- Removing a line or an open order leaves no report behind, so mark a repair that the customer puts off as `deferred`.
+- Reports that were stored before they had parts have none, and keep their state. Lines from then are repairs, and bills from then have no `deferred`, `work` or `fault_id`.
 - Reports can be backdated, as far as the odometer allows. Each shows who entered it, and when.
-- Closing an order guarantees its parts under every `repair_guarantee` plan that lists them, whoever paid. The guarantee runs from the day of closing and the mileage on arrival. To stop offering one, empty its plan's `parts`. Reopening the order withdraws it.
+- Closing an order guarantees the parts of its repair lines under every `repair_guarantee` plan that lists them, whoever paid. The guarantee runs from the day of closing and the mileage on arrival. To stop offering one, empty its plan's `parts`. Reopening the order withdraws it.
 - A reopened order is priced and guaranteed again by the plans as they now are, so correcting a bill can lose a guarantee that's no longer offered.
 - A change to a plan's deductible or parts applies to every car that has the plan, in every open order. But a guarantee keeps the parts that it was given with.
 - A guarantee that an administrator enters by hand covers the parts that it names, even if its plan doesn't list them.
@@ -42,6 +52,6 @@
 - Where several reasons rule a plan out, the estimate gives the first in README.md's list.
 - The customer is the car's owner on the day of arrival. A car is the buyer's from the day of the sale, and so is a coverage that's bought on that day. A car changes hands at most once a day.
 - A new order has to arrive on a later day than the car's last one, and not before that one closed.
-- A fault's report and an order's arrival are odometer readings too. Readings of one day may differ. A fault that a line names, or a reading that belongs to a fault or an order, can't be removed.
+- A fault's report and an order's arrival are odometer readings too. Readings of one day may differ. A report can't be removed if a line names it, or if a closed order repaired it or was judged by it. Nor can a reading that belongs to a report or an order.
 - A reading, a report, a sale, a closing or a `bought_on` that's given can't be dated in the future, going by the earliest time zone (UTC+14).
 - A line has one price, for its parts, labor and any tax, of up to $10,000,000. An order has up to 200 lines, a plan up to 2,000 parts, and a car up to 100 coverages besides the guarantees that closing gives it.
