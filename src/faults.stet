@@ -8,8 +8,9 @@ import server/http { Created }
 import server/row
 import server/verbs { Verbs }
 import ./access { Credential, Employee }
-import ./fields { Added, Day, Description, Miles, Paging }
+import ./fields { Added, Day, Description, Miles, Paging, PartCode }
 import ./odometer { NewReading }
+import ./parts
 import ./vehicles { Vin }
 
 pub fn add_routes(edit router: http.Router<Credential>) {
@@ -19,8 +20,9 @@ pub fn add_routes(edit router: http.Router<Credential>) {
 }
 
 // A report can be backdated, and that decides who pays. So it shows who entered it, and when.
-pub data Fault is Json, Row {
+pub data Fault is Row {
   id: Int,
+  part: Text?,
   description: Text,
   day: Date,
   miles: Int,
@@ -29,9 +31,11 @@ pub data Fault is Json, Row {
   is_repaired: Bool,  // whether a closed order has a line for it
 }
 
+pub Fault is Json { writes_null = true }
+
 pub fn faults_of(vin: Str) -> sql.Rows<Fault> {
   """
-    select fault.id, description, day, miles, entered_by, entered_at,
+    select fault.id, fault.part, description, day, miles, entered_by, entered_at,
       exists (
         select 1 from {access.lines()} join {access.orders()} on repair_order.id = line.order_id
         where line.fault_id = fault.id and repair_order.closed_on is not null) as is_repaired
@@ -45,13 +49,15 @@ fn list_faults(_: Employee, edit tx: Tx, vin: Vin, paging: Paging) -> Page<Fault
   tx.page<Fault>(faults_of(vin), "id", paging.page())
 }
 
-data NewFault is Json { description: Description, day: Day, miles: Miles }
+data NewFault is Json { part: PartCode? = none, description: Description, day: Day, miles: Miles }
 
 fn report_fault(caller: Employee, edit tx: Tx, vin: Vin, new: NewFault) -> Created<Added> {
   reading = odometer.record(edit tx, vin, NewReading { day: new.day, miles: new.miles })
+  if new.part is some(part) { parts.check_known(edit tx, "part", [part]) }
+
   Created(row.required(tx.execute_one<Added>("""
-    insert into {access.faults()} (vin, reading_id, description, entered_by)
-    values ({vin}, {reading.id}, {new.description}, {caller.account_id})
+    insert into {access.faults()} (vin, reading_id, part, description, entered_by)
+    values ({vin}, {reading.id}, {new.part}, {new.description}, {caller.account_id})
     returning id
     """)))
 }

@@ -1,6 +1,6 @@
 import keys
 import server/scenarios
-import ./helpers { add_adviser, add_car, car, report, with_server }
+import ./helpers { add_adviser, add_car, car, report, set_up, with_server }
 
 with scenarios
 with keys.Keys, KeyChecks = helpers.server_keys()
@@ -23,5 +23,19 @@ test "a fault's report says who entered it, and counts as an odometer reading" {
     expect ann.delete("/vehicles/OTHER/faults/{id}").status() == 404
     expect ann.delete("{car}/faults/{id}").status() == 204
     expect ann.get("{car}/readings").int_at("items.size") == 0
+  })
+}
+
+test "a report shows its part, which has to be in the catalog, or null" {
+  with_server(() => {
+    ann = set_up()
+    refused = report(ann, "2026-01-01", 20_000, part: "pmup")
+    expect refused.status() == 400 and refused.text_at("field") == "part"
+    expect ann.get("{car}/readings").int_at("items.size") == 0
+
+    _ = report(ann, "2026-01-01", 20_000, part: "pump")
+    _ = report(ann, "2026-01-01", 20_000)
+    listed = ann.get("{car}/faults")
+    expect [0, 1].map(at => listed.json_at("items.{at}.part")) == [`"pump"`, "null"]
   })
 }

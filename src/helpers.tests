@@ -85,8 +85,21 @@ pub fn cover(plan_id: Int, starts_on: Str, start_miles: Int = 0, bought_on: Str?
   enter_coverage(plan_id, starts_on, start_miles, bought_on).int_at("id")
 }
 
-pub fn report(client: TestClient, day: Str, miles: Int, path: Str = car) -> Reply {
-  client.post("{path}/faults", reading(day, miles).put("description", "It leaks").finish())
+data SampleFault is Json { part: Text?, description: Text, day: Text, miles: Int }
+
+pub fn report(
+  client: TestClient,
+  day: Str,
+  miles: Int,
+  path: Str = car,
+  part: Str? = none,
+) -> Reply {
+  client.post("{path}/faults", json.encode(SampleFault {
+    part,
+    description: "It leaks",
+    day,
+    miles,
+  }))
 }
 
 pub fn arrive(client: TestClient, day: Str, miles: Int) -> Reply {

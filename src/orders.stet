@@ -132,7 +132,7 @@ Line is Json { writes_null = true }
 
 pub fn lines_of(edit tx: Tx, order_id: Int) -> List<Line> {
   tx.all<Line>("""
-    select line.id, part, line.description, cents, fault_id, day, miles
+    select line.id, line.part, line.description, cents, fault_id, day, miles
     from {access.lines()}
       join {access.orders()} on repair_order.id = line.order_id
       left join {access.faults()} on fault.id = line.fault_id
