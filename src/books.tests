@@ -14,6 +14,7 @@ pub type Step =
   | read_odometer(Point)
   | report(Point)
   | remove_fault(Int)
+  | dismiss(Int)
   | arrive(Point)
   | remove_order(Int)
   | add_line(Int, Line)
@@ -45,6 +46,10 @@ fn is_named(orders: [Order], fault_id: Int) -> Bool {
 
 fn is_repaired(car: Car, fault_id: Int) -> Bool {
   is_named(car.orders.filter(order => order.bill is not none), fault_id)
+}
+
+fn is_open(car: Car, fault: Fault) -> Bool {
+  not fault.is_dismissed and not is_repaired(car, fault.id)
 }
 
 // The reports that the order could name, and doesn't.
@@ -86,7 +91,7 @@ fn check_fault(car: Car, order: Order, fault_id: Int) {
     fault.reported.day > order.arrived.day or fault.reported.miles > order.arrived.miles,
     409,
   )
-  refuse_if(is_repaired(car, fault_id), 409)
+  refuse_if(not is_open(car, fault), 409)
 }
 
 fn Books.give(edit self, car_at: Int, cover: Cover) {
@@ -142,6 +147,11 @@ pub fn Books.apply(edit self, car_at: Int, step: Step, new_id: Int) {
     :remove_fault(id) => {
       refuse_if(is_named(car.orders, id), 409)
       remove_where(edit car.faults, fault => fault.id == id)
+    }
+    :dismiss(id) => {
+      at = car.faults.find_where(fault => fault.id == id) else fail Refused { status: 404 }
+      refuse_if(not is_open(car, car.faults[at]), 409)
+      car.faults[at].is_dismissed = true
     }
     :arrive(arrived) => {
       check_arrival(car, arrived)

@@ -179,5 +179,9 @@ pub Migrations is db.Schema {
     // It's null unless a day was given, and contracts.stet then works one out as it reads the row.
     db.step("add_coverage_bought_on", "alter table coverage add column bought_on date"),
     db.step("add_fault_part", "alter table fault add column part text references part"),
+    db.step(
+      "add_fault_dismissed_by",
+      "alter table fault add column dismissed_by bigint references account",
+    ),
   ]
 }

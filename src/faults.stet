@@ -17,6 +17,7 @@ pub fn add_routes(edit router: http.Router<Credential>) {
   router.query("GET /vehicles/:vin/faults", list_faults)
   router.change("POST /vehicles/:vin/faults", report_fault)
   router.change("DELETE /vehicles/:vin/faults/:id", remove_fault)
+  router.change("POST /vehicles/:vin/faults/:id/dismiss", dismiss_fault)
 }
 
 // A report can be backdated, and that decides who pays. So it shows who entered it, and when.
@@ -28,20 +29,31 @@ pub data Fault is Row {
   miles: Int,
   entered_by: Int,
   entered_at: Moment,
-  is_repaired: Bool,  // whether a closed order has a line for it
+  dismissed_by: Int?,
+  is_repaired: Bool,  // whether an order with a line for it was closed while it was open
 }
 
 pub Fault is Json { writes_null = true }
 
 pub fn faults_of(vin: Str) -> sql.Rows<Fault> {
   """
-    select fault.id, fault.part, description, day, miles, entered_by, entered_at,
-      exists (
+    select fault.id, fault.part, description, day, miles, entered_by, entered_at, dismissed_by,
+      dismissed_by is null and exists (
         select 1 from {access.lines()} join {access.orders()} on repair_order.id = line.order_id
         where line.fault_id = fault.id and repair_order.closed_on is not null) as is_repaired
     from {access.faults()} join {access.readings()} on reading.id = fault.reading_id
     where fault.vin = {vin}
     """
+}
+
+pub fn Fault.check_open(self) {
+  if @is_repaired {
+    fail error.conflict("That fault was repaired on an earlier visit.", code: "already_repaired")
+  }
+
+  if @dismissed_by is not none {
+    fail error.conflict("That fault's report was dismissed.", code: "already_dismissed")
+  }
 }
 
 fn list_faults(_: Employee, edit tx: Tx, vin: Vin, paging: Paging) -> Page<Fault> {
@@ -69,4 +81,10 @@ fn remove_fault(_: Employee, edit tx: Tx, vin: Vin, id: Int) {
     )
   )
   odometer.remove(edit tx, vin, reading_id)
+}
+
+// Ends the report of a fault that went away, or was fixed elsewhere.
+fn dismiss_fault(caller: Employee, edit tx: Tx, vin: Vin, id: Int) {
+  error.found(tx.find<Fault>(faults_of(vin), id)).check_open()
+  tx.must_change("update {access.faults()} set dismissed_by = {caller.account_id} where id = {id}")
 }

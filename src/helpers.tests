@@ -102,6 +102,10 @@ pub fn report(
   }))
 }
 
+pub fn dismiss(client: TestClient, fault_id: Int, path: Str = car) -> Reply {
+  client.post("{path}/faults/{fault_id}/dismiss", "")
+}
+
 pub fn arrive(client: TestClient, day: Str, miles: Int) -> Reply {
   client.post("{car}/repair-orders", reading(day, miles).finish())
 }

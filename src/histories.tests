@@ -87,7 +87,7 @@ fn draw_step(edit rng: Rng, all: Books, car: Car) -> Step? {
   at = draw_point(edit rng, car, all.plans)
   owner = if rng.chance(0.1) { pick(edit rng, all.cars) } else { copy car }
   order = if rng.chance(0.1) { rng.choice(car.orders) } else { car.orders.last() }
-  match rng.below(40) {
+  match rng.below(41) {
     0 => :add_plan(draw_plan(edit rng, pick(edit rng, model.kinds)))
     1..=2 => :change_plan((try rng.choice(all.plans)).id, draw_terms(edit rng))
     3..=7 => :cover(draw_cover(edit rng, car, all.plans, at))
@@ -100,6 +100,7 @@ fn draw_step(edit rng: Rng, all: Books, car: Car) -> Step? {
     19 => :remove_order((try order).id)
     20 => :remove_line((try order).id, (try rng.choice((try owner.orders.last()).lines)).id)
     21..=22 => :reopen((try order).id)
+    23 => :dismiss((try rng.choice(owner.faults.last_items(3))).id)
     else => draw_visit_step(edit rng, order, at, owner.faults.map(fault => fault.id))
   }
 }
@@ -190,6 +191,7 @@ fn send(adviser: TestClient, vin: Str, step: Step) -> Reply {
     :read_odometer(at) => adviser.post("{car}/readings", json.encode(at))
     :report(at) => helpers.report(adviser, "{at.day}", at.miles, car)
     :remove_fault(id) => adviser.delete("{car}/faults/{id}")
+    :dismiss(id) => helpers.dismiss(adviser, id, car)
     :arrive(at) => adviser.post("{car}/repair-orders", json.encode(at))
     :remove_order(id) => adviser.delete("/repair-orders/{id}")
     :add_line(id, line) =>

@@ -26,6 +26,11 @@ fn set_up_adviser(name: Str) -> Customer {
   mistyped = adviser.post("{car}/readings", reading("2024-06-02", 900).finish()).int_at("id")
   _ = adviser.delete("{car}/readings/{mistyped}")
   fault_id = helpers.report(adviser, "2025-01-01", 2, car).int_at("id")
+  _ = helpers.dismiss(
+    adviser,
+    helpers.report(adviser, "2025-01-01", 2, car, "tire").int_at("id"),
+    car,
+  )
 
   for day in ["2025-03-01", "2025-04-01"] {
     order =

@@ -28,7 +28,7 @@ pub data Cover {
 }
 
 pub data Sale { id: Int = 0, day: Date, owner: Text }
-pub data Fault { id: Int, reported: Point }
+pub data Fault { id: Int, reported: Point, is_dismissed: Bool = false }
 pub data Line { id: Int = 0, part: Text, cents: Int, fault_id: Int? = none }
 pub data Order { id: Int, arrived: Point, lines: List<Line> = [], bill: Estimate? = none }
 

@@ -98,7 +98,7 @@ fn show_order(_: Employee, edit tx: Tx, id: Int) -> OrderView {
   order = find(edit tx, id)
   unnamed = tx.all<Fault>("""
     select * from {faults.faults_of(order.vin)}
-    where not is_repaired and id not in (
+    where not is_repaired and dismissed_by is null and id not in (
       select line.fault_id from {access.lines()}
       where line.order_id = {id} and line.fault_id is not null)
     order by id
@@ -145,10 +145,7 @@ pub fn lines_of(edit tx: Tx, order_id: Int) -> List<Line> {
 fn check_fault(edit tx: Tx, order: Order, fault_id: Int) {
   found = tx.find<Fault>(faults.faults_of(order.vin), fault_id)
   fault = error.check_field("fault_id", found, "isn't a fault of this car")
-  if fault.is_repaired {
-    fail error.conflict("That fault was repaired on an earlier visit.", code: "already_repaired")
-  }
-
+  fault.check_open()
   if not order.arrived_with(fault) {
     fail error.conflict(
       "That fault was reported after the car arrived. To repair it on this visit, remove its report and leave fault_id out.",
