@@ -12,7 +12,7 @@ pub type Step =
   | sell(Sale)
   | remove_sale(Int)
   | read_odometer(Point)
-  | report(Point)
+  | report(Fault)
   | remove_fault(Int)
   | dismiss(Int)
   | arrive(Point)
@@ -42,14 +42,6 @@ fn check_odometer(car: Car, new: Point) {
 
 fn is_named(orders: [Order], fault_id: Int) -> Bool {
   orders.any(order => order.lines.any(line => line.fault_id == some(fault_id)))
-}
-
-fn is_repaired(car: Car, fault_id: Int) -> Bool {
-  is_named(car.orders.filter(order => order.bill is not none), fault_id)
-}
-
-fn is_open(car: Car, fault: Fault) -> Bool {
-  not fault.is_dismissed and not is_repaired(car, fault.id)
 }
 
 // The reports that the order could name, and doesn't.
@@ -91,12 +83,21 @@ fn check_fault(car: Car, order: Order, fault_id: Int) {
     fault.reported.day > order.arrived.day or fault.reported.miles > order.arrived.miles,
     409,
   )
-  refuse_if(not is_open(car, fault), 409)
+  refuse_if(not car.is_open(fault), 409)
 }
 
 fn Books.give(edit self, car_at: Int, cover: Cover) {
   @covers_given += 1
   @cars[car_at].covers.push(Cover { ..cover, id: @covers_given })
+}
+
+fn repair_faults(edit car: Car, at: Int, closed_on: Date) {
+  for line in copy car.orders[at].lines {
+    for fault in car.faults.filter(each => car.is_open(each)) {
+      is_for_part = fault.part == some(line.part) and fault.reported.day <= closed_on
+      if line.fault_id == some(fault.id) or is_for_part { car.orders[at].repaired.push(fault.id) }
+    }
+  }
 }
 
 fn Books.close(edit self, car_at: Int, id: Int, day: Date) {
@@ -108,6 +109,7 @@ fn Books.close(edit self, car_at: Int, id: Int, day: Date) {
     closed_on: day,
   }
 
+  repair_faults(edit @cars[car_at], at, day)
   for plan in @plans.filter(each => each.kind == "repair_guarantee") {
     parts = plan.terms.parts.filter(part => order.lines.any(line => line.part == part))
     if parts.is_empty() { continue }
@@ -140,17 +142,17 @@ pub fn Books.apply(edit self, car_at: Int, step: Step, new_id: Int) {
       check_odometer(car, reading)
       car.readings.push(reading)
     }
-    :report(reported) => {
-      check_odometer(car, reported)
-      car.faults.push(Fault { id: new_id, reported })
+    :report(fault) => {
+      check_odometer(car, fault.reported)
+      car.faults.push(Fault { ..fault, id: new_id })
     }
     :remove_fault(id) => {
-      refuse_if(is_named(car.orders, id), 409)
+      refuse_if(is_named(car.orders, id) or car.is_repaired(id), 409)
       remove_where(edit car.faults, fault => fault.id == id)
     }
     :dismiss(id) => {
       at = car.faults.find_where(fault => fault.id == id) else fail Refused { status: 404 }
-      refuse_if(not is_open(car, car.faults[at]), 409)
+      refuse_if(not car.is_open(car.faults[at]), 409)
       car.faults[at].is_dismissed = true
     }
     :arrive(arrived) => {
@@ -172,6 +174,7 @@ pub fn Books.apply(edit self, car_at: Int, step: Step, new_id: Int) {
       at = find_order(car, id)
       refuse_if(car.orders[at].bill is none or at != car.orders.size - 1, 409)
       car.orders[at].bill = none
+      car.orders[at].repaired = []
       car.covers.retain(cover => cover.order_id != some(id))
     }
   }

@@ -1,4 +1,5 @@
-// Closing an order, which fixes its estimate as the bill, and guarantees the repair.
+// Closing an order, which fixes its estimate as the bill, settles the car's reports and guarantees
+// the repair.
 import error
 import json { Json }
 import server/db { Tx }
@@ -7,8 +8,10 @@ import server/verbs { Verbs }
 import ./access { Admin, Credential, Employee }
 import ./contracts
 import ./estimates
+import ./faults
 import ./fields { Day }
 import ./orders { Order }
+import ./reports
 
 pub fn add_routes(edit router: http.Router<Credential>) {
   router.with(estimates.options, group => group.change("POST /repair-orders/:id/close", close))
@@ -27,6 +30,7 @@ fn close(_: Employee, edit tx: Tx, id: Int, closing: Closing) -> Closed {
   }
 
   final = estimates.work_out(edit tx, Order { ..order, closed_on: closing.day })
+  settle_reports(edit tx, order, closing.day)
   tx.must_change("""
     update {access.orders()} set closed_on = {closing.day}, bill = {json.encode(final)}
     where id = {id}
@@ -35,6 +39,12 @@ fn close(_: Employee, edit tx: Tx, id: Int, closing: Closing) -> Closed {
   // This comes after the bill, or a guarantee could pay for the repair that it guarantees.
   contracts.guarantee(edit tx, order, closing.day)
   Closed { total_cents: final.total_cents, customer_cents: final.customer.cents }
+}
+
+fn settle_reports(edit tx: Tx, order: Order, closed_on: Day) {
+  open = faults.open_reports_for(edit tx, order)
+  repaired = reports.repaired_by(orders.lines_of(edit tx, order.id), open, closed_on)
+  tx.execute("update {access.faults()} set repaired_in = {order.id} where id = any({repaired})")
 }
 
 // Undoes a closing. Only the car's latest order can be reopened, since a later one may rely on its
@@ -50,5 +60,6 @@ fn reopen(_: Admin, edit tx: Tx, id: Int) {
   }
 
   tx.execute("delete from {access.guarantees_of(id)} where order_id = {id}")
+  tx.execute("update {access.faults()} set repaired_in = null where repaired_in = {id}")
   tx.must_change("update {access.orders()} set closed_on = null, bill = null where id = {id}")
 }

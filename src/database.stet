@@ -183,5 +183,20 @@ pub Migrations is db.Schema {
       "add_fault_dismissed_by",
       "alter table fault add column dismissed_by bigint references account",
     ),
+    db.step(
+      "add_fault_repaired_in",
+      """
+        alter table fault
+          add column repaired_in bigint references repair_order,
+          add constraint repaired_or_dismissed check (repaired_in is null or dismissed_by is null);
+        create index fault_by_repaired_in on fault (repaired_in)
+        """,
+    ),
+    db_rules.on_delete(
+      "repaired_fault_stays",
+      "fault",
+      "old.repaired_in is null",
+      message: "A closed order repaired that fault, so its report can't be removed.",
+    ),
   ]
 }

@@ -1,4 +1,5 @@
-// Reports of faults. A repair line that names one is judged by the day and mileage of that report.
+// Reports of faults. One is open until it's repaired or dismissed, and reports.stet has their
+// rules.
 import error
 import json { Json }
 import sql { Row }
@@ -10,7 +11,9 @@ import server/verbs { Verbs }
 import ./access { Credential, Employee }
 import ./fields { Added, Day, Description, Miles, Paging, PartCode }
 import ./odometer { NewReading }
+import ./orders { Order }
 import ./parts
+import ./reports { OpenReport }
 import ./vehicles { Vin }
 
 pub fn add_routes(edit router: http.Router<Credential>) {
@@ -30,20 +33,33 @@ pub data Fault is Row {
   entered_by: Int,
   entered_at: Moment,
   dismissed_by: Int?,
-  is_repaired: Bool,  // whether an order with a line for it was closed while it was open
+  is_repaired: Bool,
 }
 
 pub Fault is Json { writes_null = true }
 
+// An order that was closed before there was a `repaired_in` has only its lines to say what it
+// repaired.
 pub fn faults_of(vin: Str) -> sql.Rows<Fault> {
   """
     select fault.id, fault.part, description, day, miles, entered_by, entered_at, dismissed_by,
-      dismissed_by is null and exists (
+      repaired_in is not null or (dismissed_by is null and exists (
         select 1 from {access.lines()} join {access.orders()} on repair_order.id = line.order_id
-        where line.fault_id = fault.id and repair_order.closed_on is not null) as is_repaired
+        where line.fault_id = fault.id and repair_order.closed_on is not null)) as is_repaired
     from {access.faults()} join {access.readings()} on reading.id = fault.reading_id
     where fault.vin = {vin}
     """
+}
+
+// Returns the open reports that the order's lines name, or that are for their parts.
+pub fn open_reports_for(edit tx: Tx, order: Order) -> List<OpenReport> {
+  tx.all<OpenReport>("""
+    select id, part, day, miles from {faults_of(order.vin)}
+    where not is_repaired and dismissed_by is null
+      and (id in (select line.fault_id from {access.lines()} where line.order_id = {order.id})
+        or part in (select line.part from {access.lines()} where line.order_id = {order.id}))
+    order by id
+    """)
 }
 
 pub fn Fault.check_open(self) {

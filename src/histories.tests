@@ -6,7 +6,7 @@ import time { Date }
 import server/scenarios { Reply, TestClient }
 import ./books { Books, Refused, Step }
 import ./helpers { admin }
-import ./model { Car, Cover, Estimate, Line, Listed, Order, Plan, Point, Sale, Terms }
+import ./model { Car, Cover, Estimate, Fault, Line, Listed, Order, Plan, Point, Sale, Terms }
 
 // ## Drawing a history
 // Days and miles are drawn from beside the car's limits, since those are where a slip shows.
@@ -95,7 +95,8 @@ fn draw_step(edit rng: Rng, all: Books, car: Car) -> Step? {
     9..=11 => :sell(Sale { day: at.day, owner: "Owner {rng.below(100)}" })
     12 => :remove_sale((try rng.choice(owner.sales)).id)
     13 => :read_odometer(at)
-    14..=17 => :report(at)
+    14..=17 =>
+      :report(Fault { reported: at, part: if rng.chance(0.6) { rng.choice(parts) } else { none } })
     18 => :remove_fault((try rng.choice(owner.faults)).id)
     19 => :remove_order((try order).id)
     20 => :remove_line((try order).id, (try rng.choice((try owner.orders.last()).lines)).id)
@@ -189,7 +190,8 @@ fn send(adviser: TestClient, vin: Str, step: Step) -> Reply {
     :sell(sale) => helpers.sell(adviser, "{sale.day}", sale.owner, car)
     :remove_sale(id) => adviser.delete("{car}/ownership-changes/{id}")
     :read_odometer(at) => adviser.post("{car}/readings", json.encode(at))
-    :report(at) => helpers.report(adviser, "{at.day}", at.miles, car)
+    :report(Fault { reported, part, .. }) =>
+      helpers.report(adviser, "{reported.day}", reported.miles, car, part)
     :remove_fault(id) => adviser.delete("{car}/faults/{id}")
     :dismiss(id) => helpers.dismiss(adviser, id, car)
     :arrive(at) => adviser.post("{car}/repair-orders", json.encode(at))
@@ -210,10 +212,32 @@ table status_when_done(step: Step) -> Int {
 
 data Identified is Json { id: Int }
 
-// Compares the car's coverages, and these of its orders.
+data ListedFault is Json {
+  id: Int,
+  part: Text?,
+  day: Date,
+  miles: Int,
+  dismissed_by: Int?,
+  is_repaired: Bool,
+}
+
+fn compare_faults(adviser: TestClient, car: Car) {
+  listed = adviser.get("/vehicles/{car.vin}/faults").json_at("items")
+  expect json.decode<List<ListedFault>>(listed) == car.faults.map(fault => ListedFault {
+    id: fault.id,
+    part: fault.part,
+    day: fault.reported.day,
+    miles: fault.reported.miles,
+    dismissed_by: if fault.is_dismissed { 2 } else { none },
+    is_repaired: car.is_repaired(fault.id),
+  })
+}
+
+// Compares the car's coverages and reports, and these of its orders.
 fn compare(adviser: TestClient, plans: [Plan], car: Car, orders: [Order]) {
   listed = adviser.get("/vehicles/{car.vin}/coverages").json_at("items")
   expect json.decode<List<Listed>>(listed) == car.covers.map(cover => cover.listed(plans))
+  compare_faults(adviser, car)
   for order in orders {
     path = "/repair-orders/{order.id}"
     expect json.decode<Estimate>(adviser.get("{path}/estimate").body) == car.estimate(plans, order)

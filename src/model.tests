@@ -28,9 +28,17 @@ pub data Cover {
 }
 
 pub data Sale { id: Int = 0, day: Date, owner: Text }
-pub data Fault { id: Int, reported: Point, is_dismissed: Bool = false }
+pub data Fault { id: Int = 0, reported: Point, part: Text? = none, is_dismissed: Bool = false }
 pub data Line { id: Int = 0, part: Text, cents: Int, fault_id: Int? = none }
-pub data Order { id: Int, arrived: Point, lines: List<Line> = [], bill: Estimate? = none }
+
+// `repaired` has the ids of the reports that closing it repaired.
+pub data Order {
+  id: Int,
+  arrived: Point,
+  lines: List<Line> = [],
+  bill: Estimate? = none,
+  repaired: List<Int> = [],
+}
 
 // Each list is in the order that it was recorded.
 pub data Car {
@@ -135,6 +143,14 @@ fn Car.objection(self, plans: [Plan], cover: Cover, order: Order, line: Line) ->
   was_sold = @sales.any(sale => listed.bought_on < sale.day <= reported.day)
   if was_sold and not plan_of(plans, cover.plan_id).is_transferable { return "car_sold" }
   none
+}
+
+pub fn Car.is_repaired(self, fault_id: Int) -> Bool {
+  @orders.any(order => order.repaired.has(fault_id))
+}
+
+pub fn Car.is_open(self, fault: Fault) -> Bool {
+  not fault.is_dismissed and not @is_repaired(fault.id)
 }
 
 fn Car.first_report(self, order: Order, line: Line) -> Point {

@@ -142,13 +142,19 @@ pub fn lines_of(edit tx: Tx, order_id: Int) -> List<Line> {
     """)
 }
 
-fn check_fault(edit tx: Tx, order: Order, fault_id: Int) {
+fn check_fault(edit tx: Tx, order: Order, part: PartCode, fault_id: Int) {
   found = tx.find<Fault>(faults.faults_of(order.vin), fault_id)
   fault = error.check_field("fault_id", found, "isn't a fault of this car")
   fault.check_open()
   if not order.arrived_with(fault) {
+    advice: Literal = if fault.part == some(part) {
+      "Leave fault_id out, since a repair of its part ends its report anyway."
+    } else {
+      "To repair it on this visit, remove its report and leave fault_id out."
+    }
+
     fail error.conflict(
-      "That fault was reported after the car arrived. To repair it on this visit, remove its report and leave fault_id out.",
+      "That fault was reported after the car arrived. {advice}",
       code: "reported_after_arrival",
     )
   }
@@ -164,7 +170,7 @@ data NewLine is Json {
 fn add_line(_: Employee, edit tx: Tx, id: Int, new: NewLine) -> Created<Added> {
   order = find_open(edit tx, id)
   parts.check_known(edit tx, "part", [new.part])
-  if new.fault_id is some(fault_id) { check_fault(edit tx, order, fault_id) }
+  if new.fault_id is some(fault_id) { check_fault(edit tx, order, new.part, fault_id) }
 
   count = row.required(tx.one<Int>("select count(*) from {access.lines()} where order_id = {id}"))
   if count >= max_lines {

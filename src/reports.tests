@@ -1,0 +1,112 @@
+// A fault's first report, from the visit that finds it to the one that repairs it.
+import json
+import keys
+import server/scenarios { TestClient }
+import ./helpers {
+  SamplePlan, add_plan, admin, car, close_order, cover, enter_line, new_order, report, set_up,
+  with_server,
+}
+
+with scenarios
+with keys.Keys, KeyChecks = helpers.server_keys()
+
+// Sets up a car that has Basic from 2022-01-15, for 36 months or 36,000 miles.
+fn with_basic() -> TestClient {
+  ann = set_up()
+  _ = cover(add_plan(SamplePlan {}), "2022-01-15")
+  ann
+}
+
+// Each closes on the day that the car arrives.
+table Visit | day: Str     | miles: Int {
+  a         | "2024-03-01" | 35_800
+  b         | "2024-03-20" | 36_500
+  c         | "2025-06-01" | 50_000
+}
+
+fn begin(ann: TestClient, visit: Visit) -> Text { new_order(ann, visit.day, visit.miles) }
+
+fn close(ann: TestClient, order: Str) {
+  expect close_order(ann, order, ann.get(order).text_at("arrived.day")).status() == 200
+}
+
+fn reopen(order: Str) { expect admin().post("{order}/reopen", "").status() == 204 }
+
+// Adds a line of $900 for the pump or $300 for the radio, and returns its id.
+fn add(ann: TestClient, order: Str, part: Str, fault_id: Int? = none) -> Int {
+  enter_line(ann, order, part, if part == "pump" { 900_00 } else { 300_00 }, fault_id).int_at("id")
+}
+
+// Lists each share in cents.
+fn shares(ann: TestClient, order: Str) -> List<Text> {
+  reply = ann.get("{order}/estimate")
+  plans = List.filled_by(reply.int_at("plans.size"), at => {
+    "{reply.text_at("plans.{at}.plan.name")} {reply.int_at("plans.{at}.cents")}"
+  })
+
+  plans + ["Ada {reply.int_at("customer.cents")}"]
+}
+
+data Shown is json.Json {
+  part: Text?,
+  day: Text,
+  miles: Int,
+  is_repaired: Bool,
+  dismissed_by: Int?,
+}
+
+// Describes each of the car's reports.
+fn on_record(ann: TestClient) -> List<Text> {
+  json.decode<List<Shown>>(ann.get("{car}/faults").json_at("items")).map(each => {
+    state = match (each.is_repaired, each.dismissed_by) {
+      (false, none) => "open"
+      (true, none) => "repaired"
+      (false, some(_)) => "dismissed"
+      (true, some(_)) => "repaired and dismissed"
+    }
+
+    "{each.part else "no part"}, {each.day}, {each.miles}, {state}"
+  })
+}
+
+test "a report from during the visit doesn't judge its repair, but is repaired by it" {
+  with_server(() => {
+    ann = with_basic()
+    order = begin(ann, :a)
+    id = report(ann, "2024-03-02", 35_810, part: "pump").int_at("id")
+    refused = enter_line(ann, order, "pump", 900_00, id)
+    expect refused.text_at("code") == "reported_after_arrival"
+    expect refused.text_at("error").contains("Leave fault_id out")
+    _ = add(ann, order, "pump")
+    expect ann.get("{order}/estimate").json_at("lines.0.first_reported")
+      == `{"day":"2024-03-01","miles":35800}`
+    expect close_order(ann, order, "2024-03-03").status() == 200
+    expect on_record(ann) == ["pump, 2024-03-02, 35810, repaired"]
+    expect ann.delete("{car}/faults/{id}").status() == 409
+
+    later = begin(ann, :c)
+    expect enter_line(ann, later, "pump", 900_00, id).text_at("code") == "already_repaired"
+    _ = add(ann, later, "pump")
+    expect shares(ann, later) == ["Ada 90000"]
+  })
+}
+
+test "a repair ends only its part's open reports up to the closing, and reopening opens them" {
+  with_server(() => {
+    ann = with_basic()
+    order = begin(ann, :a)
+    _ = add(ann, order, "pump")
+    _ = report(ann, "2024-03-01", 35_810, part: "pump")
+    _ = report(ann, "2024-03-02", 35_810, part: "pump")
+    _ = report(ann, "2024-03-01", 35_800, part: "radio")
+    _ = report(ann, "2024-03-01", 35_800)
+    _ = helpers.dismiss(ann, report(ann, "2024-03-01", 35_800, part: "pump").int_at("id"))
+    before = on_record(ann)
+
+    close(ann, order)
+    expect on_record(ann) == ["pump, 2024-03-01, 35810, repaired"] + before[1..]
+    reopen(order)
+    expect on_record(ann) == before
+    expect ann.delete("{car}/faults/1").status() == 204 and ann.delete(order).status() == 204
+  })
+}
