@@ -149,3 +149,8 @@ pub type Lines {}
 Lines is tables.Shared { name = "line" }
 
 pub fn lines() -> sql.Writable<Lines, sql.Everyone> { Lines.rows() }
+
+pub type Judgments {}
+Judgments is tables.Shared { name = "judgment" }
+
+pub fn judgments() -> sql.Writable<Judgments, sql.Everyone> { Judgments.rows() }

@@ -44,12 +44,18 @@ fn is_named(orders: [Order], fault_id: Int) -> Bool {
   orders.any(order => order.lines.any(line => line.fault_id == some(fault_id)))
 }
 
-// The reports that the order could name, and doesn't.
+fn is_on_a_bill(car: Car, fault_id: Int) -> Bool {
+  car.orders.any(
+    order => order.bill is some(bill) and bill.lines.any(line => line.fault_id == some(fault_id))
+  )
+}
+
+// The reports that the order could name and doesn't, unless their part is on it.
 pub fn other_faults(car: Car, order: Order) -> List<Int> {
   car.faults
     .filter(fault => {
       check_fault(car, order, fault.id) catch _ { return false }
-      not is_named([order], fault.id)
+      not is_named([order], fault.id) and not order.lines.any(line => some(line.part) == fault.part)
     })
     .map(fault => fault.id)
 }
@@ -79,10 +85,7 @@ fn check_arrival(car: Car, arrived: Point) {
 
 fn check_fault(car: Car, order: Order, fault_id: Int) {
   fault = car.faults.first_where(each => each.id == fault_id) else fail Refused { status: 400 }
-  refuse_if(
-    fault.reported.day > order.arrived.day or fault.reported.miles > order.arrived.miles,
-    409,
-  )
+  refuse_if(not order.came_with(fault), 409)
   refuse_if(not car.is_open(fault), 409)
 }
 
@@ -147,7 +150,7 @@ pub fn Books.apply(edit self, car_at: Int, step: Step, new_id: Int) {
       car.faults.push(Fault { ..fault, id: new_id })
     }
     :remove_fault(id) => {
-      refuse_if(is_named(car.orders, id) or car.is_repaired(id), 409)
+      refuse_if(is_named(car.orders, id) or car.is_repaired(id) or is_on_a_bill(car, id), 409)
       remove_where(edit car.faults, fault => fault.id == id)
     }
     :dismiss(id) => {

@@ -2,6 +2,7 @@
 // the repair.
 import error
 import json { Json }
+import sql
 import server/db { Tx }
 import server/http
 import server/verbs { Verbs }
@@ -10,7 +11,7 @@ import ./contracts
 import ./estimates
 import ./faults
 import ./fields { Day }
-import ./orders { Order }
+import ./orders { Line, Order }
 import ./reports
 
 pub fn add_routes(edit router: http.Router<Credential>) {
@@ -29,21 +30,31 @@ fn close(_: Employee, edit tx: Tx, id: Int, closing: Closing) -> Closed {
     fail error.with_field(refusal, "day")
   }
 
-  final = estimates.work_out(edit tx, Order { ..order, closed_on: closing.day })
-  settle_reports(edit tx, order, closing.day)
+  lines = orders.lines_of(edit tx, order)
+  final = estimates.work_out(edit tx, Order { ..order, closed_on: closing.day }, lines)
+  save_judgments(edit tx, lines)
+  settle_reports(edit tx, order, lines, closing.day)
   tx.must_change("""
     update {access.orders()} set closed_on = {closing.day}, bill = {json.encode(final)}
     where id = {id}
     """)
 
   // This comes after the bill, or a guarantee could pay for the repair that it guarantees.
-  contracts.guarantee(edit tx, order, closing.day)
+  contracts.guarantee(edit tx, order, lines, closing.day)
   Closed { total_cents: final.total_cents, customer_cents: final.customer.cents }
 }
 
-fn settle_reports(edit tx: Tx, order: Order, closed_on: Day) {
+data Judgment is sql.Row { line_id: Int, fault_id: Int }
+
+// A foreign key then keeps those reports from being removed.
+fn save_judgments(edit tx: Tx, lines: [Line]) {
+  judgments = lines.filter_map(line => Judgment { line_id: line.id, fault_id: try line.judged_by })
+  _ = tx.insert_all(access.judgments(), judgments)
+}
+
+fn settle_reports(edit tx: Tx, order: Order, lines: [Line], closed_on: Day) {
   open = faults.open_reports_for(edit tx, order)
-  repaired = reports.repaired_by(orders.lines_of(edit tx, order.id), open, closed_on)
+  repaired = reports.repaired_by(lines, open, closed_on)
   tx.execute("update {access.faults()} set repaired_in = {order.id} where id = any({repaired})")
 }
 
@@ -60,6 +71,10 @@ fn reopen(_: Admin, edit tx: Tx, id: Int) {
   }
 
   tx.execute("delete from {access.guarantees_of(id)} where order_id = {id}")
+  tx.execute("""
+    delete from {access.judgments()}
+    where line_id in (select line.id from {access.lines()} where line.order_id = {id})
+    """)
   tx.execute("update {access.faults()} set repaired_in = null where repaired_in = {id}")
   tx.must_change("update {access.orders()} set closed_on = null, bill = null where id = {id}")
 }

@@ -10,7 +10,7 @@ import server/verbs { Verbs }
 import ./access { Admin, Credential, Employee }
 import ./coverage { Cents, Coverage, Kind, Plan, Repair }
 import ./fields { Added, Day, Miles, Paging }
-import ./orders { Order }
+import ./orders { Line, Order }
 import ./parts { PartCodes }
 import ./plans { PlanRow }
 import ./vehicles { Vin }
@@ -81,8 +81,8 @@ fn add_coverage(admin: Admin, edit tx: Tx, vin: Vin, new: NewCoverage) -> Create
 
 // Gives the car a coverage under each guarantee plan that lists any of the order's parts. It runs
 // from the day of closing, and from the mileage on arrival.
-pub fn guarantee(edit tx: Tx, order: Order, closed_on: Day) {
-  repaired = Set.of(orders.lines_of(edit tx, order.id).map(line => line.part))
+pub fn guarantee(edit tx: Tx, order: Order, lines: [Line], closed_on: Day) {
+  repaired = Set.of(lines.map(line => line.part))
   start_miles = Miles.of(order.arrived.miles) else panic("a reading was in range when it came in")
   for plan in tx.all<PlanRow>(
     "select * from {access.plans()} where kind = 'repair_guarantee' order by id"

@@ -198,5 +198,15 @@ pub Migrations is db.Schema {
       "old.repaired_in is null",
       message: "A closed order repaired that fault, so its report can't be removed.",
     ),
+    // The report that a closed order's line was judged by. An open order has no rows here.
+    db.step(
+      "create_judgment",
+      """
+        create table judgment (
+          line_id bigint primary key references line,
+          fault_id bigint not null references fault);
+        create index judgment_by_fault on judgment (fault_id)
+        """,
+    ),
   ]
 }

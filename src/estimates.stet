@@ -23,12 +23,13 @@ pub fn add_routes(edit router: http.Router<Credential>) {
 
 pub data Payer { coverage_id: Int, plan_id: Int, plan: Text }
 
-// With no payer, the line is the customer's.
+// With no payer, the line is the customer's. `fault_id` is the report that it's judged by.
 pub data EstimateLine {
   id: Int,
   part: Text,
   description: Text,
   cents: Int,
+  fault_id: Int?,
   first_reported: Reading,
   payer: Payer?,
   plan_cents: Int,
@@ -103,6 +104,7 @@ spec fn is_copy_of(sent: EstimateLine, line: Line) -> Bool {
     and sent.part == line.part
     and sent.description == line.description
     and sent.cents == line.cents
+    and sent.fault_id == line.judged_by
     and sent.first_reported == line.first_reported
 }
 
@@ -180,6 +182,7 @@ fn explain(line: Line, repair: Repair, charge: Charge, coverages: [Coverage]) ->
     part: line.part,
     description: line.description,
     cents: line.cents,
+    fault_id: line.judged_by,
     first_reported: line.first_reported,
     payer: chosen.map(each => Payer {
       coverage_id: each.id,
@@ -317,14 +320,18 @@ fn estimate(order: Order, owner: Str, coverages: [Coverage], lines: [Line]) -> E
 }
 
 // Works out the order's estimate from the records as they are now.
-pub fn work_out(edit tx: Tx, order: Order) -> Estimate {
+pub fn work_out(edit tx: Tx, order: Order, lines: [Line]) -> Estimate {
   owner = vehicles.owner_on(edit tx, order.vin, order.arrived.day)
   coverages = contracts.coverages_of(edit tx, order.vin)
-  estimate(order, owner, coverages, orders.lines_of(edit tx, order.id))
+  estimate(order, owner, coverages, lines)
 }
 
 // A closed order's estimate is the one that was saved as its bill.
 fn show_estimate(_: Employee, edit tx: Tx, id: Int) -> http.Response {
   saved = error.found(tx.one<Text?>("select bill from {access.orders()} where id = {id}"))
-  http.json(200, saved else json.encode(work_out(edit tx, orders.find(edit tx, id))))
+  if saved is some(text) { return http.json(200, text) }
+
+  order = orders.find(edit tx, id)
+  lines = orders.lines_of(edit tx, order)
+  http.json(200, json.encode(work_out(edit tx, order, lines)))
 }

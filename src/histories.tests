@@ -133,7 +133,7 @@ fn three_cars() -> List<Car> {
 fn run_history(seed: Int, take_step: fn(edit Books, Int, Step)) -> Books {
   var rng = random.new(seed), all = Books { cars: three_cars() }
   for kind in model.kinds { take_step(edit all, 0, :add_plan(draw_plan(edit rng, kind))) }
-  for _ in 0..200 {
+  for _ in 0..240 {
     car_at = pick(edit rng, [0, 0, 0, 1, 1, 2])
     if draw_step(edit rng, all, all.cars[car_at]) is some(step) {
       take_step(edit all, car_at, step)
@@ -211,6 +211,7 @@ table status_when_done(step: Step) -> Int {
 }
 
 data Identified is Json { id: Int }
+data ShownLine is Json { id: Int, fault_id: Int?, first_reported: Point }
 
 data ListedFault is Json {
   id: Int,
@@ -240,8 +241,17 @@ fn compare(adviser: TestClient, plans: [Plan], car: Car, orders: [Order]) {
   compare_faults(adviser, car)
   for order in orders {
     path = "/repair-orders/{order.id}"
-    expect json.decode<Estimate>(adviser.get("{path}/estimate").body) == car.estimate(plans, order)
-    reminded = json.decode<List<Identified>>(adviser.get(path).json_at("other_faults"))
+    (estimate, shown) = (car.estimate(plans, order), adviser.get(path))
+    expect json.decode<Estimate>(adviser.get("{path}/estimate").body) == estimate
+    expect json.decode<List<ShownLine>>(shown.json_at("lines")) == order.lines.map(line => {
+      ShownLine {
+        id: line.id,
+        fault_id: line.fault_id,
+        first_reported: estimate.first_report_of(line.id),
+      }
+    })
+
+    reminded = json.decode<List<Identified>>(shown.json_at("other_faults"))
     expect reminded.map(fault => fault.id) == books.other_faults(car, order)
   }
 }

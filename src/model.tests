@@ -72,6 +72,7 @@ pub data Priced {
   id: Int,
   part: Text,
   cents: Int,
+  fault_id: Int?,
   first_reported: Point,
   payer: Payer?,
   plan_cents: Int,
@@ -153,8 +154,21 @@ pub fn Car.is_open(self, fault: Fault) -> Bool {
   not fault.is_dismissed and not @is_repaired(fault.id)
 }
 
+pub fn Order.came_with(self, fault: Fault) -> Bool {
+  not (fault.reported.day > @arrived.day or fault.reported.miles > @arrived.miles)
+}
+
+fn Car.first_fault(self, order: Order, line: Line) -> Fault? {
+  named = @faults.filter(fault => some(fault.id) == line.fault_id)
+  for_part = @faults.filter(fault => fault.part == some(line.part) and @is_open(fault))
+  (named + for_part)
+    .filter(fault => order.came_with(fault))
+    .sorted_by(fault => (fault.reported.day, fault.reported.miles, fault.id))
+    .first()
+}
+
 fn Car.first_report(self, order: Order, line: Line) -> Point {
-  @faults.first_where(fault => some(fault.id) == line.fault_id)?.reported else order.arrived
+  @first_fault(order, line)?.reported else order.arrived
 }
 
 // Leaves the whole line to the customer, for `estimate` to divide.
@@ -186,6 +200,7 @@ fn Car.judge(self, plans: [Plan], order: Order, line: Line) -> Priced {
     id: line.id,
     part: line.part,
     cents: line.cents,
+    fault_id: @first_fault(order, line)?.id,
     first_reported: @first_report(order, line),
     payer,
     plan_cents: 0,
@@ -249,6 +264,10 @@ pub fn Car.estimate(self, plans: [Plan], order: Order) -> Estimate {
     plans: shares,
     lines,
   }
+}
+
+pub fn Estimate.first_report_of(self, line_id: Int) -> Point {
+  @lines.first_where(line => line.id == line_id)?.first_reported else panic("there's no such line")
 }
 
 pub fn point(day: Str, miles: Int) -> Point {

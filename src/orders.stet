@@ -15,6 +15,7 @@ import ./fields { Added, Description, Paging, PartCode }
 import ./odometer { NewReading }
 import ./vehicles { Vin }
 import ./parts
+import ./reports
 
 pub fn add_routes(edit router: http.Router<Credential>) {
   router.query("GET /vehicles/:vin/repair-orders", list_orders)
@@ -86,11 +87,11 @@ fn open_order(_: Employee, edit tx: Tx, vin: Vin, arrived: NewReading) -> Create
 }
 
 fn Order.arrived_with(self, fault: Fault) -> Bool {
-  fault.day <= @arrived.day and fault.miles <= @arrived.miles
+  reports.is_as_early(Reading { day: fault.day, miles: fault.miles }, @arrived)
 }
 
-// `other_faults` reminds the adviser of reports that a line could name and none does, since a line
-// is only judged by an earlier report if it names it.
+// `other_faults` reminds the adviser of reports that a line could name and none does. It leaves out
+// those for the lines' parts, which count without being named.
 data OrderView { order: format.Flat<Order>, lines: List<Line>, other_faults: List<Fault> }
 OrderView is Json { writes_null = true }
 
@@ -101,10 +102,11 @@ fn show_order(_: Employee, edit tx: Tx, id: Int) -> OrderView {
     where not is_repaired and dismissed_by is null and id not in (
       select line.fault_id from {access.lines()}
       where line.order_id = {id} and line.fault_id is not null)
+      and (part is null or part not in (select line.part from {access.lines()} where line.order_id = {id}))
     order by id
     """)
   other_faults = unnamed.filter(fault => order.arrived_with(fault))
-  OrderView { order: format.Flat(order), lines: lines_of(edit tx, id), other_faults }
+  OrderView { order: format.Flat(order), lines: lines_of(edit tx, order), other_faults }
 }
 
 fn remove_order(_: Employee, edit tx: Tx, id: Int) {
@@ -118,28 +120,39 @@ fn remove_order(_: Employee, edit tx: Tx, id: Int) {
 
 // ## Lines
 
-// `first_reported` is the fault's report, or for a line that names none, the car's arrival.
+// `fault_id` is the report that it names. `first_reported` is that of the report that it's judged
+// by, or with none, the car's arrival.
 pub data Line is Row {
   id: Int,
   part: PartCode,
   description: Text,
   cents: Cents,
   fault_id: Int?,
+  judged_by: Int? = none,
   first_reported: Reading,
 }
 
-Line is Json { writes_null = true }
+Line is Json {
+  writes_null = true
+  skip judged_by
+}
 
-pub fn lines_of(edit tx: Tx, order_id: Int) -> List<Line> {
-  tx.all<Line>("""
-    select line.id, line.part, line.description, cents, fault_id, day, miles
+// A closed order's lines are as they were judged on closing, and an open one's follow the reports.
+pub fn lines_of(edit tx: Tx, order: Order) -> List<Line> {
+  stored = tx.all<Line>("""
+    select line.id, line.part, line.description, cents, line.fault_id, fault.id as judged_by, day, miles
     from {access.lines()}
       join {access.orders()} on repair_order.id = line.order_id
-      left join {access.faults()} on fault.id = line.fault_id
+      left join {access.judgments()} on judgment.line_id = line.id
+      left join {access.faults()} on fault.id = coalesce(judgment.fault_id, line.fault_id)
       join {access.readings()} on reading.id = coalesce(fault.reading_id, repair_order.reading_id)
-    where line.order_id = {order_id}
+    where line.order_id = {order.id}
     order by line.id
     """)
+  if order.closed_on is not none { return stored }
+
+  open = faults.open_reports_for(edit tx, order)
+  stored.map(line => reports.judge(line, open, order.arrived))
 }
 
 fn check_fault(edit tx: Tx, order: Order, part: PartCode, fault_id: Int) {

@@ -8,7 +8,7 @@ import ./helpers {
 with scenarios
 with keys.Keys, KeyChecks = helpers.server_keys()
 
-test "a line's fault was first reported on arrival, unless it names an earlier report" {
+test "a line's fault was first reported on arrival, unless it names a report that has no part" {
   with_server(() => {
     ann = set_up()
     fault_id = report(ann, "2026-01-01", 20_000).int_at("id")

@@ -1,4 +1,5 @@
-// What closing an order does to the car's reports. Nothing here reads the database.
+// Which report a line is judged by, and what closing an order does to the car's reports. Nothing
+// here reads the database.
 import sql { Row }
 import time { Date }
 import ./coverage { Reading }
@@ -6,6 +7,29 @@ import ./orders { Line }
 
 // A report that's neither repaired nor dismissed.
 pub data OpenReport is Row { id: Int, part: Text?, reported: Reading }
+
+// ## A line's first report
+
+pub fn is_as_early(a: Reading, b: Reading) -> Bool { a.day <= b.day and a.miles <= b.miles }
+
+fn precedence(reported: Reading, id: Int) -> (Date, Int, Int) { (reported.day, reported.miles, id) }
+
+// Takes a line that's judged by the report that it names, or else by the arrival. Returns it judged
+// by the earliest of that report and its part's open ones that the car arrived with.
+pub fn judge(line: Line, open: [OpenReport], arrived: Reading) -> Line {
+  earliest = open
+      .filter(report => report.part == some(line.part) and is_as_early(report.reported, arrived))
+      .min_by(report => precedence(report.reported, report.id))
+    else return line
+  if line.judged_by is some(named)
+      and precedence(line.first_reported, named) <= precedence(earliest.reported, earliest.id) {
+    return line
+  }
+
+  Line { ..line, judged_by: earliest.id, first_reported: earliest.reported }
+}
+
+// ## Closing
 
 fn repairs(line: Line, report: OpenReport, closed_on: Date) -> Bool {
   line.fault_id == some(report.id)

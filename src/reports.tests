@@ -69,6 +69,59 @@ fn on_record(ann: TestClient) -> List<Text> {
   })
 }
 
+test "a line is judged by its part's first report, even if it names another or none" {
+  with_server(() => {
+    ann = with_basic()
+    first = report(ann, "2024-02-20", 35_500, part: "pump").int_at("id")
+    second = report(ann, "2024-03-01", 35_800, part: "pump").int_at("id")
+    order = begin(ann, :b)
+    _ = add(ann, order, "pump", if each(false, true) { second } else { none })
+    _ = add(ann, order, "radio")
+
+    estimate = ann.get("{order}/estimate")
+    expect estimate.int_at("lines.0.fault_id") == first
+    expect estimate.json_at("lines.1.fault_id") == "null"
+    expect estimate.text_at("lines.1.passed_over.0.reason") == "past_mileage_limit"
+    expect shares(ann, order) == ["Basic 90000", "Ada 30000"]
+    expect ann.get(order).int_at("other_faults.size") == 0
+
+    close(ann, order)
+    expect on_record(ann)
+      == ["pump, 2024-02-20, 35500, repaired", "pump, 2024-03-01, 35800, repaired"]
+    for id in [first, second] { expect ann.delete("{car}/faults/{id}").status() == 409 }
+    later = begin(ann, :c)
+    _ = add(ann, later, "pump")
+    expect shares(ann, later) == ["Ada 90000"]
+  })
+}
+
+test "an open order follows the reports, by day, miles and id, and a closed one doesn't" {
+  with_server(() => {
+    ann = with_basic()
+    order = begin(ann, :b)
+    _ = add(ann, order, "pump")
+    for (day, miles, first) in [
+      ("2024-03-20", 36_500, 1),
+      ("2024-03-01", 35_800, 2),
+      ("2024-03-01", 35_799, 3),
+      ("2024-03-01", 35_799, 3),
+      ("2024-02-29", 35_799, 5),
+    ] {
+      _ = report(ann, day, miles, part: "pump")
+      expect ann.get("{order}/estimate").int_at("lines.0.fault_id") == first
+    }
+
+    expect ann.delete("{car}/faults/5").status() == 204
+    expect helpers.dismiss(ann, 3).status() == 204
+    expect ann.get("{order}/estimate").int_at("lines.0.fault_id") == 4
+
+    close(ann, order)
+    _ = report(ann, "2024-01-01", 30_000, part: "pump")
+    expect ann.get("{order}/estimate").int_at("lines.0.fault_id") == 4
+    expect ann.get(order).int_at("lines.0.first_reported.miles") == 35_799
+  })
+}
+
 test "a report from during the visit doesn't judge its repair, but is repaired by it" {
   with_server(() => {
     ann = with_basic()
