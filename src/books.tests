@@ -18,6 +18,7 @@ pub type Step =
   | arrive(Point)
   | remove_order(Int)
   | add_line(Int, Line)
+  | change_work(Int, Int, Text)
   | remove_line(Int, Int)
   | close(Int, Date)
   | reopen(Int)
@@ -46,7 +47,7 @@ fn is_named(orders: [Order], fault_id: Int) -> Bool {
 
 fn is_on_a_bill(car: Car, fault_id: Int) -> Bool {
   car.orders.any(
-    order => order.bill is some(bill) and bill.lines.any(line => line.fault_id == some(fault_id))
+    order => order.bill is some(bill) and bill.quotes().any(line => line.fault_id == some(fault_id))
   )
 }
 
@@ -94,8 +95,12 @@ fn Books.give(edit self, car_at: Int, cover: Cover) {
   @cars[car_at].covers.push(Cover { ..cover, id: @covers_given })
 }
 
+fn Order.repairs_part(self, part: Str) -> Bool {
+  @lines.any(line => line.work == "repair" and line.part == part)
+}
+
 fn repair_faults(edit car: Car, at: Int, closed_on: Date) {
-  for line in copy car.orders[at].lines {
+  for line in car.orders[at].lines.filter(each => each.work == "repair") {
     for fault in car.faults.filter(each => car.is_open(each)) {
       is_for_part = fault.part == some(line.part) and fault.reported.day <= closed_on
       if line.fault_id == some(fault.id) or is_for_part { car.orders[at].repaired.push(fault.id) }
@@ -114,7 +119,7 @@ fn Books.close(edit self, car_at: Int, id: Int, day: Date) {
 
   repair_faults(edit @cars[car_at], at, day)
   for plan in @plans.filter(each => each.kind == "repair_guarantee") {
-    parts = plan.terms.parts.filter(part => order.lines.any(line => line.part == part))
+    parts = plan.terms.parts.filter(part => order.repairs_part(part))
     if parts.is_empty() { continue }
     @give(car_at, Cover {
       plan_id: plan.id,
@@ -167,6 +172,12 @@ pub fn Books.apply(edit self, car_at: Int, step: Step, new_id: Int) {
       at = find_open(car, id)
       if line.fault_id is some(fault_id) { check_fault(car, car.orders[at], fault_id) }
       car.orders[at].lines.push(Line { ..line, id: new_id })
+    }
+    :change_work(id, line_id, work) => {
+      at = find_open(car, id)
+      edit line = car.orders[at].lines.first_where(each => each.id == line_id)
+        else fail Refused { status: 404 }
+      line.work = work
     }
     :remove_line(id, line_id) => {
       at = find_open(car, id)

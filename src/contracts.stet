@@ -79,10 +79,10 @@ fn add_coverage(admin: Admin, edit tx: Tx, vin: Vin, new: NewCoverage) -> Create
     """)))
 }
 
-// Gives the car a coverage under each guarantee plan that lists any of the order's parts. It runs
+// Gives the car a coverage under each guarantee plan that lists any of the repaired parts. It runs
 // from the day of closing, and from the mileage on arrival.
 pub fn guarantee(edit tx: Tx, order: Order, lines: [Line], closed_on: Day) {
-  repaired = Set.of(lines.map(line => line.part))
+  repaired = Set.of(lines.filter(line => line.work is :repair).map(line => line.part))
   start_miles = Miles.of(order.arrived.miles) else panic("a reading was in range when it came in")
   for plan in tx.all<PlanRow>(
     "select * from {access.plans()} where kind = 'repair_guarantee' order by id"

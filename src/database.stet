@@ -208,5 +208,18 @@ pub Migrations is db.Schema {
         create index judgment_by_fault on judgment (fault_id)
         """,
     ),
+    // An older build would bill work that was put off, so it must not start.
+    db.step("add_line_work", "alter table line add column work text not null default 'repair'")
+      .block_rollback(),
+    db_rules.on_update(
+      "line_changes_only_work_while_open",
+      "line",
+      """
+        (new.id, new.order_id, new.part, new.description, new.cents, new.fault_id)
+            is not distinct from (old.id, old.order_id, old.part, old.description, old.cents, old.fault_id)
+          and not exists (select 1 from repair_order where id = old.order_id and closed_on is not null)
+        """,
+    ),
+    db_rules.drop("line_is_final"),
   ]
 }

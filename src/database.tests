@@ -1,6 +1,7 @@
 // The rules that the database keeps by itself. The routes refuse these writes first, so only a
 // plain statement shows whether a migration has lost or loosened one.
 import keys
+import sql
 import server/scenarios
 import server/test_db
 import ./access
@@ -31,6 +32,31 @@ test "the database refuses to remove a closed order, even along with its lines" 
     }
 
     expect ann.get("{closed}/estimate").int_at("total_cents") == 500_00
+  })
+}
+
+fn update_line(id: Int, change: sql.Assign<access.Lines, sql.Everyone>) {
+  db.transaction(tx => tx.must_change("update {access.lines()} set {change} where id = {id}"))
+}
+
+test "the database lets a line change only its work, and only while its order is open" {
+  with_server(() => {
+    ann = set_up()
+    closed = new_order(ann, "2025-03-01", 10_000)
+    _ = enter_line(ann, closed, "pump", 500_00)
+    _ = close_order(ann, closed, "2025-03-01")
+    _ = enter_line(ann, new_order(ann, "2025-04-01", 11_000), "pump", 500_00)
+    _ = helpers.report(ann, "2025-04-01", 11_000)
+
+    with db.Pool = db.new_pool(), db.Db = test_db.of_scene() {
+      expect update_line(1, "work = 'deferred'") fails _
+      expect update_line(2, "work = 'deferred'") succeeds
+      expect update_line(2, "order_id = 1") fails _
+      expect update_line(2, "part = 'radio'") fails _
+      expect update_line(2, "description = 'Other'") fails _
+      expect update_line(2, "cents = 1") fails _
+      expect update_line(2, "fault_id = 1") fails _
+    }
   })
 }
 

@@ -11,7 +11,7 @@ import ./choice { Verdict }
 import ./contracts
 import ./coverage { Coverage, Plan, Reading, Repair, covers }
 import ./explanations { PassedOver }
-import ./orders { Line, Order }
+import ./orders { Line, Order, Work }
 import ./vehicles
 
 // The largest order has 200 lines, and explains a hundred coverages or more for each.
@@ -29,6 +29,7 @@ pub data EstimateLine {
   part: Text,
   description: Text,
   cents: Int,
+  work: Work,
   fault_id: Int?,
   first_reported: Reading,
   payer: Payer?,
@@ -39,6 +40,18 @@ pub data EstimateLine {
 }
 
 EstimateLine is Json { writes_null = true }
+
+// Work that was quoted and put off, which nobody pays for.
+pub data DeferredLine {
+  id: Int,
+  part: Text,
+  description: Text,
+  cents: Int,
+  fault_id: Int?,
+  first_reported: Reading,
+}
+
+DeferredLine is Json { writes_null = true }
 
 pub data PlanShare { plan: Plan, cents: Int, deductible_charged_cents: Int }
 pub data CustomerShare { name: Text, cents: Int }
@@ -52,6 +65,7 @@ pub data Estimate {
   customer: CustomerShare,
   plans: List<PlanShare>,
   lines: List<EstimateLine>,
+  deferred: List<DeferredLine>,
 }
 
 pub Estimate is Json { writes_null = true }
@@ -104,6 +118,7 @@ spec fn is_copy_of(sent: EstimateLine, line: Line) -> Bool {
     and sent.part == line.part
     and sent.description == line.description
     and sent.cents == line.cents
+    and sent.work == line.work
     and sent.fault_id == line.judged_by
     and sent.first_reported == line.first_reported
 }
@@ -182,6 +197,7 @@ fn explain(line: Line, repair: Repair, charge: Charge, coverages: [Coverage]) ->
     part: line.part,
     description: line.description,
     cents: line.cents,
+    work: line.work,
     fault_id: line.judged_by,
     first_reported: line.first_reported,
     payer: chosen.map(each => Payer {
@@ -196,8 +212,22 @@ fn explain(line: Line, repair: Repair, charge: Charge, coverages: [Coverage]) ->
   }
 }
 
-fn estimate(order: Order, owner: Str, coverages: [Coverage], lines: [Line]) -> Estimate {
+fn quote(line: Line) -> DeferredLine {
+  DeferredLine {
+    id: line.id,
+    part: line.part,
+    description: line.description,
+    cents: line.cents,
+    fault_id: line.judged_by,
+    first_reported: line.first_reported,
+  }
+}
+
+fn estimate(order: Order, owner: Str, coverages: [Coverage], all_lines: [Line]) -> Estimate {
   proved require coverage.agree_on_terms(coverages), coverage.are_in_recorded_order(coverages)
+
+  // The claims are about the lines that aren't put off.
+  spec lines = all_lines.filter(line => line.work is not :deferred)
   claim result.lines.size == lines.size
 
   // Each line names the right payer, and gives a true reason for passing over each other coverage.
@@ -276,10 +306,11 @@ fn estimate(order: Order, owner: Str, coverages: [Coverage], lines: [Line]) -> E
     share.deductible_charged_cents <= share.plan.deductible_cents
   }
 
-  items = lines.map(line => item_of(line, order))
+  billed = all_lines.filter(line => line.work is not :deferred)
+  items = billed.map(line => item_of(line, order))
   divided = bill.divide(coverages, items)
-  explained = List.filled_by(lines.size, at => {
-    explain(lines[at], items[at].repair, divided.charges[at], coverages)
+  explained = List.filled_by(billed.size, at => {
+    explain(billed[at], items[at].repair, divided.charges[at], coverages)
   })
 
   prove every sent in explained {
@@ -316,6 +347,7 @@ fn estimate(order: Order, owner: Str, coverages: [Coverage], lines: [Line]) -> E
       }
     }),
     lines: explained,
+    deferred: all_lines.filter(line => line.work is :deferred).map(line => quote(line)),
   }
 }
 

@@ -45,7 +45,8 @@ pub fn faults_of(vin: Str) -> sql.Rows<Fault> {
     select fault.id, fault.part, description, day, miles, entered_by, entered_at, dismissed_by,
       repaired_in is not null or (dismissed_by is null and exists (
         select 1 from {access.lines()} join {access.orders()} on repair_order.id = line.order_id
-        where line.fault_id = fault.id and repair_order.closed_on is not null)) as is_repaired
+        where line.fault_id = fault.id and line.work = 'repair'
+          and repair_order.closed_on is not null)) as is_repaired
     from {access.faults()} join {access.readings()} on reading.id = fault.reading_id
     where fault.vin = {vin}
     """

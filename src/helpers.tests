@@ -115,7 +115,7 @@ pub fn new_order(client: TestClient, day: Str, miles: Int) -> Text {
   "/repair-orders/{arrive(client, day, miles).int_at("id")}"
 }
 
-data SampleLine is Json { part: Text, description: Text, cents: Int, fault_id: Int? }
+data SampleLine is Json { part: Text, description: Text, cents: Int, fault_id: Int?, work: Text? }
 
 pub fn enter_line(
   client: TestClient,
@@ -123,13 +123,19 @@ pub fn enter_line(
   part: Str,
   cents: Int,
   fault_id: Int? = none,
+  work: Str? = none,
 ) -> Reply {
   client.post("{order}/lines", json.encode(SampleLine {
     part,
     description: "Replace",
     cents,
     fault_id,
+    work,
   }))
+}
+
+pub fn change_work(client: TestClient, order: Str, line_id: Int, work: Str) -> Reply {
+  client.patch("{order}/lines/{line_id}", json.object().put("work", work).finish())
 }
 
 // Adds the parts, the car and an adviser, whom it returns.

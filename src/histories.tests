@@ -12,6 +12,7 @@ import ./model { Car, Cover, Estimate, Fault, Line, Listed, Order, Plan, Point, 
 // Days and miles are drawn from beside the car's limits, since those are where a slip shows.
 
 const parts: List<Text> = ["pump", "radio", "tire"]
+const works: List<Text> = ["repair", "repair", "repair", "diagnosis", "deferred"]
 
 fn pick<T: Copy>(edit rng: Rng, items: [T]) -> T {
   rng.choice(items) else panic("there's no choice")
@@ -87,7 +88,7 @@ fn draw_step(edit rng: Rng, all: Books, car: Car) -> Step? {
   at = draw_point(edit rng, car, all.plans)
   owner = if rng.chance(0.1) { pick(edit rng, all.cars) } else { copy car }
   order = if rng.chance(0.1) { rng.choice(car.orders) } else { car.orders.last() }
-  match rng.below(41) {
+  match rng.below(42) {
     0 => :add_plan(draw_plan(edit rng, pick(edit rng, model.kinds)))
     1..=2 => :change_plan((try rng.choice(all.plans)).id, draw_terms(edit rng))
     3..=7 => :cover(draw_cover(edit rng, car, all.plans, at))
@@ -102,6 +103,10 @@ fn draw_step(edit rng: Rng, all: Books, car: Car) -> Step? {
     20 => :remove_line((try order).id, (try rng.choice((try owner.orders.last()).lines)).id)
     21..=22 => :reopen((try order).id)
     23 => :dismiss((try rng.choice(owner.faults.last_items(3))).id)
+    24 => {
+      line = try rng.choice((try owner.orders.last()).lines)
+      :change_work((try order).id, line.id, pick(edit rng, works))
+    }
     else => draw_visit_step(edit rng, order, at, owner.faults.map(fault => fault.id))
   }
 }
@@ -121,6 +126,7 @@ fn draw_visit_step(edit rng: Rng, latest: Order?, at: Point, fault_ids: [Int]) -
   :add_line(order.id, Line {
     part: pick(edit rng, parts),
     cents: pick(edit rng, [0, 30_00, 50_00, 70_01, 640_10, 1_000_000_000]),
+    work: pick(edit rng, works),
     fault_id: if rng.chance(0.5) { rng.choice(fault_ids.last_items(3)) } else { none },
   })
 }
@@ -196,8 +202,16 @@ fn send(adviser: TestClient, vin: Str, step: Step) -> Reply {
     :dismiss(id) => helpers.dismiss(adviser, id, car)
     :arrive(at) => adviser.post("{car}/repair-orders", json.encode(at))
     :remove_order(id) => adviser.delete("/repair-orders/{id}")
-    :add_line(id, line) =>
-      helpers.enter_line(adviser, "/repair-orders/{id}", line.part, line.cents, line.fault_id)
+    :add_line(id, line) => helpers.enter_line(
+      adviser,
+      "/repair-orders/{id}",
+      line.part,
+      line.cents,
+      line.fault_id,
+      line.work,
+    )
+    :change_work(id, line_id, work) =>
+      helpers.change_work(adviser, "/repair-orders/{id}", line_id, work)
     :remove_line(id, line_id) => adviser.delete("/repair-orders/{id}/lines/{line_id}")
     :close(id, day) => helpers.close_order(adviser, "/repair-orders/{id}", "{day}")
     :reopen(id) => admin().post("/repair-orders/{id}/reopen", "")
@@ -211,7 +225,7 @@ table status_when_done(step: Step) -> Int {
 }
 
 data Identified is Json { id: Int }
-data ShownLine is Json { id: Int, fault_id: Int?, first_reported: Point }
+data ShownLine is Json { id: Int, work: Text, fault_id: Int?, first_reported: Point }
 
 data ListedFault is Json {
   id: Int,
@@ -246,8 +260,9 @@ fn compare(adviser: TestClient, plans: [Plan], car: Car, orders: [Order]) {
     expect json.decode<List<ShownLine>>(shown.json_at("lines")) == order.lines.map(line => {
       ShownLine {
         id: line.id,
+        work: line.work,
         fault_id: line.fault_id,
-        first_reported: estimate.first_report_of(line.id),
+        first_reported: estimate.quote_of(line.id).first_reported,
       }
     })
 

@@ -39,7 +39,8 @@ fn set_up_adviser(name: Str) -> Customer {
     _ = helpers.close_order(adviser, order, day)
     if day == "2025-04-01" {
       _ = admin().post("{order}/reopen", "")
-      _ = enter_line(adviser, order, "radio", 3, fault_id)
+      line_id = enter_line(adviser, order, "radio", 3, fault_id).int_at("id")
+      _ = helpers.change_work(adviser, order, line_id, "deferred")
     }
   }
 

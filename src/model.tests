@@ -29,7 +29,7 @@ pub data Cover {
 
 pub data Sale { id: Int = 0, day: Date, owner: Text }
 pub data Fault { id: Int = 0, reported: Point, part: Text? = none, is_dismissed: Bool = false }
-pub data Line { id: Int = 0, part: Text, cents: Int, fault_id: Int? = none }
+pub data Line { id: Int = 0, part: Text, cents: Int, work: Text = "repair", fault_id: Int? = none }
 
 // `repaired` has the ids of the reports that closing it repaired.
 pub data Order {
@@ -72,6 +72,7 @@ pub data Priced {
   id: Int,
   part: Text,
   cents: Int,
+  work: Text,
   fault_id: Int?,
   first_reported: Point,
   payer: Payer?,
@@ -81,6 +82,7 @@ pub data Priced {
   passed_over: List<Passed>,
 }
 
+pub data Quoted { id: Int, part: Text, cents: Int, fault_id: Int?, first_reported: Point }
 pub data SharePlan { id: Int, name: Text, kind: Text, deductible_cents: Int }
 pub data Share { plan: SharePlan, cents: Int, deductible_charged_cents: Int }
 pub data Customer { name: Text, cents: Int }
@@ -94,6 +96,7 @@ pub data Estimate is Json {
   customer: Customer,
   plans: List<Share>,
   lines: List<Priced>,
+  deferred: List<Quoted>,
 }
 
 // ## Who pays
@@ -171,6 +174,16 @@ fn Car.first_report(self, order: Order, line: Line) -> Point {
   @first_fault(order, line)?.reported else order.arrived
 }
 
+fn Car.quote(self, order: Order, line: Line) -> Quoted {
+  Quoted {
+    id: line.id,
+    part: line.part,
+    cents: line.cents,
+    fault_id: @first_fault(order, line)?.id,
+    first_reported: @first_report(order, line),
+  }
+}
+
 // Leaves the whole line to the customer, for `estimate` to divide.
 fn Car.judge(self, plans: [Plan], order: Order, line: Line) -> Priced {
   // The sort is stable, so a tie goes to the one that was recorded first.
@@ -200,6 +213,7 @@ fn Car.judge(self, plans: [Plan], order: Order, line: Line) -> Priced {
     id: line.id,
     part: line.part,
     cents: line.cents,
+    work: line.work,
     fault_id: @first_fault(order, line)?.id,
     first_reported: @first_report(order, line),
     payer,
@@ -226,7 +240,15 @@ fn says_plan_pays(line: Priced, terms: Terms) -> Text {
 pub fn Car.estimate(self, plans: [Plan], order: Order) -> Estimate {
   if order.bill is some(bill) { return bill }
 
-  var lines = order.lines.map(line => @judge(plans, order, line)), shares = List<Share>()
+  var lines = List<Priced>(), deferred = List<Quoted>(), shares = List<Share>()
+  for line in order.lines {
+    if line.work == "deferred" {
+      deferred.push(@quote(order, line))
+    } else {
+      lines.push(@judge(plans, order, line))
+    }
+  }
+
   for plan_id in Set.of(lines.filter_map(line => line.payer?.plan_id)) {
     Plan { kind, terms, .. } = plan_of(plans, plan_id)
     var owed = terms.deductible_cents, cents = 0
@@ -263,11 +285,19 @@ pub fn Car.estimate(self, plans: [Plan], order: Order) -> Estimate {
     },
     plans: shares,
     lines,
+    deferred,
   }
 }
 
-pub fn Estimate.first_report_of(self, line_id: Int) -> Point {
-  @lines.first_where(line => line.id == line_id)?.first_reported else panic("there's no such line")
+// Returns all of its lines, as if each had been put off.
+pub fn Estimate.quotes(self) -> List<Quoted> {
+  @deferred + @lines.map((Priced { id, part, cents, fault_id, first_reported, .. }) => {
+    Quoted { id, part, cents, fault_id, first_reported }
+  })
+}
+
+pub fn Estimate.quote_of(self, line_id: Int) -> Quoted {
+  @quotes().first_where(line => line.id == line_id) else panic("there's no such line")
 }
 
 pub fn point(day: Str, miles: Int) -> Point {

@@ -23,6 +23,7 @@ pub fn add_routes(edit router: http.Router<Credential>) {
   router.query("GET /repair-orders/:id", show_order)
   router.change("DELETE /repair-orders/:id", remove_order)
   router.change("POST /repair-orders/:id/lines", add_line)
+  router.change("PATCH /repair-orders/:id/lines/:line_id", change_line)
   router.change("DELETE /repair-orders/:id/lines/:line_id", remove_line)
 }
 
@@ -120,6 +121,10 @@ fn remove_order(_: Employee, edit tx: Tx, id: Int) {
 
 // ## Lines
 
+// A diagnosis is paid for as a repair is, but repairs nothing. Deferred work is only quoted.
+pub type Work = repair | diagnosis | deferred
+pub Work is Json, Row
+
 // `fault_id` is the report that it names. `first_reported` is that of the report that it's judged
 // by, or with none, the car's arrival.
 pub data Line is Row {
@@ -127,6 +132,7 @@ pub data Line is Row {
   part: PartCode,
   description: Text,
   cents: Cents,
+  work: Work,
   fault_id: Int?,
   judged_by: Int? = none,
   first_reported: Reading,
@@ -140,7 +146,8 @@ Line is Json {
 // A closed order's lines are as they were judged on closing, and an open one's follow the reports.
 pub fn lines_of(edit tx: Tx, order: Order) -> List<Line> {
   stored = tx.all<Line>("""
-    select line.id, line.part, line.description, cents, line.fault_id, fault.id as judged_by, day, miles
+    select line.id, line.part, line.description, cents, work,
+      line.fault_id, fault.id as judged_by, day, miles
     from {access.lines()}
       join {access.orders()} on repair_order.id = line.order_id
       left join {access.judgments()} on judgment.line_id = line.id
@@ -177,6 +184,7 @@ data NewLine is Json {
   part: PartCode,
   description: Description,
   cents: Cents,
+  work: Work = :repair,
   fault_id: Int? = none,
 }
 
@@ -191,10 +199,19 @@ fn add_line(_: Employee, edit tx: Tx, id: Int, new: NewLine) -> Created<Added> {
   }
 
   Created(row.required(tx.execute_one<Added>("""
-    insert into {access.lines()} (order_id, part, description, cents, fault_id)
-    values ({id}, {new.part}, {new.description}, {new.cents}, {new.fault_id})
+    insert into {access.lines()} (order_id, part, description, cents, work, fault_id)
+    values ({id}, {new.part}, {new.description}, {new.cents}, {new.work}, {new.fault_id})
     returning id
     """)))
+}
+
+data LineChange is Json { work: Work }
+
+fn change_line(_: Employee, edit tx: Tx, id: Int, line_id: Int, change: LineChange) {
+  _ = find_open(edit tx, id)
+  tx.must_change(
+    "update {access.lines()} set work = {change.work} where order_id = {id} and id = {line_id}"
+  )
 }
 
 fn remove_line(_: Employee, edit tx: Tx, id: Int, line_id: Int) {

@@ -2,7 +2,8 @@ import keys
 import tasks
 import server/scenarios { TestClient }
 import ./helpers {
-  add_adviser, add_car, arrive, car, enter_line, new_order, report, set_up, with_server,
+  add_adviser, add_car, arrive, car, change_work, enter_line, new_order, report, set_up,
+  with_server,
 }
 
 with scenarios
@@ -41,6 +42,33 @@ test "a line needs a known part, a price, and a fault that this car arrived with
       expect enter_line(ann, order, "pump", 1, later).text_at("code") == "reported_after_arrival"
       expect ann.delete("{car}/faults/{later}").status() == 204
     }
+  })
+}
+
+test "a line is a repair unless it says otherwise, and keeps its id and place when that's changed" {
+  with_server(() => {
+    ann = set_up()
+    closed = new_order(ann, "2027-01-01", 39_000)
+    billed = enter_line(ann, closed, "tire", 90_00).int_at("id")
+    _ = helpers.close_order(ann, closed, "2027-01-01")
+    order = new_order(ann, "2027-02-01", 40_000)
+    id = enter_line(ann, order, "tire", 90_00).int_at("id")
+    _ = enter_line(ann, order, "pump", 150_00, work: "diagnosis")
+    expect ann.get(order).text_at("lines.0.work") == "repair"
+
+    for refused in [
+      enter_line(ann, order, "pump", 1, work: "later"),
+      change_work(ann, order, id, "later"),
+    ] {
+      expect refused.status() == 400 and refused.text_at("field") == "work"
+    }
+
+    expect change_work(ann, order, billed, "deferred").status() == 404
+    expect change_work(ann, closed, billed, "deferred").text_at("code") == "order_closed"
+    expect change_work(ann, order, id, "deferred").status() == 204
+    shown = ann.get(order)
+    expect shown.int_at("lines.0.id") == id
+    expect [0, 1].map(at => shown.text_at("lines.{at}.work")) == ["deferred", "diagnosis"]
   })
 }
 

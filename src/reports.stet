@@ -32,8 +32,8 @@ pub fn judge(line: Line, open: [OpenReport], arrived: Reading) -> Line {
 // ## Closing
 
 fn repairs(line: Line, report: OpenReport, closed_on: Date) -> Bool {
-  line.fault_id == some(report.id)
-    or (report.part == some(line.part) and report.reported.day <= closed_on)
+  is_for_part = report.part == some(line.part) and report.reported.day <= closed_on
+  line.work is :repair and (line.fault_id == some(report.id) or is_for_part)
 }
 
 // Returns the ids of the reports that closing an order with these lines repairs.

@@ -3,16 +3,31 @@ import json
 import keys
 import server/scenarios { TestClient }
 import ./helpers {
-  SamplePlan, add_plan, admin, car, close_order, cover, enter_line, new_order, report, set_up,
-  with_server,
+  SamplePlan, add_plan, admin, car, change_work, close_order, cover, enter_line, new_order, report,
+  set_up, with_server,
 }
 
 with scenarios
 with keys.Keys, KeyChecks = helpers.server_keys()
 
+const plus = SamplePlan {
+  name: "Plus",
+  kind: :extended,
+  months: 84,
+  miles: 100_000,
+  deductible_cents: 100_00,
+}
+
+// Sets up a car that has no coverage, at a dealership that guarantees its repairs.
+fn with_shop() -> TestClient {
+  ann = set_up()
+  _ = add_plan(SamplePlan { name: "Shop", kind: :repair_guarantee, months: 12, miles: 12_000 })
+  ann
+}
+
 // Sets up a car that has Basic from 2022-01-15, for 36 months or 36,000 miles.
 fn with_basic() -> TestClient {
-  ann = set_up()
+  ann = with_shop()
   _ = cover(add_plan(SamplePlan {}), "2022-01-15")
   ann
 }
@@ -33,8 +48,9 @@ fn close(ann: TestClient, order: Str) {
 fn reopen(order: Str) { expect admin().post("{order}/reopen", "").status() == 204 }
 
 // Adds a line of $900 for the pump or $300 for the radio, and returns its id.
-fn add(ann: TestClient, order: Str, part: Str, fault_id: Int? = none) -> Int {
-  enter_line(ann, order, part, if part == "pump" { 900_00 } else { 300_00 }, fault_id).int_at("id")
+fn add(ann: TestClient, order: Str, part: Str, fault_id: Int? = none, work: Str? = none) -> Int {
+  enter_line(ann, order, part, if part == "pump" { 900_00 } else { 300_00 }, fault_id, work)
+    .int_at("id")
 }
 
 // Lists each share in cents.
@@ -45,6 +61,14 @@ fn shares(ann: TestClient, order: Str) -> List<Text> {
   })
 
   plans + ["Ada {reply.int_at("customer.cents")}"]
+}
+
+data Covered is json.Json { kind: Text, parts: List<Text> }
+
+fn guaranteed_parts(ann: TestClient) -> List<Text> {
+  json.decode<List<Covered>>(ann.get("{car}/coverages").json_at("items"))
+    .filter(each => each.kind == "repair_guarantee")
+    .flat_map(each => each.parts)
 }
 
 data Shown is json.Json {
@@ -161,5 +185,58 @@ test "a repair ends only its part's open reports up to the closing, and reopenin
     reopen(order)
     expect on_record(ann) == before
     expect ann.delete("{car}/faults/1").status() == 204 and ann.delete(order).status() == 204
+  })
+}
+
+test "a diagnosis is paid for, but repairs nothing, and each visit has its own deductible" {
+  with_server(() => {
+    ann = with_shop()
+    _ = cover(add_plan(plus), "2022-01-15")
+    id = report(ann, "2024-02-20", 35_500, part: "pump").int_at("id")
+    order = begin(ann, :a)
+    _ = enter_line(
+      ann,
+      order,
+      "pump",
+      150_00,
+      if each(false, true) { id } else { none },
+      "diagnosis",
+    )
+    expect shares(ann, order) == ["Plus 5000", "Ada 10000"]
+    expect ann.get("{order}/estimate").text_at("lines.0.work") == "diagnosis"
+
+    close(ann, order)
+    expect on_record(ann) == ["pump, 2024-02-20, 35500, open"] and guaranteed_parts(ann) == []
+    expect ann.delete("{car}/faults/{id}").status() == 409  // The closed order was judged by it.
+    later = begin(ann, :b)
+    _ = add(ann, later, "pump")
+    expect shares(ann, later) == ["Plus 80000", "Ada 10000"]
+  })
+}
+
+test "work that's put off leaves the bill, and comes back in its place" {
+  with_server(() => {
+    ann = with_shop()
+    _ = cover(add_plan(plus), "2022-01-15")
+    order = begin(ann, :a)
+    pump = add(ann, order, "pump")
+    _ = enter_line(ann, order, "radio", 60_00)
+    expect shares(ann, order) == ["Plus 86000", "Ada 10000"]
+    first = ann.get("{order}/estimate").body
+
+    expect change_work(ann, order, pump, "deferred").status() == 204
+    estimate = ann.get("{order}/estimate")
+    expect estimate.int_at("total_cents") == 60_00 and estimate.int_at("lines.size") == 1
+    expect shares(ann, order) == ["Plus 0", "Ada 6000"]
+    expect estimate.json_at("deferred")
+      == `[{"id":1,"part":"pump","description":"Replace","cents":90000,"fault_id":null,"first_reported":{"day":"2024-03-01","miles":35800}}]`
+
+    close(ann, order)
+    expect guaranteed_parts(ann) == ["radio"]
+    expect change_work(ann, order, pump, "repair").text_at("code") == "order_closed"
+
+    reopen(order)
+    expect change_work(ann, order, pump, "repair").status() == 204
+    expect ann.get("{order}/estimate").body == first
   })
 }
