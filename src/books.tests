@@ -1,7 +1,7 @@
 // The model's side of each request: whether it's refused, and what it changes. Like model.tests,
 // this is written from NOTES.md and README.md, and imports none of the service's code.
 import time { Date }
-import ./model { Car, Cover, Estimate, Fault, Line, Order, Plan, Point, Sale, Terms, point }
+import ./model { Car, Cover, Estimate, Fault, Line, Order, Plan, Point, Quoted, Sale, Terms, point }
 
 // Each is about one car, apart from the two that are about plans. An Int is a record's id.
 pub type Step =
@@ -108,16 +108,56 @@ fn repair_faults(edit car: Car, at: Int, closed_on: Date) {
   }
 }
 
-fn Books.close(edit self, car_at: Int, id: Int, day: Date) {
+// The reports that this enters are numbered from `new_id`.
+fn leave_faults(edit car: Car, at: Int, bill: Estimate, new_id: Int) {
+  order = copy car.orders[at]
+  for line in order.lines {
+    is_settled =
+      order.repairs_part(line.part) or order.repaired.any(id => some(id) == line.fault_id)
+    if line.work == "repair" or (line.work == "diagnosis" and is_settled) { continue }
+
+    Quoted { fault_id, first_reported: first, .. } = bill.quote_of(line.id)
+    open = car.faults.filter(fault => car.is_open(fault))
+    earliest = open
+      .filter(fault => fault.part == some(line.part))
+      .map(fault => (fault.reported.day, fault.reported.miles))
+      .min()
+    if earliest is some(found) and found <= (first.day, first.miles) { continue }
+
+    if open.first_where(fault => some(fault.id) == fault_id) is some(judged)
+        and judged.part is none {
+      for edit fault in car.faults {
+        if fault.id == judged.id { fault.part = line.part }
+      }
+
+      car.orders[at].given_parts.push(judged.id)
+    } else {
+      id = new_id + car.orders[at].entered.size
+      car.faults.push(Fault { id, reported: first, part: line.part })
+      car.orders[at].entered.push(id)
+    }
+  }
+}
+
+fn reopen(edit car: Car, at: Int) {
+  Order { id, arrived, lines, given_parts, entered, .. } = copy car.orders[at]
+  car.orders[at] = Order { id, arrived, lines }
+  car.covers.retain(cover => cover.order_id != some(id))
+  car.faults.retain(fault => fault.is_dismissed or not entered.has(fault.id))
+  for edit fault in car.faults {
+    if given_parts.has(fault.id) { fault.part = none }
+  }
+}
+
+fn Books.close(edit self, car_at: Int, id: Int, day: Date, new_id: Int) {
   at = find_open(@cars[car_at], id)
   order = copy @cars[car_at].orders[at]
   refuse_if(day < order.arrived.day, 400)
-  @cars[car_at].orders[at].bill = Estimate {
-    ..@cars[car_at].estimate(@plans, order),
-    closed_on: day,
-  }
+  bill = Estimate { ..@cars[car_at].estimate(@plans, order), closed_on: day }
+  @cars[car_at].orders[at].bill = bill
 
   repair_faults(edit @cars[car_at], at, day)
+  leave_faults(edit @cars[car_at], at, bill, new_id)
   for plan in @plans.filter(each => each.kind == "repair_guarantee") {
     parts = plan.terms.parts.filter(part => order.repairs_part(part))
     if parts.is_empty() { continue }
@@ -183,13 +223,11 @@ pub fn Books.apply(edit self, car_at: Int, step: Step, new_id: Int) {
       at = find_open(car, id)
       remove_where(edit car.orders[at].lines, line => line.id == line_id)
     }
-    :close(id, day) => @close(car_at, id, day)
+    :close(id, day) => @close(car_at, id, day, new_id)
     :reopen(id) => {
       at = find_order(car, id)
       refuse_if(car.orders[at].bill is none or at != car.orders.size - 1, 409)
-      car.orders[at].bill = none
-      car.orders[at].repaired = []
-      car.covers.retain(cover => cover.order_id != some(id))
+      reopen(edit car, at)
     }
   }
 }

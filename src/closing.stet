@@ -8,11 +8,12 @@ import server/http
 import server/verbs { Verbs }
 import ./access { Admin, Credential, Employee }
 import ./contracts
+import ./coverage { Reading }
 import ./estimates
-import ./faults
+import ./faults { NewFault }
 import ./fields { Day }
 import ./orders { Line, Order }
-import ./reports
+import ./reports { Kept, Settlement }
 
 pub fn add_routes(edit router: http.Router<Credential>) {
   router.with(estimates.options, group => group.change("POST /repair-orders/:id/close", close))
@@ -22,7 +23,7 @@ pub fn add_routes(edit router: http.Router<Credential>) {
 data Closing is Json { day: Day }
 data Closed is Json { total_cents: Int, customer_cents: Int }
 
-fn close(_: Employee, edit tx: Tx, id: Int, closing: Closing) -> Closed {
+fn close(caller: Employee, edit tx: Tx, id: Int, closing: Closing) -> Closed {
   order = orders.find_open(edit tx, id)
   fields.check_not_future(edit tx, closing.day)
   if closing.day < order.arrived.day {
@@ -33,7 +34,7 @@ fn close(_: Employee, edit tx: Tx, id: Int, closing: Closing) -> Closed {
   lines = orders.lines_of(edit tx, order)
   final = estimates.work_out(edit tx, Order { ..order, closed_on: closing.day }, lines)
   save_judgments(edit tx, lines)
-  settle_reports(edit tx, order, lines, closing.day)
+  settle_reports(caller, edit tx, order, lines, closing.day)
   tx.must_change("""
     update {access.orders()} set closed_on = {closing.day}, bill = {json.encode(final)}
     where id = {id}
@@ -42,20 +43,6 @@ fn close(_: Employee, edit tx: Tx, id: Int, closing: Closing) -> Closed {
   // This comes after the bill, or a guarantee could pay for the repair that it guarantees.
   contracts.guarantee(edit tx, order, lines, closing.day)
   Closed { total_cents: final.total_cents, customer_cents: final.customer.cents }
-}
-
-data Judgment is sql.Row { line_id: Int, fault_id: Int }
-
-// A foreign key then keeps those reports from being removed.
-fn save_judgments(edit tx: Tx, lines: [Line]) {
-  judgments = lines.filter_map(line => Judgment { line_id: line.id, fault_id: try line.judged_by })
-  _ = tx.insert_all(access.judgments(), judgments)
-}
-
-fn settle_reports(edit tx: Tx, order: Order, lines: [Line], closed_on: Day) {
-  open = faults.open_reports_for(edit tx, order)
-  repaired = reports.repaired_by(lines, open, closed_on)
-  tx.execute("update {access.faults()} set repaired_in = {order.id} where id = any({repaired})")
 }
 
 // Undoes a closing. Only the car's latest order can be reopened, since a later one may rely on its
@@ -71,10 +58,51 @@ fn reopen(_: Admin, edit tx: Tx, id: Int) {
   }
 
   tx.execute("delete from {access.guarantees_of(id)} where order_id = {id}")
+  unsettle_reports(edit tx, order)
+  tx.must_change("update {access.orders()} set closed_on = null, bill = null where id = {id}")
+}
+
+// ## The car's reports
+
+data Judgment is sql.Row { line_id: Int, fault_id: Int }
+
+// A foreign key then keeps those reports from being removed.
+fn save_judgments(edit tx: Tx, lines: [Line]) {
+  judgments = lines.filter_map(line => Judgment { line_id: line.id, fault_id: try line.judged_by })
+  _ = tx.insert_all(access.judgments(), judgments)
+}
+
+fn settle_reports(caller: Employee, edit tx: Tx, order: Order, lines: [Line], closed_on: Day) {
+  Settlement { repaired, kept } =
+    reports.settle(lines, faults.open_reports_for(edit tx, order), closed_on)
+  tx.execute("update {access.faults()} set repaired_in = {order.id} where id = any({repaired})")
+  for Kept { line, report_id } in kept {
+    if report_id is some(id) {
+      tx.must_change(
+        "update {access.faults()} set part = {line.part}, part_given_in = {order.id} where id = {id}"
+      )
+    } else {
+      Reading { day, miles } = line.first_reported
+      new = NewFault { part: line.part, description: line.description, day, miles }
+      _ = faults.enter(caller, edit tx, order.vin, new, entered_in: order.id)
+    }
+  }
+}
+
+// No dismissal is undone, so a report that the closing entered stays if it has been dismissed.
+fn unsettle_reports(edit tx: Tx, order: Order) {
+  (id, all) = (order.id, access.faults())
   tx.execute("""
     delete from {access.judgments()}
     where line_id in (select line.id from {access.lines()} where line.order_id = {id})
     """)
-  tx.execute("update {access.faults()} set repaired_in = null where repaired_in = {id}")
-  tx.must_change("update {access.orders()} set closed_on = null, bill = null where id = {id}")
+  tx.execute("update {all} set repaired_in = null where repaired_in = {id}")
+  tx.execute("update {all} set part = null, part_given_in = null where part_given_in = {id}")
+  for fault_id in tx.all<Int>(
+    "select id from {all} where entered_in = {id} and dismissed_by is null"
+  ) {
+    faults.remove(edit tx, order.vin, fault_id)
+  }
+
+  tx.execute("update {all} set entered_in = null where entered_in = {id}")
 }

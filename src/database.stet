@@ -221,5 +221,17 @@ pub Migrations is db.Schema {
         """,
     ),
     db_rules.drop("line_is_final"),
+    // The order whose closing entered a report, or gave it its part, so that reopening can undo
+    // that.
+    db.step(
+      "add_fault_entered_in",
+      """
+        alter table fault
+          add column entered_in bigint references repair_order,
+          add column part_given_in bigint references repair_order;
+        create index fault_by_entered_in on fault (entered_in);
+        create index fault_by_part_given_in on fault (part_given_in)
+        """,
+    ),
   ]
 }

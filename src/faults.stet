@@ -78,20 +78,30 @@ fn list_faults(_: Employee, edit tx: Tx, vin: Vin, paging: Paging) -> Page<Fault
   tx.page<Fault>(faults_of(vin), "id", paging.page())
 }
 
-data NewFault is Json { part: PartCode? = none, description: Description, day: Day, miles: Miles }
+pub data NewFault is Json {
+  part: PartCode? = none,
+  description: Description,
+  day: Day,
+  miles: Miles,
+}
 
-fn report_fault(caller: Employee, edit tx: Tx, vin: Vin, new: NewFault) -> Created<Added> {
+// `entered_in` is the order whose closing enters the report, if it isn't entered by hand.
+pub fn enter(caller: Employee, edit tx: Tx, vin: Vin, new: NewFault, entered_in: Int?) -> Added {
   reading = odometer.record(edit tx, vin, NewReading { day: new.day, miles: new.miles })
   if new.part is some(part) { parts.check_known(edit tx, "part", [part]) }
 
-  Created(row.required(tx.execute_one<Added>("""
-    insert into {access.faults()} (vin, reading_id, part, description, entered_by)
-    values ({vin}, {reading.id}, {new.part}, {new.description}, {caller.account_id})
+  row.required(tx.execute_one<Added>("""
+    insert into {access.faults()} (vin, reading_id, part, description, entered_by, entered_in)
+    values ({vin}, {reading.id}, {new.part}, {new.description}, {caller.account_id}, {entered_in})
     returning id
-    """)))
+    """))
 }
 
-fn remove_fault(_: Employee, edit tx: Tx, vin: Vin, id: Int) {
+fn report_fault(caller: Employee, edit tx: Tx, vin: Vin, new: NewFault) -> Created<Added> {
+  Created(enter(caller, edit tx, vin, new, entered_in: none))
+}
+
+pub fn remove(edit tx: Tx, vin: Vin, id: Int) {
   reading_id = error.found(
     tx.execute_one<Int>(
       "delete from {access.faults()} where vin = {vin} and id = {id} returning reading_id"
@@ -99,6 +109,8 @@ fn remove_fault(_: Employee, edit tx: Tx, vin: Vin, id: Int) {
   )
   odometer.remove(edit tx, vin, reading_id)
 }
+
+fn remove_fault(_: Employee, edit tx: Tx, vin: Vin, id: Int) { remove(edit tx, vin, id) }
 
 // Ends the report of a fault that went away, or was fixed elsewhere.
 fn dismiss_fault(caller: Employee, edit tx: Tx, vin: Vin, id: Int) {

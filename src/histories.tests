@@ -227,6 +227,16 @@ table status_when_done(step: Step) -> Int {
 data Identified is Json { id: Int }
 data ShownLine is Json { id: Int, work: Text, fault_id: Int?, first_reported: Point }
 
+// Returns the id of the first record that the step added, or 0. Closing doesn't say what ids it
+// gave its reports, so they're looked up.
+fn first_new_id(adviser: TestClient, car: Car, step: Step, reply: Reply) -> Int {
+  if reply.status() == 201 { return reply.int_at("id") }
+  if step is not :close(_, _) { return 0 }
+
+  listed = json.decode<List<Identified>>(adviser.get("/vehicles/{car.vin}/faults").json_at("items"))
+  listed.get(car.faults.size)?.id else 0
+}
+
 data ListedFault is Json {
   id: Int,
   part: Text?,
@@ -291,13 +301,8 @@ test "the service agrees with the model through a drawn history" (seed: Seed)
     final = run_history(seed, (all, car_at, step) => {
       reply = send(ann, all.cars[car_at].vin, step)
       var expected = status_when_done(step)
-      all.apply(
-        car_at,
-        step,
-        if reply.status() == 201 { reply.int_at("id") } else { 0 },
-      ) catch refused {
-        expected = refused.status
-      }
+      new_id = first_new_id(ann, all.cars[car_at], step, reply)
+      all.apply(car_at, step, new_id) catch refused { expected = refused.status }
 
       expect (step, reply.status()) == (step, expected)
       car = all.cars[car_at]
@@ -412,7 +417,7 @@ test "the drawn histories reach each of the hard cases" {
   for seed in 0..seeds {
     var reached = Set<Text>()
     _ = run_history(seed, (all, car_at, step) => {
-      id += 1
+      id += 200  // A closing can enter a report for each of its lines.
       covers = all.cars[car_at].covers.size
       all.apply(car_at, step, id) catch _ { return }
       if step is :reopen(_) and all.cars[car_at].covers.size < covers {

@@ -3,8 +3,8 @@ import json
 import keys
 import server/scenarios { TestClient }
 import ./helpers {
-  SamplePlan, add_plan, admin, car, change_work, close_order, cover, enter_line, new_order, report,
-  set_up, with_server,
+  SamplePlan, add_plan, admin, car, change_work, close_order, cover, dismiss, enter_line, new_order,
+  report, set_up, with_server,
 }
 
 with scenarios
@@ -136,7 +136,7 @@ test "an open order follows the reports, by day, miles and id, and a closed one 
     }
 
     expect ann.delete("{car}/faults/5").status() == 204
-    expect helpers.dismiss(ann, 3).status() == 204
+    expect dismiss(ann, 3).status() == 204
     expect ann.get("{order}/estimate").int_at("lines.0.fault_id") == 4
 
     close(ann, order)
@@ -177,7 +177,7 @@ test "a repair ends only its part's open reports up to the closing, and reopenin
     _ = report(ann, "2024-03-02", 35_810, part: "pump")
     _ = report(ann, "2024-03-01", 35_800, part: "radio")
     _ = report(ann, "2024-03-01", 35_800)
-    _ = helpers.dismiss(ann, report(ann, "2024-03-01", 35_800, part: "pump").int_at("id"))
+    _ = dismiss(ann, report(ann, "2024-03-01", 35_800, part: "pump").int_at("id"))
     before = on_record(ann)
 
     close(ann, order)
@@ -232,11 +232,142 @@ test "work that's put off leaves the bill, and comes back in its place" {
       == `[{"id":1,"part":"pump","description":"Replace","cents":90000,"fault_id":null,"first_reported":{"day":"2024-03-01","miles":35800}}]`
 
     close(ann, order)
-    expect guaranteed_parts(ann) == ["radio"]
+    expect on_record(ann) == ["pump, 2024-03-01, 35800, open"]
+      and guaranteed_parts(ann) == ["radio"]
+    entered = ann.get("{car}/faults")
+    expect entered.text_at("items.0.description") == "Replace"
+      and entered.int_at("items.0.entered_by") == 2
     expect change_work(ann, order, pump, "repair").text_at("code") == "order_closed"
 
     reopen(order)
+    expect on_record(ann) == [] and ann.get("{car}/readings").int_at("items.size") == 1
     expect change_work(ann, order, pump, "repair").status() == 204
     expect ann.get("{order}/estimate").body == first
+  })
+}
+
+// Returns visit A, which is open, with a $150 diagnosis of the pump that names report 1.
+fn diagnose_leak(ann: TestClient) -> Text {
+  expect report(ann, "2024-03-01", 35_800).int_at("id") == 1
+  order = begin(ann, :a)
+  _ = enter_line(ann, order, "pump", 150_00, 1, "diagnosis")
+  order
+}
+
+test "a diagnosis gives its part to the report, which then serves the repair" {
+  with_server(() => {
+    ann = with_basic()
+    order = diagnose_leak(ann)
+    expect shares(ann, order) == ["Basic 15000", "Ada 0"]
+    close(ann, order)
+    expect on_record(ann) == ["pump, 2024-03-01, 35800, open"] and guaranteed_parts(ann) == []
+
+    later = begin(ann, :b)
+    _ = add(ann, later, "pump", if each(false, true) { 1 } else { none })
+    expect shares(ann, later) == ["Basic 90000", "Ada 0"]
+  })
+}
+
+test "reopening takes back the part that a diagnosis gave" {
+  with_server(() => {
+    ann = with_basic()
+    order = diagnose_leak(ann)
+    close(ann, order)
+    reopen(order)
+    expect on_record(ann) == ["no part, 2024-03-01, 35800, open"]
+  })
+}
+
+test "a diagnosis leaves no report if the order repaired its part, or the report that it names" {
+  with_server(() => {
+    ann = with_basic()
+    order = diagnose_leak(ann)
+    is_named = each(true, false)
+    _ = if is_named { add(ann, order, "radio", 1) } else { add(ann, order, "pump") }
+    close(ann, order)
+    expect on_record(ann)
+      == ["no part, 2024-03-01, 35800, {if is_named { "repaired" } else { "open" }}"]
+  })
+}
+
+test "work that's put off twice keeps its first day and mileage" {
+  with_server(() => {
+    ann = with_basic()
+    for visit in [Visit.a, Visit.b] {
+      order = begin(ann, visit)
+      _ = add(ann, order, "pump", work: "deferred")
+      expect close_order(ann, order, visit.day).body == `{"total_cents":0,"customer_cents":0}`
+      expect on_record(ann) == ["pump, 2024-03-01, 35800, open"] and guaranteed_parts(ann) == []
+    }
+
+    last = begin(ann, :c)
+    _ = add(ann, last, "pump")
+    expect shares(ann, last) == ["Basic 90000", "Ada 0"]
+  })
+}
+
+test "an extended plan doesn't pay for work that was put off before it, unless that's dismissed" {
+  with_server(() => {
+    ann = with_shop()
+    first = begin(ann, :a)
+    _ = add(ann, first, "pump", work: "deferred")
+    close(ann, first)
+    _ = cover(add_plan(plus), "2024-03-10", 36_000)
+
+    order = begin(ann, :b)
+    _ = add(ann, order, "pump")
+    estimate = ann.get("{order}/estimate")
+    expect estimate.text_at("lines.0.passed_over.0.reason") == "reported_before_plan"
+    expect shares(ann, order) == ["Ada 90000"]
+
+    id = estimate.int_at("lines.0.fault_id")
+    expect dismiss(ann, id).status() == 204
+    expect ann.get("{car}/faults").int_at("items.0.dismissed_by") == 2
+    expect ann.get("{order}/estimate").json_at("lines.0.fault_id") == "null"
+    expect shares(ann, order) == ["Plus 80000", "Ada 10000"]
+    for refused in [enter_line(ann, order, "pump", 900_00, id), dismiss(ann, id)] {
+      expect refused.text_at("code") == "already_dismissed"
+    }
+  })
+}
+
+test "a deferred line keeps the day of a report that another line repairs" {
+  with_server(() => {
+    ann = with_basic()
+    id = report(ann, "2024-02-20", 35_500).int_at("id")
+    order = begin(ann, :a)
+    _ = add(ann, order, "pump", id)
+    _ = add(ann, order, "radio", id, "deferred")
+    close(ann, order)
+    expect on_record(ann)
+      == ["no part, 2024-02-20, 35500, repaired", "radio, 2024-02-20, 35500, open"]
+
+    later = begin(ann, :b)
+    _ = add(ann, later, "radio")
+    _ = add(ann, later, "pump")
+    expect shares(ann, later) == ["Basic 30000", "Shop 90000", "Ada 0"]
+    expect ann.get("{later}/estimate").json_at("lines.1.fault_id") == "null"
+  })
+}
+
+test "deferred lines leave their reports in order, and reopening undoes no dismissal" {
+  with_server(() => {
+    ann = with_basic()
+    id = report(ann, "2024-02-20", 35_500).int_at("id")
+    order = begin(ann, :a)
+    _ = add(ann, order, "pump", work: "deferred")
+    for part in ["pump", "radio", "radio"] { _ = add(ann, order, part, id, "deferred") }
+    close(ann, order)
+    expect on_record(ann) == [
+      "pump, 2024-02-20, 35500, open",
+      "pump, 2024-03-01, 35800, open",
+      "radio, 2024-02-20, 35500, open",
+    ]
+
+    for dismissed in [1, 2] { expect dismiss(ann, dismissed).status() == 204 }
+    reopen(order)
+    expect on_record(ann)
+      == ["no part, 2024-02-20, 35500, dismissed", "pump, 2024-03-01, 35800, dismissed"]
+    expect ann.delete(order).status() == 204
   })
 }
