@@ -88,6 +88,14 @@ fn draw_step(edit rng: Rng, all: Books, car: Car) -> Step? {
   at = draw_point(edit rng, car, all.plans)
   owner = if rng.chance(0.1) { pick(edit rng, all.cars) } else { copy car }
   order = if rng.chance(0.1) { rng.choice(car.orders) } else { car.orders.last() }
+
+  // A closing that left reports is often undone, and sometimes after one of them is dismissed.
+  if order is some(closed)
+      and rng.choice(closed.given_parts + closed.entered) is some(id)
+      and rng.chance(0.25) {
+    return if rng.chance(0.5) { :dismiss(id) } else { :reopen(closed.id) }
+  }
+
   match rng.below(42) {
     0 => :add_plan(draw_plan(edit rng, pick(edit rng, model.kinds)))
     1..=2 => :change_plan((try rng.choice(all.plans)).id, draw_terms(edit rng))
@@ -107,12 +115,12 @@ fn draw_step(edit rng: Rng, all: Books, car: Car) -> Step? {
       line = try rng.choice((try owner.orders.last()).lines)
       :change_work((try order).id, line.id, pick(edit rng, works))
     }
-    else => draw_visit_step(edit rng, order, at, owner.faults.map(fault => fault.id))
+    else => draw_visit_step(edit rng, order, at, owner)
   }
 }
 
 // Mostly takes a visit forward: the car arrives, gets some lines, and the order is closed.
-fn draw_visit_step(edit rng: Rng, latest: Order?, at: Point, fault_ids: [Int]) -> Step {
+fn draw_visit_step(edit rng: Rng, latest: Order?, at: Point, owner: Car) -> Step {
   order = latest else return :arrive(at)
   if rng.chance(if order.bill is none { 0.05 } else { 0.85 }) { return :arrive(at) }
   if rng.chance(if order.lines.size < 2 { 0.1 } else { 0.5 }) {
@@ -123,11 +131,18 @@ fn draw_visit_step(edit rng: Rng, latest: Order?, at: Point, fault_ids: [Int]) -
     )
   }
 
+  without_part = owner.faults.filter(fault => fault.part is none and owner.is_open(fault))
+  named = if rng.chance(0.5) {
+    rng.choice(owner.faults.last_items(3))
+  } else {
+    rng.choice(without_part)
+  }
+
   :add_line(order.id, Line {
     part: pick(edit rng, parts),
     cents: pick(edit rng, [0, 30_00, 50_00, 70_01, 640_10, 1_000_000_000]),
     work: pick(edit rng, works),
-    fault_id: if rng.chance(0.5) { rng.choice(fault_ids.last_items(3)) } else { none },
+    fault_id: if rng.chance(0.6) { named?.id } else { none },
   })
 }
 
@@ -281,6 +296,23 @@ fn compare(adviser: TestClient, plans: [Plan], car: Car, orders: [Order]) {
   }
 }
 
+// Checks the service's own replies for harm, without the model: an open order's line is judged by
+// no repaired report, and by nothing later than an open report for its part.
+fn check_first_reports(adviser: TestClient, car: Car) {
+  order = car.orders.first_where(each => each.bill is none) else return
+  estimate = json.decode<Estimate>(adviser.get("/repair-orders/{order.id}/estimate").body)
+  listed = adviser.get("/vehicles/{car.vin}/faults").json_at("items")
+  for fault in json.decode<List<ListedFault>>(listed) {
+    for line in estimate.quotes() {
+      if fault.is_repaired {
+        expect line.fault_id != some(fault.id)
+      } else if fault.dismissed_by is none and fault.part == some(line.part) {
+        expect line.first_reported.day <= fault.day and line.first_reported.miles <= fault.miles
+      }
+    }
+  }
+}
+
 // ## The tests
 
 const seeds = 32
@@ -313,6 +345,7 @@ test "the service agrees with the model through a drawn history" (seed: Seed)
       }
 
       compare(ann, all.plans, car, car.orders.last_items(1))
+      check_first_reports(ann, car)
     })
 
     // Every bill is still what it was on closing, whatever has been changed since.
@@ -411,6 +444,47 @@ fn cases_in(plans: [Plan], car: Car) -> List<Text> {
   cases
 }
 
+// Names what's notable about the reports that the car's last order is judged by, or has settled.
+fn cases_in_reports(plans: [Plan], car: Car) -> List<Text> {
+  order = car.orders.last() else return []
+  estimate = car.estimate(plans, order)
+  var cases = List<Text>()
+  for line in order.lines {
+    first_id = estimate.quote_of(line.id).fault_id
+    first = car.faults.first_where(fault => some(fault.id) == first_id) else continue
+    if line.fault_id is none { cases.push("judged by a report that it doesn't name") }
+    if line.fault_id is some(named) and named != first.id { cases.push("named a later report") }
+    if first.is_dismissed and order.bill is none { cases.push("judged by a dismissed report") }
+    if car.orders.any(each => each.entered.has(first.id)) {
+      cases.push("judged by an earlier visit")
+    }
+  }
+
+  for fault in car.faults {
+    if order.given_parts.has(fault.id) { cases.push("a report takes a part") }
+    if order.entered.has(fault.id) and fault.reported != order.arrived {
+      cases.push("an earlier report is copied")
+    }
+
+    if order.repaired.has(fault.id) and not order.came_with(fault) {
+      cases.push("a report from the visit is repaired")
+    }
+  }
+
+  cases
+}
+
+// Names what reopening the car's last order has to undo.
+fn cases_in_reopening(car: Car) -> List<Text> {
+  order = car.orders.last() else return []
+  car.faults.filter_map(fault => {
+    if order.repaired.has(fault.id) { return "a repair is undone" }
+    if order.given_parts.has(fault.id) { return "a part is taken back" }
+    if not order.entered.has(fault.id) { return none }
+    if fault.is_dismissed { "a dismissal outlasts a reopening" } else { "a report is withdrawn" }
+  })
+}
+
 // Otherwise a change to the drawing could leave the test above comparing empty orders.
 test "the drawn histories reach each of the hard cases" {
   var counts = Map<Text, Int>(), id = 0
@@ -419,18 +493,20 @@ test "the drawn histories reach each of the hard cases" {
     _ = run_history(seed, (all, car_at, step) => {
       id += 200  // A closing can enter a report for each of its lines.
       covers = all.cars[car_at].covers.size
+      undone = if step is :reopen(_) { cases_in_reopening(all.cars[car_at]) } else { [] }
       all.apply(car_at, step, id) catch _ { return }
       if step is :reopen(_) and all.cars[car_at].covers.size < covers {
         reached.add("a guarantee is withdrawn")
       }
 
-      reached.extend(cases_in(all.plans, all.cars[car_at]))
+      car = all.cars[car_at]
+      reached.extend(cases_in(all.plans, car) + cases_in_reports(all.plans, car) + undone)
     })
 
     for case in reached { counts.increment(case) }
   }
 
-  // There are 4 kinds, 7 reasons, the 17 cases above and the withdrawal.
-  expect counts.size == 29
+  // There are 4 kinds, 7 reasons, the 28 cases above and the guarantee's withdrawal.
+  expect counts.size == 40
   expect counts.filter((_, histories) => histories < 4).is_empty()
 }
