@@ -152,3 +152,47 @@ test "an upgrade gives each stored coverage its day of purchase, and leaves the 
     },
   )
 }
+
+test "an upgrade keeps each stored report's state, and makes the stored lines repairs" {
+  earlier = Migrations.steps[..23]  // those before add_fault_part
+  test_db.run(
+    main.main,
+    earlier,
+    inserts: [
+      "insert into part values ('pump', 'Pump')",
+      "insert into vehicle values ('A', 'Sedan', 'Ada')",
+      """
+        insert into reading (vin, day, miles)
+        values ('A', '2023-03-01', 15000), ('A', '2023-04-01', 16000), ('A', '2023-06-01', 18000)
+        """,
+      """
+        insert into fault (vin, reading_id, description, entered_by)
+        values ('A', 1, 'It leaks', 1), ('A', 2, 'It hums', 1)
+        """,
+      "insert into repair_order (id, vin, reading_id, arrived_on) values (2, 'A', 3, '2023-06-01')",
+      """
+        insert into line (order_id, part, description, cents, fault_id)
+        values (2, 'pump', 'Replace', 90000, 1)
+        """,
+      "update repair_order set closed_on = '2023-06-01', bill = {old_bill} where id = 2",
+    ],
+    () => {
+      (boss, order, car) = (helpers.admin(), "/repair-orders/2", "/vehicles/A")
+      listed = boss.get("{car}/faults")
+      expect [0, 1].map(at => listed.json_at("items.{at}.part")) == ["null", "null"]
+      expect [0, 1].map(at => listed.json_at("items.{at}.is_repaired")) == ["true", "false"]
+      expect helpers.dismiss(boss, 1, car).text_at("code") == "already_repaired"
+      expect boss.delete("{car}/faults/1").status() == 409
+
+      // A new report for its part changes nothing about the closed order.
+      expect helpers.report(boss, "2023-01-01", 14_000, car, "pump").status() == 201
+      shown = boss.get(order)
+      expect shown.text_at("lines.0.work") == "repair"
+      expect shown.int_at("lines.0.first_reported.miles") == 15_000
+      expect boss.get("{order}/estimate").body == old_bill
+
+      expect boss.post("{order}/reopen", "").status() == 204
+      expect boss.get("{car}/faults").json_at("items.0.is_repaired") == "false"
+    },
+  )
+}

@@ -1,6 +1,7 @@
 // A fault's first report, from the visit that finds it to the one that repairs it.
 import json
 import keys
+import tasks
 import server/scenarios { TestClient }
 import ./helpers {
   SamplePlan, add_plan, admin, car, change_work, close_order, cover, dismiss, enter_line, new_order,
@@ -369,5 +370,80 @@ test "deferred lines leave their reports in order, and reopening undoes no dismi
     expect on_record(ann)
       == ["no part, 2024-02-20, 35500, dismissed", "pump, 2024-03-01, 35800, dismissed"]
     expect ann.delete(order).status() == 204
+  })
+}
+
+test "a report that's dismissed or removed as its order closes agrees with the bill" {
+  with_server(() => {
+    ann = with_basic()
+    id = report(ann, "2024-02-20", 35_500, part: "pump").int_at("id")
+    order = begin(ann, :b)
+    _ = add(ann, order, "pump")
+    statuses = simulate(only: [], () => tasks.map_index(3, i => {
+      match i {
+        0 => close_order(ann, order, Visit.b.day).status()
+        1 => dismiss(ann, id).status()
+        else => ann.delete("{car}/faults/{id}").status()
+      }
+    }))
+
+    if statuses == [200, 409, 409] {
+      expect shares(ann, order) == ["Basic 90000", "Ada 0"]
+      expect on_record(ann) == ["pump, 2024-02-20, 35500, repaired"]
+    } else {
+      expect statuses == [200, 204, 204] or statuses == [200, 404, 204]
+      expect shares(ann, order) == ["Ada 90000"] and on_record(ann) == []
+    }
+  })
+}
+
+test "a line that's put off as its order closes is either billed or kept on record" {
+  with_server(() => {
+    ann = with_basic()
+    order = begin(ann, :b)
+    pump = add(ann, order, "pump")
+    statuses = simulate(only: [], () => tasks.map_index(2, i => {
+      if i == 0 {
+        close_order(ann, order, Visit.b.day).status()
+      } else {
+        change_work(ann, order, pump, "deferred").status()
+      }
+    }))
+
+    if statuses == [200, 204] {
+      expect shares(ann, order) == ["Ada 0"] and on_record(ann) == ["pump, 2024-03-20, 36500, open"]
+    } else {
+      expect statuses == [200, 409]
+      expect shares(ann, order) == ["Ada 90000"] and on_record(ann) == []
+    }
+  })
+}
+
+test "whatever fails, an order's reports are settled exactly when it has a bill" {
+  with_server(() => {
+    ann = with_basic()
+    order = diagnose_leak(ann)
+    _ = report(ann, "2024-02-20", 35_500, part: "radio")
+    _ = add(ann, order, "radio")
+    _ = add(ann, order, "tire", work: "deferred")
+    before = on_record(ann)
+    is_reopening = each(false, true)
+    if is_reopening { close(ann, order) }
+    _ = simulate(() => if is_reopening {
+      admin().post("{order}/reopen", "")
+    } else {
+      close_order(ann, order, Visit.a.day)
+    })
+
+    expect on_record(ann)
+      == if ann.get(order).json_at("closed_on") == "null" {
+        before
+      } else {
+        [
+          "pump, 2024-03-01, 35800, open",
+          "radio, 2024-02-20, 35500, repaired",
+          "tire, 2024-03-01, 35800, open",
+        ]
+      }
   })
 }
