@@ -1,5 +1,5 @@
 #!/usr/bin/env python3
-"""Runs the largest order, for a car with 200 coverages, through two copies of the built server."""
+"""Runs the largest order, for a car with 200 coverages or 2,000 reports, through two copies of the built server."""
 import json, os, subprocess, time, urllib.error, urllib.request
 from concurrent.futures import ThreadPoolExecutor
 
@@ -91,6 +91,46 @@ def run():
     ok("DELETE", order)
 
 
+def all_reports(car):
+    page = ok("GET", f"{car}/faults")
+    reports = page["items"]
+    while page.get("next"):
+        page = ok("GET", f"{car}/faults?after={page['next']}")
+        reports += page["items"]
+    return reports
+
+
+def run_reports():
+    car, text = "/vehicles/REPORTS", "\U0001f527" * 1000
+    parts = [f"{n:040}" for n in range(101)]
+    ok("PUT", car, {"description": "A car", "first_owner": "Ada"})
+    for n in range(2000):
+        report = {"part": parts[0], "description": text, "day": "2023-01-01", "miles": 2000 - n}
+        earliest = ok("POST", f"{car}/faults", report)["id"]
+    before = all_reports(car)
+
+    # Half of the lines compete for those reports, and each of the rest leaves one of its own.
+    order = f"/repair-orders/{ok('POST', f'{car}/repair-orders', {'day': '2024-01-01', 'miles': 50_000})['id']}"
+    for part in parts[1:]:
+        line = {"description": text, "cents": MAX_CENTS}
+        ok("POST", f"{order}/lines", {**line, "part": parts[0]})
+        line_id = ok("POST", f"{order}/lines", {**line, "part": part})["id"]
+        ok("PATCH", f"{order}/lines/{line_id}", {"work": "deferred"})
+
+    started = time.monotonic()
+    assert ok("GET", order)["other_faults"] == []
+    estimate = ok("GET", f"{order}/estimate")
+    assert [each["fault_id"] for each in estimate["lines"]] == [earliest] * 100
+    assert estimate["total_cents"] == 100 * MAX_CENTS and len(estimate["deferred"]) == 100
+    ok("POST", f"{order}/close", {"day": "2024-01-02"})
+    print(f"showing, estimating and closing with 2,000 reports: {time.monotonic() - started:.2f} s")
+    states = [(each["part"], each["is_repaired"]) for each in all_reports(car)]
+    assert states == [(parts[0], True)] * 2000 + [(part, False) for part in parts[1:]]
+
+    ok("POST", f"{order}/reopen", copy=1)
+    assert all_reports(car) == before
+
+
 with open("server.log", "w") as log:
     servers = [
         subprocess.Popen([os.environ["PROGRAM"]], env={**os.environ, "PORT": str(port), "ADMIN_TOKEN": TOKEN}, stderr=log)
@@ -100,6 +140,7 @@ try:
     wait_for(0)
     wait_for(1)
     run()
+    run_reports()
 except BaseException:
     print("".join(open("server.log").readlines()[-10:]))
     raise
