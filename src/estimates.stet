@@ -123,6 +123,15 @@ spec fn is_copy_of(sent: EstimateLine, line: Line) -> Bool {
     and sent.first_reported == line.first_reported
 }
 
+spec fn is_quote_of(sent: DeferredLine, line: Line) -> Bool {
+  sent.id == line.id
+    and sent.part == line.part
+    and sent.description == line.description
+    and sent.cents == line.cents
+    and sent.fault_id == line.judged_by
+    and sent.first_reported == line.first_reported
+}
+
 // The line is paid for exactly, and wholly by the customer if it has no payer.
 spec fn is_paid(sent: EstimateLine) -> Bool {
   sent.plan_cents >= 0
@@ -226,7 +235,15 @@ fn quote(line: Line) -> DeferredLine {
 fn estimate(order: Order, owner: Str, coverages: [Coverage], all_lines: [Line]) -> Estimate {
   proved require coverage.agree_on_terms(coverages), coverage.are_in_recorded_order(coverages)
 
-  // The claims are about the lines that aren't put off.
+  // Nobody pays for work that was put off. It's listed apart, as it was entered.
+  claim every sent in result.lines { sent.work is not :deferred }
+  claim result.plans.sum(share => share.cents) + result.customer.cents
+    == all_lines.sum(line => if line.work is :deferred { 0 } else { line.cents })
+  spec put_off = all_lines.filter(line => line.work is :deferred)
+  claim result.deferred.size == put_off.size
+  claim every at, sent in result.deferred { is_quote_of(sent, put_off[at]) }
+
+  // The other claims are about the lines that aren't put off.
   spec lines = all_lines.filter(line => line.work is not :deferred)
   claim result.lines.size == lines.size
 

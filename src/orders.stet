@@ -103,7 +103,8 @@ fn show_order(_: Employee, edit tx: Tx, id: Int) -> OrderView {
     where not is_repaired and dismissed_by is null and id not in (
       select line.fault_id from {access.lines()}
       where line.order_id = {id} and line.fault_id is not null)
-      and (part is null or part not in (select line.part from {access.lines()} where line.order_id = {id}))
+      and (part is null or part not in (
+        select line.part from {access.lines()} where line.order_id = {id}))
     order by id
     """)
   other_faults = unnamed.filter(fault => order.arrived_with(fault))

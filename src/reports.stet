@@ -14,9 +14,51 @@ pub fn is_as_early(a: Reading, b: Reading) -> Bool { a.day <= b.day and a.miles 
 
 fn precedence(reported: Reading, id: Int) -> (Date, Int, Int) { (reported.day, reported.miles, id) }
 
+// Whether the line is judged by this report, or by one that's earlier by day, miles and then id.
+spec fn is_judged_no_later(line: Line, reported: Reading, id: Int) -> Bool {
+  first_id = line.judged_by else return false
+  first = line.first_reported
+  if first.day != reported.day { return first.day < reported.day }
+  if first.miles != reported.miles { return first.miles < reported.miles }
+  first_id <= id
+}
+
+spec fn counts_for(report: OpenReport, line: Line, arrived: Reading) -> Bool {
+  report.part == some(line.part)
+    and report.reported.day <= arrived.day
+    and report.reported.miles <= arrived.miles
+}
+
+// The database keeps this true of any two readings of a car.
+spec fn fit_odometer(a: Reading, b: Reading) -> Bool {
+  not (a.day < b.day and a.miles > b.miles) and not (b.day < a.day and b.miles > a.miles)
+}
+
 // Takes a line that's judged by the report that it names, or else by the arrival. Returns it judged
 // by the earliest of that report and its part's open ones that the car arrived with.
 pub fn judge(line: Line, open: [OpenReport], arrived: Reading) -> Line {
+  // It's left as it was, or is judged by an open report that counts. So it gains no repaired one.
+  claim result == line or any report in open {
+    counts_for(report, line, arrived)
+      and result == Line { ..line, judged_by: report.id, first_reported: report.reported }
+  }
+
+  claim if line.judged_by is some(named) { is_judged_no_later(result, line.first_reported, named) }
+  claim every report in open {
+    if counts_for(report, line, arrived) { is_judged_no_later(result, report.reported, report.id) }
+  }
+
+  // No day or mileage counts against the customer that's later than one on record for the part.
+  claim if line.first_reported.day <= arrived.day and line.first_reported.miles <= arrived.miles {
+    first = result.first_reported
+    every report in open {
+      is_possible = fit_odometer(report.reported, arrived) and fit_odometer(report.reported, first)
+      if report.part == some(line.part) and is_possible {
+        first.day <= report.reported.day and first.miles <= report.reported.miles
+      }
+    }
+  }
+
   earliest = open
       .filter(report => report.part == some(line.part) and is_as_early(report.reported, arrived))
       .min_by(report => precedence(report.reported, report.id))
@@ -38,7 +80,48 @@ pub data Kept { line: Line, report_id: Int? }
 // `repaired` has the ids of reports.
 pub data Settlement { repaired: List<Int>, kept: List<Kept> }
 
+// The first step of closing, for claims.
+spec fn is_ended_by(report: OpenReport, lines: [Line], closed_on: Date) -> Bool {
+  (any line in lines { line.work is :repair and line.fault_id == some(report.id) })
+    or (report.reported.day <= closed_on
+      and any line in lines { line.work is :repair and report.part == some(line.part) })
+}
+
+// Whether a report for this part and reading would serve the line as well as its first report.
+spec fn serves(part: Text?, reported: Reading, line: Line) -> Bool {
+  part == some(line.part)
+    and reported.day <= line.first_reported.day
+    and reported.miles <= line.first_reported.miles
+}
+
+spec fn is_kept(line: Line, kept: [Kept]) -> Bool {
+  any each in kept { serves(each.line.part, each.line.first_reported, line) }
+}
+
+// Only the report that the line was judged by may take its part, and only if it has none.
+spec fn may_take_part(kept: Kept, open: [OpenReport]) -> Bool {
+  kept.report_id is none
+    or (kept.report_id == kept.line.judged_by
+      and any report in open { kept.report_id == some(report.id) and report.part is none })
+}
+
+spec fn take_different_reports(kept: [Kept]) -> Bool {
+  every i, a in kept {
+    every j, b in kept { i == j or a.report_id is none or a.report_id != b.report_id }
+  }
+}
+
+// Whether the line is put off, or is a diagnosis that the order has no repair for.
+spec fn is_unfinished(line: Line, lines: [Line], repaired: [Int]) -> Bool {
+  line.work is :deferred
+    or (line.work is :diagnosis
+      and (every other in lines { other.work is not :repair or other.part != line.part })
+      and every id in repaired { line.fault_id != some(id) })
+}
+
 fn is_repaired(report: OpenReport, lines: [Line], closed_on: Date) -> Bool {
+  claim result == is_ended_by(report, lines, closed_on)
+
   lines.any(line => {
     is_for_part = report.part == some(line.part) and report.reported.day <= closed_on
     line.work is :repair and (line.fault_id == some(report.id) or is_for_part)
@@ -46,6 +129,8 @@ fn is_repaired(report: OpenReport, lines: [Line], closed_on: Date) -> Bool {
 }
 
 fn must_leave_report(line: Line, lines: [Line], repaired: [Int]) -> Bool {
+  claim result == is_unfinished(line, lines, repaired)
+
   match line.work {
     :repair => false
     :deferred => true
@@ -55,8 +140,22 @@ fn must_leave_report(line: Line, lines: [Line], repaired: [Int]) -> Bool {
 }
 
 fn keep_faults(unfinished: [Line], left_open: [OpenReport]) -> List<Kept> {
+  claim every line in unfinished {
+    is_kept(line, result) or any report in left_open { serves(report.part, report.reported, line) }
+  }
+
+  claim every each in result { unfinished.has(each.line) and may_take_part(each, left_open) }
+  claim take_different_reports(result)
+
   var kept = List<Kept>()
-  for line in unfinished {
+  for at, line in unfinished {
+    invariant every done in unfinished[..at] {
+      is_kept(done, kept) or any report in left_open { serves(report.part, report.reported, done) }
+    }
+
+    invariant every each in kept { unfinished.has(each.line) and may_take_part(each, left_open) }
+    invariant take_different_reports(kept)
+
     (part, first) = (line.part, line.first_reported)
     if left_open.any(each => each.part == some(part) and is_as_early(each.reported, first)) {
       continue
@@ -76,6 +175,35 @@ fn keep_faults(unfinished: [Line], left_open: [OpenReport]) -> List<Kept> {
 
 // Works out what closing an order with these lines does to the open reports.
 pub fn settle(lines: [Line], open: [OpenReport], closed_on: Date) -> Settlement {
+  // It repairs just the reports that its repair lines are for.
+  claim every report in open {
+    if is_ended_by(report, lines, closed_on) { result.repaired.has(report.id) }
+  }
+
+  claim every id in result.repaired {
+    any report in open { report.id == id and is_ended_by(report, lines, closed_on) }
+  }
+
+  // No fault that's left unrepaired is forgotten, or remembered by a later day or mileage.
+  claim every line in lines {
+    if is_unfinished(line, lines, result.repaired) {
+      is_kept(line, result.kept) or any report in open {
+        serves(report.part, report.reported, line) and not is_ended_by(report, lines, closed_on)
+      }
+    }
+  }
+
+  // Only such a line leaves a report. One that takes a part stays open, had none and gets just one.
+  claim every each in result.kept {
+    lines.has(each.line) and is_unfinished(each.line, lines, result.repaired)
+  }
+
+  claim every each in result.kept {
+    may_take_part(each, open.filter(report => not is_ended_by(report, lines, closed_on)))
+  }
+
+  claim take_different_reports(result.kept)
+
   repaired = open.filter(each => is_repaired(each, lines, closed_on)).map(each => each.id)
   left_open = open.filter(each => not is_repaired(each, lines, closed_on))
   unfinished = lines.filter(line => must_leave_report(line, lines, repaired))
