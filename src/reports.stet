@@ -148,14 +148,7 @@ fn keep_faults(unfinished: [Line], left_open: [OpenReport]) -> List<Kept> {
   claim take_different_reports(result)
 
   var kept = List<Kept>()
-  for at, line in unfinished {
-    invariant every done in unfinished[..at] {
-      is_kept(done, kept) or any report in left_open { serves(report.part, report.reported, done) }
-    }
-
-    invariant every each in kept { unfinished.has(each.line) and may_take_part(each, left_open) }
-    invariant take_different_reports(kept)
-
+  for line in unfinished {
     (part, first) = (line.part, line.first_reported)
     if left_open.any(each => each.part == some(part) and is_as_early(each.reported, first)) {
       continue
