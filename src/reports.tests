@@ -379,7 +379,9 @@ test "a report that's dismissed or removed as its order closes agrees with the b
     id = report(ann, "2024-02-20", 35_500, part: "pump").int_at("id")
     order = begin(ann, :b)
     _ = add(ann, order, "pump")
+    lag = each(0s, 1s)  // Closing takes more statements, so it only wins with a head start.
     statuses = simulate(only: [], () => tasks.map_index(3, i => {
+      if i > 0 { scenarios.wait(lag) }
       match i {
         0 => close_order(ann, order, Visit.b.day).status()
         1 => dismiss(ann, id).status()
@@ -402,7 +404,9 @@ test "a line that's put off as its order closes is either billed or kept on reco
     ann = with_basic()
     order = begin(ann, :b)
     pump = add(ann, order, "pump")
+    lag = each(0s, 1s)
     statuses = simulate(only: [], () => tasks.map_index(2, i => {
+      if i > 0 { scenarios.wait(lag) }
       if i == 0 {
         close_order(ann, order, Visit.b.day).status()
       } else {
