@@ -196,3 +196,49 @@ test "an upgrade keeps each stored report's state, and makes the stored lines re
     },
   )
 }
+
+// An earlier build saved this bill, and showed its order so. It judged the repair by the arrival,
+// though the diagnosis names a report.
+const leak_bill: Str = `{"order_id":1,"vin":"A","arrived":{"day":"2024-03-20","miles":36500},"closed_on":"2024-03-20","total_cents":105000,"customer":{"name":"Ada","cents":90000},"plans":[{"plan":{"id":1,"name":"Basic","kind":"factory_basic","deductible_cents":0},"cents":15000,"deductible_charged_cents":0}],"lines":[{"id":1,"part":"pump","description":"Find","cents":15000,"work":"diagnosis","fault_id":1,"first_reported":{"day":"2024-03-01","miles":35800},"payer":{"coverage_id":1,"plan_id":1,"plan":"Basic"},"plan_cents":15000,"customer_cents":0,"explanation":"Basic covers this fault, first reported on 2024-03-01 at 35,800 miles.","passed_over":[]},{"id":2,"part":"pump","description":"Replace","cents":90000,"work":"repair","fault_id":null,"first_reported":{"day":"2024-03-20","miles":36500},"payer":null,"plan_cents":0,"customer_cents":90000,"explanation":"No plan covers this line, so the customer pays.","passed_over":[{"coverage_id":1,"plan_id":1,"plan":"Basic","reason":"past_mileage_limit","explanation":"The fault was first reported at 36,500 miles, past its limit of 36,000."}]}],"deferred":[]}`
+const leak_order: Str = `{"id":1,"vin":"A","arrived":{"day":"2024-03-20","miles":36500},"closed_on":"2024-03-20","lines":[{"id":1,"part":"pump","description":"Find","cents":15000,"work":"diagnosis","fault_id":1,"first_reported":{"day":"2024-03-01","miles":35800}},{"id":2,"part":"pump","description":"Replace","cents":90000,"work":"repair","fault_id":null,"first_reported":{"day":"2024-03-20","miles":36500}}],"other_faults":[]}`
+
+test "a closed order is judged by today's rules only once it's reopened" {
+  earlier = Migrations.steps[..32]  // those up to add_fault_entered_in
+  test_db.run(
+    main.main,
+    earlier,
+    inserts: [
+      "insert into part values ('pump', 'Pump')",
+      "insert into vehicle values ('A', 'Sedan', 'Ada')",
+      """
+        insert into plan (name, kind, months, miles, is_transferable, deductible_cents, parts)
+        values ('Basic', 'factory_basic', 36, 36000, true, 0, array['pump', 'radio']);
+        insert into coverage (vin, plan_id, starts_on, last_day, last_mile, repaired_parts)
+        values ('A', 1, '2022-01-15', '2025-01-15', 36000, array[]::text[])
+        """,
+      """
+        insert into reading (vin, day, miles)
+        values ('A', '2024-03-01', 35800), ('A', '2024-03-20', 36500);
+        insert into fault (vin, reading_id, description, entered_by) values ('A', 1, 'It leaks', 1);
+        insert into repair_order (vin, reading_id, arrived_on) values ('A', 2, '2024-03-20')
+        """,
+      """
+        insert into line (order_id, part, description, cents, work, fault_id)
+        values (1, 'pump', 'Find', 15000, 'diagnosis', 1), (1, 'pump', 'Replace', 90000, 'repair', null)
+        """,
+      "insert into judgment (line_id, fault_id) values (1, 1)",
+      "update repair_order set closed_on = '2024-03-20', bill = {leak_bill} where id = 1",
+    ],
+    () => {
+      (boss, order, reports) = (helpers.admin(), "/repair-orders/1", "/vehicles/A/faults")
+      expect boss.get("{order}/estimate").body == leak_bill
+      expect boss.get(order).body == leak_order
+      expect boss.get(reports).json_at("items.0.is_repaired") == "false"
+
+      expect boss.post("{order}/reopen", "").status() == 204
+      expect boss.get("{order}/estimate").int_at("plans.0.cents") == 1050_00
+      expect close_order(boss, order, "2024-03-20").int_at("customer_cents") == 0
+      expect boss.get(reports).json_at("items.0.is_repaired") == "true"
+    },
+  )
+}

@@ -373,6 +373,129 @@ test "deferred lines leave their reports in order, and reopening undoes no dismi
   })
 }
 
+// Sets up a car that has Basic, at a dealership that guarantees no repair.
+fn with_only_basic() -> TestClient {
+  ann = set_up()
+  _ = cover(add_plan(SamplePlan {}), "2022-01-15")
+  ann
+}
+
+// The id of the report that `arrive_with_leak` enters.
+const leak = 1
+
+// Reports a leak within Basic's limit, and returns visit B, which is past it.
+fn arrive_with_leak(ann: TestClient, part: Str? = none) -> Text {
+  expect report(ann, "2024-03-01", 35_800, part: part).int_at("id") == leak
+  begin(ann, :b)
+}
+
+// Adds a $150 diagnosis of the pump that names the leak, and a $900 repair of it that doesn't.
+fn find_and_fix(ann: TestClient, order: Str) {
+  _ = enter_line(ann, order, "pump", 150_00, leak, "diagnosis")
+  _ = add(ann, order, "pump")
+}
+
+// Lists the `fault_id` of each line of an order or an estimate.
+fn fault_ids(ann: TestClient, path: Str) -> List<Int?> {
+  reply = ann.get(path)
+  List.filled_by(reply.int_at("lines.size"), at => reply.json_at("lines.{at}.fault_id").to_int())
+}
+
+test "a repair is judged by the report that its diagnosis names, and repairs it" {
+  with_server(() => {
+    ann = with_only_basic()
+    order = arrive_with_leak(ann)
+    find_and_fix(ann, order)
+    _ = add(ann, order, "radio")
+    expect shares(ann, order) == ["Basic 105000", "Ada 30000"]
+    expect fault_ids(ann, "{order}/estimate") == [leak, leak, none]
+    expect fault_ids(ann, order) == [leak, none, none]
+
+    close(ann, order)
+    expect on_record(ann) == ["no part, 2024-03-01, 35800, repaired"]
+    if each(false, true) {
+      reopen(order)
+      expect on_record(ann) == ["no part, 2024-03-01, 35800, open"]
+    } else {
+      later = begin(ann, :c)
+      expect enter_line(ann, later, "pump", 900_00, leak).text_at("code") == "already_repaired"
+      _ = add(ann, later, "pump")
+      expect shares(ann, later) == ["Ada 90000"]
+    }
+  })
+}
+
+test "a report that a later line names serves an earlier one, until that line is removed" {
+  with_server(() => {
+    ann = with_only_basic()
+    order = arrive_with_leak(ann)
+    _ = enter_line(ann, order, "pump", 400_00)
+    second = enter_line(ann, order, "pump", 500_00, leak).int_at("id")
+    expect shares(ann, order) == ["Basic 90000", "Ada 0"]
+
+    expect ann.delete("{order}/lines/{second}").status() == 204
+    expect shares(ann, order) == ["Ada 40000"]
+    expect ann.get(order).int_at("other_faults.0.id") == leak
+  })
+}
+
+test "a named report counts for the line's part, even if it has another" {
+  with_server(() => {
+    ann = with_only_basic()
+    order = arrive_with_leak(ann, "radio")
+    find_and_fix(ann, order)
+    expect shares(ann, order) == ["Basic 105000", "Ada 0"]
+    close(ann, order)
+    expect on_record(ann) == ["radio, 2024-03-01, 35800, repaired"]
+  })
+}
+
+test "a deferred line is judged by the report that a diagnosis names, and gives it its part" {
+  with_server(() => {
+    ann = with_only_basic()
+    order = arrive_with_leak(ann)
+    _ = add(ann, order, "pump", work: "deferred")
+    _ = enter_line(ann, order, "pump", 150_00, leak, "diagnosis")
+    estimate = ann.get("{order}/estimate")
+    expect estimate.json_at("deferred.0.fault_id") == "{leak}"
+    expect estimate.int_at("total_cents") == 150_00
+    expect shares(ann, order) == ["Basic 15000", "Ada 0"]
+
+    close(ann, order)
+    expect on_record(ann) == ["pump, 2024-03-01, 35800, open"]
+    later = begin(ann, :c)
+    _ = add(ann, later, "pump")
+    expect shares(ann, later) == ["Basic 90000", "Ada 0"]
+  })
+}
+
+test "a dismissed report counts only for the lines that name it" {
+  with_server(() => {
+    ann = with_only_basic()
+    order = arrive_with_leak(ann)
+    find_and_fix(ann, order)
+    expect dismiss(ann, leak).status() == 204
+    expect shares(ann, order) == ["Basic 15000", "Ada 90000"]
+    expect fault_ids(ann, "{order}/estimate") == [leak, none]
+    close(ann, order)
+    expect on_record(ann) == ["no part, 2024-03-01, 35800, dismissed"]
+  })
+}
+
+test "an extended plan doesn't pay for a repair whose diagnosis names a report from before it" {
+  with_server(() => {
+    ann = set_up()
+    _ = cover(add_plan(plus), "2024-03-10", 36_000)
+    order = arrive_with_leak(ann)
+    find_and_fix(ann, order)
+    expect shares(ann, order) == ["Ada 105000"]
+    estimate = ann.get("{order}/estimate")
+    for at in 0..2 {
+      expect estimate.text_at("lines.{at}.passed_over.0.reason") == "reported_before_plan"
+    }
+  })
+}
+
 test "a report that's dismissed or removed as its order closes agrees with the bill" {
   with_server(() => {
     ann = with_basic()
