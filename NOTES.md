@@ -20,6 +20,8 @@
 12. Once a fault in a part is on record, by a report or by a closed order's diagnosis or deferral, no line for that part is judged by a later day or mileage, until that report is repaired, dismissed or removed.
 13. Nobody pays for work that was put off.
 14. No line on a later visit is judged by a report that's been repaired.
+15. No line is judged by a later day or mileage than an open report that its order names for the same part.
+16. Once an order that repairs a part is closed, no report that it names for that part is still open.
 
 ## Other rules
 - The four kinds of coverage are a repair guarantee, a basic factory warranty, a powertrain warranty and an extended plan.

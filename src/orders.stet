@@ -160,7 +160,7 @@ pub fn lines_of(edit tx: Tx, order: Order) -> List<Line> {
   if order.closed_on is not none { return stored }
 
   open = faults.open_reports_for(edit tx, order)
-  stored.map(line => reports.judge(line, open, order.arrived))
+  stored.map(line => reports.judge(line, stored, open, order.arrived))
 }
 
 fn check_fault(edit tx: Tx, order: Order, part: PartCode, fault_id: Int) {

@@ -23,8 +23,13 @@ spec fn is_judged_no_later(line: Line, reported: Reading, id: Int) -> Bool {
   first_id <= id
 }
 
-spec fn counts_for(report: OpenReport, line: Line, arrived: Reading) -> Bool {
-  report.part == some(line.part)
+// Whether an order with these lines names the report for this part, for any kind of work.
+spec fn is_named_for(report: OpenReport, part: Str, lines: [Line]) -> Bool {
+  any line in lines { line.part == part and line.fault_id == some(report.id) }
+}
+
+spec fn counts_for(report: OpenReport, line: Line, lines: [Line], arrived: Reading) -> Bool {
+  (report.part == some(line.part) or is_named_for(report, line.part, lines))
     and report.reported.day <= arrived.day
     and report.reported.miles <= arrived.miles
 }
@@ -34,26 +39,31 @@ spec fn fit_odometer(a: Reading, b: Reading) -> Bool {
   not (a.day < b.day and a.miles > b.miles) and not (b.day < a.day and b.miles > a.miles)
 }
 
-// Takes a line that's judged by the report that it names, or else by the arrival. Returns it judged
-// by the earliest of that report and its part's open ones that the car arrived with.
-pub fn judge(line: Line, open: [OpenReport], arrived: Reading) -> Line {
+// Takes one of an order's lines, judged by the report that it names, or else by the arrival.
+// Returns it judged by the earliest of that report and its part's open ones that the car arrived
+// with. Those include any that the order names for its part.
+pub fn judge(line: Line, lines: [Line], open: [OpenReport], arrived: Reading) -> Line {
   // It's left as it was, or is judged by an open report that counts. So it gains no repaired one.
   claim result == line or any report in open {
-    counts_for(report, line, arrived)
+    counts_for(report, line, lines, arrived)
       and result == Line { ..line, judged_by: report.id, first_reported: report.reported }
   }
 
   claim if line.judged_by is some(named) { is_judged_no_later(result, line.first_reported, named) }
   claim every report in open {
-    if counts_for(report, line, arrived) { is_judged_no_later(result, report.reported, report.id) }
+    if counts_for(report, line, lines, arrived) {
+      is_judged_no_later(result, report.reported, report.id)
+    }
   }
 
-  // No day or mileage counts against the customer that's later than one on record for the part.
+  // No day or mileage counts against the customer that's later than one on record for the part, or
+  // one that the order names for it.
   claim if line.first_reported.day <= arrived.day and line.first_reported.miles <= arrived.miles {
     first = result.first_reported
     every report in open {
       is_possible = fit_odometer(report.reported, arrived) and fit_odometer(report.reported, first)
-      if report.part == some(line.part) and is_possible {
+      is_for_part = report.part == some(line.part) or is_named_for(report, line.part, lines)
+      if is_for_part and is_possible {
         first.day <= report.reported.day and first.miles <= report.reported.miles
       }
     }
@@ -82,7 +92,9 @@ pub data Settlement { repaired: List<Int>, kept: List<Kept> }
 
 // The first step of closing, for claims.
 spec fn is_ended_by(report: OpenReport, lines: [Line], closed_on: Date) -> Bool {
-  (any line in lines { line.work is :repair and line.fault_id == some(report.id) })
+  (any line in lines {
+    line.work is :repair and is_named_for(report, line.part, lines)
+  })
     or (report.reported.day <= closed_on
       and any line in lines { line.work is :repair and report.part == some(line.part) })
 }
@@ -175,6 +187,16 @@ pub fn settle(lines: [Line], open: [OpenReport], closed_on: Date) -> Settlement 
 
   claim every id in result.repaired {
     any report in open { report.id == id and is_ended_by(report, lines, closed_on) }
+  }
+
+  // A part that's repaired leaves open no report that the order names for it.
+  claim every repair in lines {
+    every other in lines {
+      every report in open {
+        is_named = other.part == repair.part and other.fault_id == some(report.id)
+        if repair.work is :repair and is_named { result.repaired.has(report.id) }
+      }
+    }
   }
 
   // No fault that's left unrepaired is forgotten, or remembered by a later day or mileage.
