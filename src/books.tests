@@ -103,7 +103,8 @@ fn repair_faults(edit car: Car, at: Int, closed_on: Date) {
   for line in car.orders[at].lines.filter(each => each.work == "repair") {
     for fault in car.faults.filter(each => car.is_open(each)) {
       is_for_part = fault.part == some(line.part) and fault.reported.day <= closed_on
-      if line.fault_id == some(fault.id) or is_for_part { car.orders[at].repaired.push(fault.id) }
+      is_named_for_part = car.orders[at].parts_naming(fault).has(line.part)
+      if is_named_for_part or is_for_part { car.orders[at].repaired.push(fault.id) }
     }
   }
 }

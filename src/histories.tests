@@ -261,9 +261,12 @@ data ListedFault is Json {
   is_repaired: Bool,
 }
 
+fn list_faults(adviser: TestClient, car: Car) -> List<ListedFault> {
+  json.decode<List<ListedFault>>(adviser.get("/vehicles/{car.vin}/faults").json_at("items"))
+}
+
 fn compare_faults(adviser: TestClient, car: Car) {
-  listed = adviser.get("/vehicles/{car.vin}/faults").json_at("items")
-  expect json.decode<List<ListedFault>>(listed) == car.faults.map(fault => ListedFault {
+  expect list_faults(adviser, car) == car.faults.map(fault => ListedFault {
     id: fault.id,
     part: fault.part,
     day: fault.reported.day,
@@ -297,18 +300,32 @@ fn compare(adviser: TestClient, plans: [Plan], car: Car, orders: [Order]) {
 }
 
 // Checks the service's own replies for harm, without the model: an open order's line is judged by
-// no repaired report, and by nothing later than an open report for its part.
+// no repaired report, and by nothing later than an open report that has its part or is named for
+// it.
 fn check_first_reports(adviser: TestClient, car: Car) {
   order = car.orders.first_where(each => each.bill is none) else return
   estimate = json.decode<Estimate>(adviser.get("/repair-orders/{order.id}/estimate").body)
-  listed = adviser.get("/vehicles/{car.vin}/faults").json_at("items")
-  for fault in json.decode<List<ListedFault>>(listed) {
+  for fault in list_faults(adviser, car) {
+    named_for = order.lines.filter(line => line.fault_id == some(fault.id)).map(line => line.part)
     for line in estimate.quotes() {
+      is_for_part = fault.part == some(line.part) or named_for.has(line.part)
       if fault.is_repaired {
         expect line.fault_id != some(fault.id)
-      } else if fault.dismissed_by is none and fault.part == some(line.part) {
+      } else if fault.dismissed_by is none and is_for_part {
         expect line.first_reported.day <= fault.day and line.first_reported.miles <= fault.miles
       }
+    }
+  }
+}
+
+// Likewise: a closed order leaves open no report that it names for a part that it repairs.
+fn check_named_reports(adviser: TestClient, car: Car) {
+  open =
+    list_faults(adviser, car).filter(each => not each.is_repaired and each.dismissed_by is none)
+  for order in car.orders.filter(each => each.bill is not none) {
+    repaired = order.lines.filter(line => line.work == "repair").map(line => line.part)
+    for line in order.lines.filter(each => repaired.has(each.part)) {
+      expect not open.any(fault => line.fault_id == some(fault.id))
     }
   }
 }
@@ -342,6 +359,7 @@ test "the service agrees with the model through a drawn history" (seed: Seed)
         bill = car.orders.last()?.bill else panic("order {id} was closed")
         expect reply.int_at("total_cents") == bill.total_cents
         expect reply.int_at("customer_cents") == bill.customer.cents
+        check_named_reports(ann, car)
       }
 
       compare(ann, all.plans, car, car.orders.last_items(1))
@@ -474,6 +492,41 @@ fn cases_in_reports(plans: [Plan], car: Car) -> List<Text> {
   cases
 }
 
+// Names what's notable about the reports that the car's last order names for its lines' parts.
+fn cases_in_naming(plans: [Plan], car: Car) -> List<Text> {
+  order = car.orders.last() else return []
+  estimate = car.estimate(plans, order)
+  var cases = List<Text>()
+  for line in order.lines {
+    first = estimate.quote_of(line.id)
+    for fault in car.faults {
+      if line.fault_id == some(fault.id) or fault.part == some(line.part) { continue }
+      if not order.parts_naming(fault).has(line.part) { continue }
+
+      is_first = first.fault_id == some(fault.id)
+      is_named_by_repair =
+        order.lines.any(each => each.work == "repair" and each.fault_id == some(fault.id))
+      for (name, is_so) in [
+        ("judged by another line's report", is_first and fault.part is none),
+        ("judged by another part's report", is_first and fault.part is not none),
+        ("put off, and judged by another line's report", is_first and line.work == "deferred"),
+        (
+          "another line's report is dismissed",
+          fault.is_dismissed and order.bill is none and first.fault_id is none,
+        ),
+        (
+          "repairs another line's report",
+          line.work == "repair" and order.repaired.has(fault.id) and not is_named_by_repair,
+        ),
+      ] {
+        if is_so { cases.push(name) }
+      }
+    }
+  }
+
+  cases
+}
+
 // Names what reopening the car's last order has to undo.
 fn cases_in_reopening(car: Car) -> List<Text> {
   order = car.orders.last() else return []
@@ -501,12 +554,13 @@ test "the drawn histories reach each of the hard cases" {
 
       car = all.cars[car_at]
       reached.extend(cases_in(all.plans, car) + cases_in_reports(all.plans, car) + undone)
+      reached.extend(cases_in_naming(all.plans, car))
     })
 
     for case in reached { counts.increment(case) }
   }
 
-  // There are 4 kinds, 7 reasons, the 28 cases above and the guarantee's withdrawal.
-  expect counts.size == 40
+  // There are 4 kinds, 7 reasons, the 33 cases above and the guarantee's withdrawal.
+  expect counts.size == 45
   expect counts.filter((_, histories) => histories < 4).is_empty()
 }

@@ -163,10 +163,16 @@ pub fn Order.came_with(self, fault: Fault) -> Bool {
   not (fault.reported.day > @arrived.day or fault.reported.miles > @arrived.miles)
 }
 
+// The parts of its lines that name this report.
+pub fn Order.parts_naming(self, fault: Fault) -> List<Text> {
+  @lines.filter(line => line.fault_id == some(fault.id)).map(line => line.part)
+}
+
 fn Car.first_fault(self, order: Order, line: Line) -> Fault? {
   named = @faults.filter(fault => some(fault.id) == line.fault_id)
   for_part = @faults.filter(fault => fault.part == some(line.part) and @is_open(fault))
-  (named + for_part)
+  on_order = @faults.filter(fault => order.parts_naming(fault).has(line.part) and @is_open(fault))
+  (named + for_part + on_order)
     .filter(fault => order.came_with(fault))
     .sorted_by(fault => (fault.reported.day, fault.reported.miles, fault.id))
     .first()
