@@ -1,9 +1,7 @@
 # Notes
 
 ## Open questions
-- **12. Must an estimate explain guarantees that ended long ago?** It does, for every line, and nothing limits how many a car gets. An order of 200 lines closes with 1,000 of them, as a bill of 38 MB, but runs out of memory and gets a 500 with 2,000, or fewer if plans have long names. An administrator can then remove old ones. The alternative is to leave them out, or explain each once.
-- **13. Does reopening remove a report that the closing entered, if it has been dismissed since?** No. It stays, dismissed, since reopening undoes no dismissal. But if the line is still deferred or a diagnosis, closing again enters another, which has to be dismissed too. The alternative is to remove it with the rest.
-- **14. Should a repair inherit the report that its diagnosis names on the same order?** It doesn't. If that report has no part and the repair's line doesn't name it too, the repair is judged by the arrival. The report also stays open with no part, so a later visit can name it. The alternative is for both lines to be judged by it, and for closing to repair it.
+None.
 
 ## Rules that must always hold
 1. No plan pays for a part that it doesn't cover, or for a fault first reported after its date or mileage limit.
@@ -21,7 +19,7 @@
 13. Nobody pays for work that was put off.
 14. No line on a later visit is judged by a report that's been repaired.
 15. No line is judged by a later day or mileage than an open report that its order names for the same part.
-16. Once an order that repairs a part is closed, no report that it names for that part is still open.
+16. Once an order that repairs a part is closed, no report that it names for that part is still open. An order that an earlier build closed can have left one open, until it's reopened and closed again.
 
 ## Other rules
 - The four kinds of coverage are a repair guarantee, a basic factory warranty, a powertrain warranty and an extended plan.
@@ -36,12 +34,13 @@
 - A visit is one repair order. So that it can't be split and its deductible charged twice, a car has one open order at a time, and one order for each day of arrival. An order that arrives on the day that the last one closed is still a new visit, with its own deductible, even if the car never left.
 - A report is open until it's repaired or dismissed, and never lapses. A fault that comes back is a new fault, and is for the repair's guarantee.
 - A line is judged by the earliest of the report that it names and the open reports for its part, by day, then miles, then id. Reports from after the car arrived don't count. With none, it's judged by the arrival. An open order follows the reports as they change, and a closed one doesn't.
-- A line may name a report for another part or for none. It can't name one that's repaired, dismissed or from after the car arrived, and is refused for the first of those that's so. A line that named a report before it was dismissed keeps it, and can still be judged by it.
+- An open report that a line names also counts, on that order, as an open report for that line's part. That's so for any kind of work, whichever line was entered first, and whether the report has another part or none.
+- A line may name a report for another part or for none. It can't name one that's repaired, dismissed or from after the car arrived, and is refused for the first of those that's so. A line that named a report before it was dismissed keeps it, and can still be judged by it. A dismissed report counts for no other line.
 - An order's `other_faults` are the reports that a line could name and none does, apart from those for a part that's on the order, for any kind of work.
 - A diagnosis is paid for just as a repair is, but repairs nothing. A deferred line counts in no total, share or deductible, but is one of the order's 200 lines.
-- On closing, each repair line first repairs the report that it names, if that's open. It also repairs every open report for its part that's dated no later than the closing, even one from during the visit.
-- Then, in order, each deferred line must leave an open report for its part that's as early as its own first report. So must each diagnosis, unless the order repaired its part or the report that it names. If there's none, the report that it was judged by takes its part, if that report is open and has no part. Otherwise closing enters a new one, with the line's part and description, and its first report's day and miles. That one shows as entered by whoever closed the order.
-- Reopening undoes both of those steps, but no dismissal.
+- On closing, each repair line first repairs every open report that it, or another of the order's lines for its part, names. It also repairs every open report for its part that's dated no later than the closing, even one from during the visit.
+- Then, in order and going by each report's own part, each deferred line must leave an open report for its part that's as early as its own first report. So must each diagnosis, unless the order repaired its part or the report that it names. If there's none, the report that it was judged by takes its part, if that report is open and has no part. Otherwise closing enters a new one, with the line's part and description, and its first report's day and miles. That one shows as entered by whoever closed the order.
+- Reopening undoes both of those steps, but no dismissal. So a report that the closing entered stays if it has been dismissed, and closing again can enter another.
 - Removing a line or an open order leaves no report behind, so mark a repair that the customer puts off as `deferred`.
 - Reports that were stored before they had parts have none, and keep their state. Lines from then are repairs, and bills from then have no `deferred`, `work` or `fault_id`.
 - Reports can be backdated, as far as the odometer allows. Each shows who entered it, and when.

@@ -65,7 +65,7 @@ Basic pays $150 for the diagnosis, which leaves the report open and makes the pu
 
 That memory has two limits:
 - **A part's code counts as one place on the car.** With one code for all four tires, a report of one serves a line for any, and repairing any ends it. Give each place its own code.
-- **A report with no part is used only when a line names it.** Until then, an order shows it in `other_faults`.
+- **A report with no part is used only on an order where a line names it.** It then counts for all of that order's lines for the same part, and closing repairs it if any of them is a repair. Until a line names it, an order shows it in `other_faults`.
 
 ## Routes
 Send a token as `Authorization: Bearer …`. Those marked * are for administrators, and the rest for any account. A field marked ? may be left out. Money is in cents, and days are YYYY-MM-DD.
@@ -120,7 +120,7 @@ Of an open order's lines, for the open reports that were loaded (src/reports.ste
 - Closing picks as repaired just the reports that a repair line names, and those for its part that are dated no later than the closing.
 - For each deferred line, and each diagnosis whose part and named report weren't repaired, closing either leaves open a report for its part that's as early as the line's first report, or picks a line for that part to record one. A report that's picked to take a part stays open, had none, and is the one that its line was judged by.
 
-The proofs stop at the SQL on one side and the JSON on the other. They're about an estimate that's returned, so it's only tested that working one out doesn't fail, and one for a car with thousands of guarantees can (NOTES.md, question 12).
+The proofs stop at the SQL on one side and the JSON on the other. They're about an estimate that's returned, so it's only tested that working one out doesn't fail, and one for a car with thousands of guarantees can. An estimate explains every guarantee for every line, however long ago it ended. An order of 200 lines closes with 1,000 of them, but runs out of memory and gets a 500 with 2,000, or fewer if plans have long names. An administrator can then remove old ones.
 
 ## What's only tested, or checked as it runs
 - **Tested against a separate model:** what's stored and loaded, which includes the report that a line names, which reports are open, the refusal to name one that isn't (so that no later visit is judged by a repaired one), what closing does to them and reopening undoes, a coverage's parts, limits and day of purchase, sales, the customer's name, and the guarantees that closing gives and reopening withdraws; that closing leaves no more reports than it has to, and enters one only where none can take the part; which reason is given where several are true; which lines a deductible is taken from; the sentence that says who pays a line; the reports that an order offers; the JSON; and that a bill outlasts later changes. src/histories.tests takes 32 drawn histories of three cars through the routes, and compares them after each step with src/model.tests and books.tests. A plain `stet test` runs only a few of them, and `--thorough` runs them all.

@@ -69,8 +69,13 @@ pub fn judge(line: Line, lines: [Line], open: [OpenReport], arrived: Reading) ->
     }
   }
 
+  named_for_part =
+    Set.of(lines.filter(each => each.part == line.part).filter_map(each => each.fault_id))
   earliest = open
-      .filter(report => report.part == some(line.part) and is_as_early(report.reported, arrived))
+      .filter(report => {
+        is_for_part = report.part == some(line.part) or named_for_part.has(report.id)
+        is_for_part and is_as_early(report.reported, arrived)
+      })
       .min_by(report => precedence(report.reported, report.id))
     else return line
   if line.judged_by is some(named)
@@ -131,13 +136,15 @@ spec fn is_unfinished(line: Line, lines: [Line], repaired: [Int]) -> Bool {
       and every id in repaired { line.fault_id != some(id) })
 }
 
+fn has_repair(lines: [Line], part: Str) -> Bool {
+  lines.any(line => line.work is :repair and line.part == part)
+}
+
 fn is_repaired(report: OpenReport, lines: [Line], closed_on: Date) -> Bool {
   claim result == is_ended_by(report, lines, closed_on)
 
-  lines.any(line => {
-    is_for_part = report.part == some(line.part) and report.reported.day <= closed_on
-    line.work is :repair and (line.fault_id == some(report.id) or is_for_part)
-  })
+  (report.part is some(part) and report.reported.day <= closed_on and has_repair(lines, part))
+    or lines.any(line => line.fault_id == some(report.id) and has_repair(lines, line.part))
 }
 
 fn must_leave_report(line: Line, lines: [Line], repaired: [Int]) -> Bool {
@@ -146,7 +153,7 @@ fn must_leave_report(line: Line, lines: [Line], repaired: [Int]) -> Bool {
   match line.work {
     :repair => false
     :deferred => true
-    :diagnosis => not lines.any(other => other.work is :repair and other.part == line.part)
+    :diagnosis => not has_repair(lines, line.part)
       and not (line.fault_id is some(named) and repaired.has(named))
   }
 }

@@ -283,11 +283,12 @@ test "a diagnosis leaves no report if the order repaired its part, or the report
   with_server(() => {
     ann = with_basic()
     order = diagnose_leak(ann)
-    is_named = each(true, false)
-    _ = if is_named { add(ann, order, "radio", 1) } else { add(ann, order, "pump") }
+    (part, named, state) =
+      each(("radio", some(1), "repaired"), ("pump", none, "repaired"), ("pump", none, "dismissed"))
+    _ = add(ann, order, part, named)
+    if state == "dismissed" { expect dismiss(ann, 1).status() == 204 }
     close(ann, order)
-    expect on_record(ann)
-      == ["no part, 2024-03-01, 35800, {if is_named { "repaired" } else { "open" }}"]
+    expect on_record(ann) == ["no part, 2024-03-01, 35800, {state}"]
   })
 }
 
@@ -356,20 +357,37 @@ test "deferred lines leave their reports in order, and reopening undoes no dismi
     ann = with_basic()
     id = report(ann, "2024-02-20", 35_500).int_at("id")
     order = begin(ann, :a)
-    _ = add(ann, order, "pump", work: "deferred")
+    for part in ["pump", "tire"] { _ = add(ann, order, part, work: "deferred") }
     for part in ["pump", "radio", "radio"] { _ = add(ann, order, part, id, "deferred") }
     close(ann, order)
     expect on_record(ann) == [
       "pump, 2024-02-20, 35500, open",
-      "pump, 2024-03-01, 35800, open",
+      "tire, 2024-03-01, 35800, open",
       "radio, 2024-02-20, 35500, open",
     ]
 
     for dismissed in [1, 2] { expect dismiss(ann, dismissed).status() == 204 }
     reopen(order)
     expect on_record(ann)
-      == ["no part, 2024-02-20, 35500, dismissed", "pump, 2024-03-01, 35800, dismissed"]
+      == ["no part, 2024-02-20, 35500, dismissed", "tire, 2024-03-01, 35800, dismissed"]
     expect ann.delete(order).status() == 204
+  })
+}
+
+test "a deferred line leaves a report of its own if an earlier line's is too late for it" {
+  with_server(() => {
+    ann = with_basic()
+    id = report(ann, "2024-02-20", 35_500).int_at("id")
+    order = begin(ann, :a)
+    _ = add(ann, order, "pump", work: "deferred")
+    _ = add(ann, order, "pump", id, "deferred")
+    expect dismiss(ann, id).status() == 204
+    close(ann, order)
+    expect on_record(ann) == [
+      "no part, 2024-02-20, 35500, dismissed",
+      "pump, 2024-03-01, 35800, open",
+      "pump, 2024-02-20, 35500, open",
+    ]
   })
 }
 
