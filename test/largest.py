@@ -129,6 +129,21 @@ def run_reports():
 
     ok("POST", f"{order}/reopen", copy=1)
     assert all_reports(car) == before
+    ok("DELETE", order)
+
+    # Diagnoses of another part name 198 of those reports, and its one repair names none.
+    order = f"/repair-orders/{ok('POST', f'{car}/repair-orders', {'day': '2024-01-01', 'miles': 50_000})['id']}"
+    named = [each["id"] for each in before[:198]]
+    ok("POST", f"{order}/lines", {**line, "part": parts[1]})
+    for fault_id in named:
+        ok("POST", f"{order}/lines", {**line, "part": parts[1], "work": "diagnosis", "fault_id": fault_id})
+    ok("POST", f"{order}/lines", {**line, "part": parts[0], "work": "deferred"})
+
+    started = time.monotonic()
+    assert [each["fault_id"] for each in ok("GET", f"{order}/estimate")["lines"]] == [named[-1]] * 199
+    ok("POST", f"{order}/close", {"day": "2024-01-02"})
+    print(f"estimating and closing with 198 of them named: {time.monotonic() - started:.2f} s")
+    assert all_reports(car) == [{**each, "is_repaired": each["id"] in named} for each in before]
 
 
 with open("server.log", "w") as log:
