@@ -146,7 +146,7 @@ Line is Json {
 
 // A closed order's lines are as they were judged on closing, and an open one's follow the reports.
 pub fn lines_of(edit tx: Tx, order: Order) -> List<Line> {
-  stored = tx.all<Line>("""
+  loaded = tx.all<Line>("""
     select line.id, line.part, line.description, cents, work,
       line.fault_id, fault.id as judged_by, day, miles
     from {access.lines()}
@@ -157,6 +157,7 @@ pub fn lines_of(edit tx: Tx, order: Order) -> List<Line> {
     where line.order_id = {order.id}
     order by line.id
     """)
+  stored = loaded.map(line => reports.without_later_report(line, order.arrived))
   if order.closed_on is not none { return stored }
 
   open = faults.open_reports_for(edit tx, order)

@@ -39,6 +39,24 @@ spec fn fit_odometer(a: Reading, b: Reading) -> Bool {
   not (a.day < b.day and a.miles > b.miles) and not (b.day < a.day and b.miles > a.miles)
 }
 
+// Correcting an order's miles can leave a line naming a report from after the car arrived. The line
+// keeps that name, but goes by the arrival, as one that names nothing does.
+pub fn without_later_report(line: Line, arrived: Reading) -> Line {
+  // No day or mileage from after the arrival counts against the customer.
+  claim result.first_reported.day <= arrived.day and result.first_reported.miles <= arrived.miles
+
+  // A report that the car arrived with isn't lost, and nothing else about the line changes.
+  claim result
+    == if line.first_reported.day > arrived.day or line.first_reported.miles > arrived.miles {
+      Line { ..line, judged_by: none, first_reported: arrived }
+    } else {
+      line
+    }
+
+  if is_as_early(line.first_reported, arrived) { return line }
+  Line { ..line, judged_by: none, first_reported: arrived }
+}
+
 // Takes one of an order's lines, judged by the report that it names, or else by the arrival.
 // Returns it judged by the earliest of that report and its part's open ones that the car arrived
 // with. Those include any that the order names for its part.

@@ -3,6 +3,7 @@ import json
 import keys
 import tasks
 import server/scenarios { TestClient }
+import ./examples
 import ./helpers {
   SamplePlan, add_plan, admin, car, change_work, close_order, cover, dismiss, enter_line, new_order,
   report, set_up, with_server,
@@ -145,6 +146,25 @@ test "an open order follows the reports, by day, miles and id, and a closed one 
     expect ann.get("{order}/estimate").int_at("lines.0.fault_id") == 4
     expect ann.get(order).int_at("lines.0.first_reported.miles") == 35_799
   })
+}
+
+test "a line goes by the arrival if the report that it names is from after that" {
+  reported = Reading { day: examples.day("2024-03-01"), miles: 36_100 }
+  line = Line {
+    id: 1,
+    part: "pump",
+    description: "Replace",
+    cents: 900_00,
+    work: :repair,
+    fault_id: 7,
+    judged_by: 7,
+    first_reported: reported,
+  }
+
+  expect without_later_report(line, reported) == line
+  arrived = Reading { ..reported, miles: 36_099 }
+  expect without_later_report(line, arrived)
+    == Line { ..line, judged_by: none, first_reported: arrived }
 }
 
 test "a report from during the visit doesn't judge its repair, but is repaired by it" {
