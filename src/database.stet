@@ -233,5 +233,27 @@ pub Migrations is db.Schema {
         create index fault_by_part_given_in on fault (part_given_in)
         """,
     ),
+    db_rules.on_update(
+      "reading_changes_only_open_arrival_miles",
+      "reading",
+      """
+        (new.id, new.vin, new.day) = (old.id, old.vin, old.day)
+          and exists (select 1 from repair_order where reading_id = old.id and closed_on is null)
+        """,
+    ),
+    // odometer_runs_forward only sees the readings that are added.
+    db_rules.on_update(
+      "corrected_odometer_runs_forward",
+      "reading",
+      """
+        not exists (
+          select 1 from reading other
+          where other.vin = new.vin
+            and ((other.day < new.day and other.miles > new.miles)
+              or (other.day > new.day and other.miles < new.miles)))
+        """,
+      message: "That mileage is below an earlier day's reading, or above a later day's.",
+    ),
+    db_rules.drop("reading_is_final"),
   ]
 }

@@ -92,6 +92,33 @@ test "the database refuses a second order for a visit, and an odometer that runs
   })
 }
 
+fn update_reading(id: Int, change: sql.Assign<access.Readings, sql.Everyone>) {
+  db.transaction(tx => tx.must_change("update {access.readings()} set {change} where id = {id}"))
+}
+
+test "the database lets only an open order's reading change, and only to miles that fit" {
+  with_server(() => {
+    ann = set_up()
+    helpers.add_car(ann, "/vehicles/OTHER")
+    _ = close_order(ann, new_order(ann, "2025-03-01", 10_000), "2025-03-01")
+    _ = new_order(ann, "2025-04-01", 11_000)
+    _ = helpers.report(ann, "2025-04-01", 11_000)
+    _ = ann.post("{helpers.car}/readings", helpers.reading("2025-05-01", 12_000).finish())
+
+    with db.Pool = db.new_pool(), db.Db = test_db.of_scene() {
+      expect update_reading(1, "miles = 10001") fails _  // a closed order's
+      expect update_reading(3, "miles = 11001") fails _  // a report's
+      expect update_reading(4, "miles = 12001") fails _  // one that stands alone
+      expect update_reading(2, "day = '2025-04-02'") fails _
+      expect update_reading(2, "vin = 'OTHER'") fails _
+      expect update_reading(2, "miles = 9999") fails _
+      expect update_reading(2, "miles = 12001") fails _
+      expect update_reading(2, "miles = 10000") succeeds
+      expect update_reading(2, "miles = 12000") succeeds
+    }
+  })
+}
+
 test "an upgrade ends a token that was stored for the first account, and keeps the others" {
   earlier = Migrations.steps[..21]  // those before admin_token_is_setting
   test_db.run(
