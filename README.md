@@ -84,6 +84,7 @@ Send a token as `Authorization: Bearer …`. Those marked * are for administrato
 | `POST /vehicles/:vin/faults` | `description`, `day`, `miles`, `part`? |
 | `POST /vehicles/:vin/faults/:id/dismiss` | Ends an open report of a fault that went away or was fixed elsewhere |
 | `POST /vehicles/:vin/repair-orders` | `day` and `miles` on arrival |
+| `PATCH /repair-orders/:id` | `miles`. Corrects an open order's miles on arrival |
 | `POST /repair-orders/:id/lines` | `part`, `description`, `cents`, `work`?, `fault_id`? |
 | `PATCH /repair-orders/:id/lines/:id` | `work` |
 | `GET /repair-orders/:id/estimate` | The shares, each line's payer and reasons, and the `deferred` work |

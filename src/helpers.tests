@@ -115,6 +115,10 @@ pub fn new_order(client: TestClient, day: Str, miles: Int) -> Text {
   "/repair-orders/{arrive(client, day, miles).int_at("id")}"
 }
 
+pub fn correct(client: TestClient, order: Str, miles: Int) -> Reply {
+  client.patch(order, json.object().put("miles", miles).finish())
+}
+
 data SampleLine is Json { part: Text, description: Text, cents: Int, fault_id: Int?, work: Text? }
 
 pub fn enter_line(
@@ -148,4 +152,30 @@ pub fn set_up() -> TestClient {
 
 pub fn close_order(client: TestClient, order: Str, day: Str) -> Reply {
   client.post("{order}/close", json.object().put("day", day).finish())
+}
+
+// Lists each share in cents.
+pub fn shares(client: TestClient, order: Str) -> List<Text> {
+  reply = client.get("{order}/estimate")
+  plans = List.filled_by(reply.int_at("plans.size"), at => {
+    "{reply.text_at("plans.{at}.plan.name")} {reply.int_at("plans.{at}.cents")}"
+  })
+
+  plans + ["Ada {reply.int_at("customer.cents")}"]
+}
+
+data Shown is Json { part: Text?, day: Text, miles: Int, is_repaired: Bool, dismissed_by: Int? }
+
+// Describes each of the car's reports.
+pub fn on_record(client: TestClient) -> List<Text> {
+  json.decode<List<Shown>>(client.get("{car}/faults").json_at("items")).map(each => {
+    state = match (each.is_repaired, each.dismissed_by) {
+      (false, none) => "open"
+      (true, none) => "repaired"
+      (false, some(_)) => "dismissed"
+      (true, some(_)) => "repaired and dismissed"
+    }
+
+    "{each.part else "no part"}, {each.day}, {each.miles}, {state}"
+  })
 }

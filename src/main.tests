@@ -41,6 +41,7 @@ fn set_up_adviser(name: Str) -> Customer {
       _ = admin().post("{order}/reopen", "")
       line_id = enter_line(adviser, order, "radio", 3, fault_id).int_at("id")
       _ = helpers.change_work(adviser, order, line_id, "deferred")
+      _ = helpers.correct(adviser, order, 4)
     }
   }
 

@@ -11,7 +11,7 @@ import server/verbs { Verbs }
 import ./access { Credential, Employee }
 import ./coverage { Cents, Reading }
 import ./faults { Fault }
-import ./fields { Added, Description, Paging, PartCode }
+import ./fields { Added, Description, Miles, Paging, PartCode }
 import ./odometer { NewReading }
 import ./vehicles { Vin }
 import ./parts
@@ -21,6 +21,7 @@ pub fn add_routes(edit router: http.Router<Credential>) {
   router.query("GET /vehicles/:vin/repair-orders", list_orders)
   router.change("POST /vehicles/:vin/repair-orders", open_order)
   router.query("GET /repair-orders/:id", show_order)
+  router.change("PATCH /repair-orders/:id", correct_order)
   router.change("DELETE /repair-orders/:id", remove_order)
   router.change("POST /repair-orders/:id/lines", add_line)
   router.change("PATCH /repair-orders/:id/lines/:line_id", change_line)
@@ -109,6 +110,18 @@ fn show_order(_: Employee, edit tx: Tx, id: Int) -> OrderView {
     """)
   other_faults = unnamed.filter(fault => order.arrived_with(fault))
   OrderView { order: format.Flat(order), lines: lines_of(edit tx, order), other_faults }
+}
+
+data Correction is Json { miles: Miles }
+
+// An open order's miles are stored only in its reading, so all that depends on them follows. The
+// database refuses miles that would make the odometer run backward.
+fn correct_order(_: Employee, edit tx: Tx, id: Int, correction: Correction) {
+  _ = find_open(edit tx, id)
+  tx.must_change("""
+    update {access.readings()} set miles = {correction.miles}
+    where id = (select reading_id from {access.orders()} where repair_order.id = {id})
+    """)
 }
 
 fn remove_order(_: Employee, edit tx: Tx, id: Int) {

@@ -6,7 +6,7 @@ import server/scenarios { TestClient }
 import ./examples
 import ./helpers {
   SamplePlan, add_plan, admin, car, change_work, close_order, cover, dismiss, enter_line, new_order,
-  report, set_up, with_server,
+  on_record, report, set_up, shares, with_server,
 }
 
 with scenarios
@@ -55,44 +55,12 @@ fn add(ann: TestClient, order: Str, part: Str, fault_id: Int? = none, work: Str?
     .int_at("id")
 }
 
-// Lists each share in cents.
-fn shares(ann: TestClient, order: Str) -> List<Text> {
-  reply = ann.get("{order}/estimate")
-  plans = List.filled_by(reply.int_at("plans.size"), at => {
-    "{reply.text_at("plans.{at}.plan.name")} {reply.int_at("plans.{at}.cents")}"
-  })
-
-  plans + ["Ada {reply.int_at("customer.cents")}"]
-}
-
 data Covered is json.Json { kind: Text, parts: List<Text> }
 
 fn guaranteed_parts(ann: TestClient) -> List<Text> {
   json.decode<List<Covered>>(ann.get("{car}/coverages").json_at("items"))
     .filter(each => each.kind == "repair_guarantee")
     .flat_map(each => each.parts)
-}
-
-data Shown is json.Json {
-  part: Text?,
-  day: Text,
-  miles: Int,
-  is_repaired: Bool,
-  dismissed_by: Int?,
-}
-
-// Describes each of the car's reports.
-fn on_record(ann: TestClient) -> List<Text> {
-  json.decode<List<Shown>>(ann.get("{car}/faults").json_at("items")).map(each => {
-    state = match (each.is_repaired, each.dismissed_by) {
-      (false, none) => "open"
-      (true, none) => "repaired"
-      (false, some(_)) => "dismissed"
-      (true, some(_)) => "repaired and dismissed"
-    }
-
-    "{each.part else "no part"}, {each.day}, {each.miles}, {state}"
-  })
 }
 
 test "a line is judged by its part's first report, even if it names another or none" {

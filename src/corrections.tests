@@ -1,0 +1,212 @@
+// Correcting the miles on arrival of an open order.
+import keys
+import server/scenarios { TestClient, anonymous }
+import ./helpers {
+  SamplePlan, add_plan, admin, car, close_order, correct, cover, enter_line, new_order, on_record,
+  reading, report, set_up, shares, with_server,
+}
+
+with scenarios
+with keys.Keys, KeyChecks = helpers.server_keys()
+
+// The day that each order arrives and closes.
+const day: Str = "2024-03-01"
+
+// Sets up a car that has Basic from 2022-01-15, for 36 months or 36,000 miles.
+fn with_basic() -> TestClient {
+  ann = set_up()
+  _ = cover(add_plan(SamplePlan {}), "2022-01-15")
+  ann
+}
+
+fn offer_guarantee() {
+  _ = add_plan(SamplePlan { name: "Shop", kind: :repair_guarantee, months: 12, miles: 12_000 })
+}
+
+// Returns a new order that has a $900 repair of the pump.
+fn open_at(ann: TestClient, miles: Int, fault_id: Int? = none) -> Text {
+  order = new_order(ann, day, miles)
+  expect enter_line(ann, order, "pump", 900_00, fault_id).status() == 201
+  order
+}
+
+// Returns all that the service shows of the order and its car.
+fn records(ann: TestClient, order: Str) -> List<Text> {
+  lists = ["readings", "faults", "coverages", "repair-orders"].map(list => "{car}/{list}")
+  (lists + ["{order}", "{order}/estimate"]).map(path => ann.get(path).body)
+}
+
+test "a correction changes the miles of the order and its reading, and keeps their ids" {
+  with_server(() => {
+    ann = with_basic()
+    order = open_at(ann, 358_000)
+    expect shares(ann, order) == ["Ada 90000"]
+    (shown, readings) = (ann.get(order).body, ann.get("{car}/readings").body)
+
+    expect correct(ann, order, 35_800).status() == 204
+    expect ann.get(order).json_at("arrived") == `{"day":"2024-03-01","miles":35800}`
+    expect ann.get(order).body == shown.replace("358000", "35800")
+    expect shares(ann, order) == ["Basic 90000", "Ada 0"]
+    expect ann.get("{car}/readings").int_at("items.size") == 1
+    expect ann.get("{car}/readings").body == readings.replace("358000", "35800")
+  })
+}
+
+test "the estimate follows each correction, and the same miles again change nothing" {
+  with_server(() => {
+    ann = with_basic()
+    order = open_at(ann, 3_600)
+    expect correct(ann, order, 36_000).status() == 204
+    expect shares(ann, order) == ["Basic 90000", "Ada 0"]
+
+    expect correct(ann, order, 36_001).status() == 204
+    expect shares(ann, order) == ["Ada 90000"]
+    estimate = ann.get("{order}/estimate")
+    expect estimate.text_at("lines.0.passed_over.0.reason") == "past_mileage_limit"
+    expect estimate.text_at("lines.0.passed_over.0.explanation").contains("36,001")
+
+    before = records(ann, order)
+    expect correct(ann, order, 36_001).status() == 204
+    expect records(ann, order) == before
+  })
+}
+
+test "a report keeps its own miles, and its line is still judged by them" {
+  with_server(() => {
+    ann = with_basic()
+    _ = report(ann, "2024-02-20", 35_500, part: "pump")
+    order = open_at(ann, 35_900)
+    _ = enter_line(ann, order, "radio", 300_00)
+    expect shares(ann, order) == ["Basic 120000", "Ada 0"]
+
+    expect correct(ann, order, 36_500).status() == 204
+    expect shares(ann, order) == ["Basic 90000", "Ada 30000"]
+    expect on_record(ann) == ["pump, 2024-02-20, 35500, open"]
+  })
+}
+
+test "closing gives its guarantees and enters its reports by the corrected miles" {
+  with_server(() => {
+    ann = with_basic()
+    offer_guarantee()
+    order = open_at(ann, 358_000)
+    _ = enter_line(ann, order, "radio", 300_00, work: "deferred")
+    expect correct(ann, order, 35_800).status() == 204
+    expect close_order(ann, order, day).status() == 200
+
+    coverages = ann.get("{car}/coverages")
+    expect coverages.json_at("items.1.parts") == `["pump"]`
+    expect coverages.int_at("items.1.last_mile") == 47_800
+    expect on_record(ann) == ["radio, 2024-03-01, 35800, open"]
+  })
+}
+
+test "a closed order can be corrected only once it's reopened" {
+  with_server(() => {
+    ann = with_basic()
+    order = open_at(ann, 36_800)
+    expect close_order(ann, order, day).int_at("customer_cents") == 900_00
+    before = records(ann, order)
+    for miles in [35_800, 36_800] {
+      refused = correct(ann, order, miles)
+      expect refused.status() == 409 and refused.text_at("code") == "order_closed"
+    }
+
+    expect records(ann, order) == before
+
+    expect admin().post("{order}/reopen", "").status() == 204
+    expect correct(ann, order, 35_800).status() == 204
+    expect close_order(ann, order, day).int_at("customer_cents") == 0
+  })
+}
+
+test "a correction needs a token, a known order, and miles in range with nothing else" {
+  with_server(() => {
+    ann = with_basic()
+    order = open_at(ann, 35_800)
+    before = records(ann, order)
+    for body in [
+      `{}`,
+      `{"miles":null}`,
+      `{"miles":-1}`,
+      `{"miles":1.5}`,
+      `{"miles":10000000}`,
+      `{"miles":35900,"day":"2024-03-01"}`,
+    ] {
+      expect ann.patch(order, body).status() == 400
+    }
+
+    expect correct(anonymous(), order, 35_900).status() == 401
+    expect correct(ann, "/repair-orders/99", 35_900).status() == 404
+    expect records(ann, order) == before
+
+    for miles in [0, 9_999_999] {
+      expect correct(ann, order, miles).status() == 204
+      expect ann.get(order).int_at("arrived.miles") == miles
+    }
+  })
+}
+
+test "a correction has to fit between the car's earlier and later readings" {
+  with_server(() => {
+    ann = with_basic()
+    _ = report(ann, "2024-02-20", 35_500)
+    order = open_at(ann, 35_800)
+    expect ann.post("{car}/readings", reading(day, 35_800).finish()).status() == 201
+    expect ann.post("{car}/readings", reading("2024-03-02", 36_200).finish()).status() == 201
+    before = records(ann, order)
+    for miles in [35_499, 36_201] {
+      refused = correct(ann, order, miles)
+      expect refused.status() == 409 and refused.text_at("error").contains("day's reading")
+    }
+
+    expect records(ann, order) == before
+    for miles in [35_500, 36_200] { expect correct(ann, order, miles).status() == 204 }
+  })
+}
+
+test "a line keeps a report that a correction puts after the arrival, but isn't judged by it" {
+  with_server(() => {
+    ann = with_basic()
+    leak = report(ann, day, 358_000, part: each(none, some("pump"))).int_at("id")
+    order = open_at(ann, 358_000, leak)
+    expect correct(ann, order, 35_800).status() == 204
+    expect shares(ann, order) == ["Basic 90000", "Ada 0"]
+    expect ann.get("{order}/estimate").json_at("lines.0.fault_id") == "null"
+    shown = ann.get(order)
+    expect shown.int_at("lines.0.fault_id") == leak
+    expect shown.int_at("lines.0.first_reported.miles") == 35_800
+
+    // The closed order reads as its bill does, and has repaired the report that it names.
+    expect close_order(ann, order, day).int_at("customer_cents") == 0
+    expect ann.get(order).json_at("lines") == shown.json_at("lines")
+    expect on_record(ann)[0].ends_with("358000, repaired")
+
+    expect admin().post("{order}/reopen", "").status() == 204
+    expect correct(ann, order, 358_000).status() == 204
+    expect ann.get("{order}/estimate").int_at("lines.0.fault_id") == leak
+  })
+}
+
+test "work that's put off is kept by the corrected miles, even if it names a report with more" {
+  with_server(() => {
+    ann = with_basic()
+    hum = report(ann, day, 36_100).int_at("id")
+    order = open_at(ann, 36_100)
+    _ = enter_line(ann, order, "radio", 300_00, hum, "deferred")
+    expect correct(ann, order, 35_800).status() == 204
+    expect close_order(ann, order, day).status() == 200
+    expect on_record(ann) == ["no part, 2024-03-01, 36100, open", "radio, 2024-03-01, 35800, open"]
+  })
+}
+
+test "a report from the day of arrival counts once the miles are corrected up to it" {
+  with_server(() => {
+    ann = with_basic()
+    order = open_at(ann, 3_610)
+    _ = report(ann, day, 35_990, part: "pump")
+    expect correct(ann, order, 36_100).status() == 204
+    expect ann.get(order).int_at("lines.0.first_reported.miles") == 35_990
+    expect shares(ann, order) == ["Basic 90000", "Ada 0"]
+  })
+}
