@@ -3,7 +3,8 @@
 import time { Date }
 import ./model { Car, Cover, Estimate, Fault, Line, Order, Plan, Point, Quoted, Sale, Terms, point }
 
-// Each is about one car, apart from the two that are about plans. An Int is a record's id.
+// Each is about one car, apart from the two that are about plans. An Int is a record's id,
+// apart from a correction's second, which is its miles.
 pub type Step =
   | add_plan(Plan)
   | change_plan(Int, Terms)
@@ -16,6 +17,7 @@ pub type Step =
   | remove_fault(Int)
   | dismiss(Int)
   | arrive(Point)
+  | correct_miles(Int, Int)
   | remove_order(Int)
   | add_line(Int, Line)
   | change_work(Int, Int, Text)
@@ -207,6 +209,12 @@ pub fn Books.apply(edit self, car_at: Int, step: Step, new_id: Int) {
     :arrive(arrived) => {
       check_arrival(car, arrived)
       car.orders.push(Order { id: new_id, arrived })
+    }
+    :correct_miles(id, miles) => {
+      at = find_open(car, id)
+      arrived = Point { day: car.orders[at].arrived.day, miles }
+      check_odometer(Car { ..car, orders: car.orders.filter(order => order.id != id) }, arrived)
+      car.orders[at].arrived = arrived
     }
     :remove_order(id) => _ = car.orders.remove(find_open(car, id))
     :add_line(id, line) => {

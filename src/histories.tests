@@ -82,6 +82,14 @@ fn draw_cover(edit rng: Rng, car: Car, plans: [Plan], at: Point) -> Cover {
   Cover { plan_id: plan.id, start, bought_on, parts: repaired }
 }
 
+// Returns miles from beside a limit, the order's own, or a reading that it could cross.
+fn draw_correction(edit rng: Rng, car: Car, plans: [Plan], order: Order) -> Int {
+  edges = [order.arrived.miles]
+    + books.odometer(car).map(each => each.miles).sorted().last_items(3)
+    + car.covers.filter_map(cover => cover.listed(plans).last_mile).last_items(3)
+  max(pick(edit rng, edges) + pick(edit rng, [-1, -1, 0, 1]), 0)
+}
+
 // Returns none if the step that's drawn has no record to act on. Some steps name another car's
 // record, or an order that's closed, and have to be refused.
 fn draw_step(edit rng: Rng, all: Books, car: Car) -> Step? {
@@ -96,7 +104,18 @@ fn draw_step(edit rng: Rng, all: Books, car: Car) -> Step? {
     return if rng.chance(0.5) { :dismiss(id) } else { :reopen(closed.id) }
   }
 
-  match rng.below(42) {
+  // An open order is sometimes corrected to either side of a report from its day of arrival, or has
+  // a report that it names dismissed.
+  if order is some(open) and open.bill is none {
+    same_day = car.faults.filter(fault => fault.reported.day == open.arrived.day)
+    if rng.choice(same_day) is some(fault) and rng.chance(0.2) {
+      return :correct_miles(open.id, max(fault.reported.miles - rng.below(2), 0))
+    }
+
+    if rng.choice(open.lines)?.fault_id is some(id) and rng.chance(0.05) { return :dismiss(id) }
+  }
+
+  match rng.below(46) {
     0 => :add_plan(draw_plan(edit rng, pick(edit rng, model.kinds)))
     1..=2 => :change_plan((try rng.choice(all.plans)).id, draw_terms(edit rng))
     3..=7 => :cover(draw_cover(edit rng, car, all.plans, at))
@@ -115,6 +134,7 @@ fn draw_step(edit rng: Rng, all: Books, car: Car) -> Step? {
       line = try rng.choice((try owner.orders.last()).lines)
       :change_work((try order).id, line.id, pick(edit rng, works))
     }
+    25..=28 => :correct_miles((try order).id, draw_correction(edit rng, car, all.plans, try order))
     else => draw_visit_step(edit rng, order, at, owner)
   }
 }
@@ -154,7 +174,7 @@ fn three_cars() -> List<Car> {
 fn run_history(seed: Int, take_step: fn(edit Books, Int, Step)) -> Books {
   var rng = random.new(seed), all = Books { cars: three_cars() }
   for kind in model.kinds { take_step(edit all, 0, :add_plan(draw_plan(edit rng, kind))) }
-  for _ in 0..240 {
+  for _ in 0..264 {
     car_at = pick(edit rng, [0, 0, 0, 1, 1, 2])
     if draw_step(edit rng, all, all.cars[car_at]) is some(step) {
       take_step(edit all, car_at, step)
@@ -216,6 +236,7 @@ fn send(adviser: TestClient, vin: Str, step: Step) -> Reply {
     :remove_fault(id) => adviser.delete("{car}/faults/{id}")
     :dismiss(id) => helpers.dismiss(adviser, id, car)
     :arrive(at) => adviser.post("{car}/repair-orders", json.encode(at))
+    :correct_miles(id, miles) => helpers.correct(adviser, "/repair-orders/{id}", miles)
     :remove_order(id) => adviser.delete("/repair-orders/{id}")
     :add_line(id, line) => helpers.enter_line(
       adviser,
@@ -300,11 +321,12 @@ fn compare(adviser: TestClient, plans: [Plan], car: Car, orders: [Order]) {
 }
 
 // Checks the service's own replies for harm, without the model: an open order's line is judged by
-// no repaired report, and by nothing later than an open report that has its part or is named for
-// it.
+// no repaired report, and by nothing later than the arrival, or than an open report that has its
+// part or is named for it.
 fn check_first_reports(adviser: TestClient, car: Car) {
   order = car.orders.first_where(each => each.bill is none) else return
   estimate = json.decode<Estimate>(adviser.get("/repair-orders/{order.id}/estimate").body)
+  expect estimate.quotes().all(line => line.first_reported.miles <= estimate.arrived.miles)
   for fault in list_faults(adviser, car) {
     named_for = order.lines.filter(line => line.fault_id == some(fault.id)).map(line => line.part)
     for line in estimate.quotes() {
@@ -330,6 +352,28 @@ fn check_named_reports(adviser: TestClient, car: Car) {
   }
 }
 
+data ListedReading is Json { id: Int, day: Date, miles: Int }
+
+// Returns the readings of all of the cars, by their ids.
+fn list_readings(adviser: TestClient) -> List<ListedReading> {
+  three_cars()
+    .flat_map(car => {
+      json.decode<List<ListedReading>>(adviser.get("/vehicles/{car.vin}/readings").json_at("items"))
+    })
+    .sorted_by(reading => reading.id)
+}
+
+// Sends a correction, and checks that it changed at most one reading, and only that one's miles.
+fn send_correction(adviser: TestClient, vin: Str, step: Step, miles: Int) -> Reply {
+  before = list_readings(adviser)
+  reply = send(adviser, vin, step)
+  after = list_readings(adviser)
+  expect after.map(each => (each.id, each.day)) == before.map(each => (each.id, each.day))
+  changed = after.filter(each => not before.has(each)).map(each => each.miles)
+  expect changed == [] or (changed == [miles] and reply.status() == 204)
+  reply
+}
+
 // ## The tests
 
 const seeds = 32
@@ -348,7 +392,12 @@ test "the service agrees with the model through a drawn history" (seed: Seed)
     }
 
     final = run_history(seed, (all, car_at, step) => {
-      reply = send(ann, all.cars[car_at].vin, step)
+      vin = all.cars[car_at].vin
+      reply = match step {
+        :correct_miles(_, miles) => send_correction(ann, vin, step, miles)
+        else => send(ann, vin, step)
+      }
+
       var expected = status_when_done(step)
       new_id = first_new_id(ann, all.cars[car_at], step, reply)
       all.apply(car_at, step, new_id) catch refused { expected = refused.status }
@@ -538,6 +587,32 @@ fn cases_in_reopening(car: Car) -> List<Text> {
   })
 }
 
+// Names what's notable about correcting the car's open order to these miles.
+fn cases_in_correcting(plans: [Plan], car: Car, id: Int, miles: Int) -> List<Text> {
+  order = car.orders.first_where(each => each.id == id and each.bill is none) else return []
+  (day, readings) = (order.arrived.day, books.odometer(car))
+  if readings.any(each => each.day < day and each.miles > miles) { return ["corrected too low"] }
+  if readings.any(each => each.day > day and each.miles < miles) { return ["corrected too high"] }
+
+  corrected = Order { ..order, arrived: Point { day, miles } }
+  var cases = List<Text>()
+  if car.estimate(plans, corrected).plans != car.estimate(plans, order).plans {
+    cases.push("a correction changes who pays")
+  }
+
+  for fault in car.faults {
+    if not order.came_with(fault) and corrected.came_with(fault) {
+      cases.push("corrected up to a report")
+    }
+
+    if not order.parts_naming(fault).is_empty() and not corrected.came_with(fault) {
+      cases.push("corrected below a named report")
+    }
+  }
+
+  cases
+}
+
 // Otherwise a change to the drawing could leave the test above comparing empty orders.
 test "the drawn histories reach each of the hard cases" {
   var counts = Map<Text, Int>(), id = 0
@@ -547,6 +622,10 @@ test "the drawn histories reach each of the hard cases" {
       id += 200  // A closing can enter a report for each of its lines.
       covers = all.cars[car_at].covers.size
       undone = if step is :reopen(_) { cases_in_reopening(all.cars[car_at]) } else { [] }
+      if step is :correct_miles(order_id, miles) {
+        reached.extend(cases_in_correcting(all.plans, all.cars[car_at], order_id, miles))
+      }
+
       all.apply(car_at, step, id) catch _ { return }
       if step is :reopen(_) and all.cars[car_at].covers.size < covers {
         reached.add("a guarantee is withdrawn")
@@ -560,7 +639,7 @@ test "the drawn histories reach each of the hard cases" {
     for case in reached { counts.increment(case) }
   }
 
-  // There are 4 kinds, 7 reasons, the 33 cases above and the guarantee's withdrawal.
-  expect counts.size == 45
+  // There are 4 kinds, 7 reasons, the 38 cases above and the guarantee's withdrawal.
+  expect counts.size == 50
   expect counts.filter((_, histories) => histories < 4).is_empty()
 }
