@@ -1,5 +1,6 @@
 // Correcting the miles on arrival of an open order.
 import keys
+import tasks
 import server/scenarios { TestClient, anonymous }
 import ./helpers {
   SamplePlan, add_plan, admin, car, close_order, correct, cover, enter_line, new_order, on_record,
@@ -208,5 +209,59 @@ test "a report from the day of arrival counts once the miles are corrected up to
     expect correct(ann, order, 36_100).status() == 204
     expect ann.get(order).int_at("lines.0.first_reported.miles") == 35_990
     expect shares(ann, order) == ["Basic 90000", "Ada 0"]
+  })
+}
+
+test "a correction that races the closing is either in all that it leaves, or refused" {
+  with_server(() => {
+    ann = with_basic()
+    offer_guarantee()
+    order = open_at(ann, 36_800)
+    _ = enter_line(ann, order, "radio", 300_00, work: "deferred")
+    lag = each(0s, 1s)  // Closing takes more statements, so it only wins with a head start.
+    statuses = simulate(only: [], () => tasks.map_index(2, i => {
+      if i == 0 { return close_order(ann, order, day).status() }
+      scenarios.wait(lag)
+      correct(ann, order, 35_800).status()
+    }))
+
+    is_corrected = statuses[1] == 204
+    expect statuses == if is_corrected { [200, 204] } else { [200, 409] }
+    miles = if is_corrected { 35_800 } else { 36_800 }
+    expect ann.get(order).int_at("arrived.miles") == miles
+    expect ann.get("{order}/estimate").int_at("customer.cents")
+      == if is_corrected { 0 } else { 900_00 }
+    expect ann.get("{car}/coverages").int_at("items.1.last_mile") == miles + 12_000
+    expect on_record(ann) == ["radio, 2024-03-01, {miles}, open"]
+  })
+}
+
+test "of a correction and a reading at once that contradict each other, one is refused" {
+  with_server(() => {
+    (ann, bo) = (with_basic(), helpers.add_adviser("bo"))
+    order = open_at(ann, 35_800)
+    statuses = simulate(only: [], () => tasks.map_index(2, i => {
+      if i == 0 { return correct(ann, order, 36_500).status() }
+      bo.post("{car}/readings", reading("2024-03-02", 36_000).finish()).status()
+    }))
+
+    is_corrected = statuses[0] == 204
+    expect statuses == if is_corrected { [204, 409] } else { [409, 201] }
+    expect ann.get(order).int_at("arrived.miles") == if is_corrected { 36_500 } else { 35_800 }
+    expect ann.get("{car}/readings").int_at("items.size") == if is_corrected { 1 } else { 2 }
+  })
+}
+
+test "whatever fails, a correction changes the miles everywhere or changes nothing" {
+  with_server(() => {
+    ann = with_basic()
+    _ = report(ann, "2024-02-20", 35_500, part: "pump")
+    order = open_at(ann, 35_900)
+    before = records(ann, order)
+    corrected = before.map(body => body.replace("35900", "35800"))
+    reply = simulate(() => correct(ann, order, 35_800))
+
+    after = records(ann, order)
+    expect after == corrected or (after == before and reply.end is not :status(204))
   })
 }
