@@ -145,6 +145,17 @@ def run_reports():
     print(f"estimating and closing with 198 of them named: {time.monotonic() - started:.2f} s")
     assert all_reports(car) == [{**each, "is_repaired": each["id"] in named} for each in before]
 
+    # That order is corrected to the most that it may have, and then to the least.
+    ok("POST", f"{order}/reopen")
+    estimate = ok("GET", f"{order}/estimate")
+    started = time.monotonic()
+    ok("PATCH", order, {"miles": 9_999_999})
+    assert call("PATCH", order, {"miles": 1999})[0] == 409
+    ok("PATCH", order, {"miles": 2000})
+    print(f"three corrections with 2,000 reports: {time.monotonic() - started:.2f} s")
+    assert ok("GET", f"{order}/estimate", copy=1) == {**estimate, "arrived": {"day": "2024-01-01", "miles": 2000}}
+    assert all_reports(car) == before
+
 
 with open("server.log", "w") as log:
     servers = [
