@@ -93,6 +93,7 @@ Send a token as `Authorization: Bearer …`. Those marked * are for administrato
 
 - `GET` lists `/parts`, `/plans` and each of a car's five lists, by `?limit=` and `?after=`. It also shows a plan, a car or an order. `/healthz` needs no token.
 - `DELETE` removes a mistake: an open order, `/repair-orders/:id/lines/:id`, or an item of a car's `coverages` *, `ownership-changes`, `readings` or `faults`, by its id.
+- A correction keeps the order's id, day and lines, and its reading's id. It gets 409 for a closed order, as `order_closed`, and for miles that would make the odometer run backward. It changes no report, so remove one that was mistyped too, along with any line that names it, before closing. Otherwise its miles block the car's later readings.
 - A plan's `kind` is `repair_guarantee`, `factory_basic`, `factory_powertrain` or `extended`. Its miles count from the coverage's `start_miles`, which is 0 for a plan that counts from new.
 - A coverage's `bought_on` says whose it is, and it begins on the later of that day and `starts_on`. Left out, it's `starts_on`. Its months always count from `starts_on`.
 - A line's `work` is `repair`, which is the default, `diagnosis` or `deferred`. Its `fault_id` on an order is the report that it names, and on an estimate the one that it's judged by.
@@ -116,15 +117,16 @@ Of the steps before it (src/contracts.stet and coverage.stet):
 - Reporting a fault sooner, or repairing it later, never makes a coverage stop applying, unless it's an extended plan and the report then comes before it began.
 
 Of an open order's lines, for the open reports that were loaded (src/reports.stet):
-- A line is judged by the earliest of the report that it names and the open ones that the car arrived with, which either have its part or are named by a line for its part. It's judged by no other report.
-- It's judged by no later day or mileage than any open report that has its part, or that its order names for its part, given that the odometer runs forward and that the report which it names isn't from after the arrival.
+- A report that a line names is set aside if it's from after the arrival, as it can be once the miles are corrected, and the line then starts from the arrival. No other is set aside.
+- A line is judged by the earliest of the report that it names, unless that was set aside, and the open ones that the car arrived with, which either have its part or are named by a line for its part. It's judged by no other report.
+- It's judged by no later day or mileage than any open report that has its part, or that its order names for its part, given that the odometer runs forward and that a report from after the arrival was set aside first.
 - For each part that the order repairs, closing picks as repaired every report that a line for that part names, and those that have that part and are dated no later than the closing. It picks no others.
 - For each deferred line, and each diagnosis whose part and named report weren't repaired, closing either leaves open a report for its part that's as early as the line's first report, or picks a line for that part to record one. A report that's picked to take a part stays open, had none, and is the one that its line was judged by.
 
 The proofs stop at the SQL on one side and the JSON on the other. They're about an estimate that's returned, so it's only tested that working one out doesn't fail, and one for a car with thousands of guarantees can. An estimate explains every guarantee for every line, however long ago it ended. An order of 200 lines closes with 1,000 of them, but runs out of memory and gets a 500 with 2,000, or fewer if plans have long names. An administrator can then remove old ones.
 
 ## What's only tested, or checked as it runs
-- **Tested against a separate model:** what's stored and loaded, which includes the report that a line names, that each line is judged along with the rest of its order, which reports are open, the refusal to name one that isn't (so that no later visit is judged by a repaired one), what closing does to them and reopening undoes, a coverage's parts, limits and day of purchase, sales, the customer's name, and the guarantees that closing gives and reopening withdraws; that closing leaves no more reports than it has to, and enters one only where none can take the part; which reason is given where several are true; which lines a deductible is taken from; the sentence that says who pays a line; the reports that an order offers; the JSON; and that a bill outlasts later changes. src/histories.tests takes 32 drawn histories of three cars through the routes, and compares them after each step with src/model.tests and books.tests. A plain `stet test` runs only a few of them, and `--thorough` runs them all.
-- **Tested by examples and simulations:** roles, retries and requests that race; that every route that writes refuses a token that ends during its request; closing and reopening through crashes; that an upgrade gives stored coverages their `bought_on`, keeps stored reports' state and leaves closed orders and their bills alone; and an order of 200 lines for a car with 200 coverages or 2,000 reports (test/largest.py).
+- **Tested against a separate model:** what's stored and loaded, which includes the report that a line names, that each line is judged along with the rest of its order, after a later report is set aside, that a corrected order is priced and guaranteed as if it had been opened with the new miles, that a correction changes nothing else, which reports are open, the refusal to name one that isn't (so that no later visit is judged by a repaired one), what closing does to them and reopening undoes, a coverage's parts, limits and day of purchase, sales, the customer's name, and the guarantees that closing gives and reopening withdraws; that closing leaves no more reports than it has to, and enters one only where none can take the part; which reason is given where several are true; which lines a deductible is taken from; the sentence that says who pays a line; the reports that an order offers; the JSON; and that a bill outlasts later changes. src/histories.tests takes 32 drawn histories of three cars through the routes, and compares them after each step with src/model.tests and books.tests. A plain `stet test` runs only a few of them, and `--thorough` runs them all.
+- **Tested by examples and simulations:** roles, retries and requests that race; that every route that writes refuses a token that ends during its request; closing, reopening and correcting through crashes; that an upgrade gives stored coverages their `bought_on`, keeps stored reports' state and leaves closed orders and their bills alone; and an order of 200 lines for a car with 200 coverages or 2,000 reports (test/largest.py).
 - **Checked on every estimate:** its coverages were loaded in the order of their ids, with none repeated. The proofs of "the older record" rely on that.
-- **Checked by the database on every write:** account 1 has no stored token, the odometer never runs backward, a car has one open order and one for each day of arrival, a report that a closed order repaired or was judged by isn't removed, a line changes only its `work`, and a closed order, its lines and its bill are neither changed nor removed unless it's reopened.
+- **Checked by the database on every write:** account 1 has no stored token, the odometer never runs backward, a car has one open order and one for each day of arrival, a report that a closed order repaired or was judged by isn't removed, a line changes only its `work`, a reading changes only its miles and only if it's an open order's arrival, and a closed order, its lines and its bill are neither changed nor removed unless it's reopened.
