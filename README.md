@@ -99,34 +99,47 @@ Send a token as `Authorization: Bearer …`. Those marked * are for administrato
 - A line's `work` is `repair`, which is the default, `diagnosis` or `deferred`. Its `fault_id` on an order is the report that it names, and on an estimate the one that it's judged by.
 - A report shows its `part`, `is_repaired` and `dismissed_by`. Naming or dismissing one that isn't open gets 409, as `already_repaired` or `already_dismissed`.
 - A `reason` for passing a plan over is `part_not_covered`, `not_started`, `reported_before_plan`, `past_date_limit`, `past_mileage_limit`, `car_sold` or `outranked`.
-- A write that's sent again with the same `Idempotency-Key` header is done once. A refusal is `{"error": …}`, with a `code` or a `field` where one applies.
+- A write that's sent again with the same `Idempotency-Key` header within a day is done once, except that each request for a token gets a new one. A refusal is `{"error": …}`, with a `code` or a `field` where one applies.
 
 ## What's proved
-Of the estimate's record, as it's about to be sent or saved as a bill, for any coverages and lines that were loaded (`estimate`, in src/estimates.stet):
-- Nobody pays for a deferred line. It's listed in `deferred` alone, and the rest of this list is about the other lines.
-- A plan pays for a line only if the car's coverage under it lists the part, had started and been bought when the car arrived, and hadn't ended by date, mileage or sale when the fault was first reported. An extended plan also has to have started and been bought by that first report. That's by the report that the line is judged by, or else the car's arrival. Nothing checks that a report which the adviser names is the right one.
-- If any coverage meets those terms, the line names the one that comes first. Guarantees and factory warranties with no deductible come before all others. Otherwise it's a guarantee, then basic, powertrain and extended, then the lower deductible, then the older record.
-- The customer pays nothing for a line if a guarantee or factory warranty with no deductible meets those terms.
-- Every other coverage is listed once for the line, with a `reason` and a sentence that are true of it. That includes the dates and miles that it quotes, and whether it was outranked by a free warranty, by kind, by a lower deductible or by the older record.
-- For all the lines that name a plan's id, the customer pays its deductible once, or the cost of those lines if that's less.
-- Each line is paid for exactly, and no part of it is negative. Each plan that's named has one share, and no other has any. Each share, including the customer's, is the sum of its lines, and the shares add up to the total.
+The proofs are about the records as they were loaded. Loading the right ones, handing each step's answer to the next, saving the result and writing its JSON are only tested. So is that an estimate is returned at all.
 
-Of the steps before it (src/contracts.stet and coverage.stet):
-- All of a plan's coverages get the same deductible, and each keeps the parts, days and limits of the row that was loaded.
-- Of the sales that were loaded, the first after a coverage's `bought_on` ends it, unless its plan is transferable. It then applies to no fault first reported on or after the day of that sale.
-- Reporting a fault sooner, or repairing it later, never makes a coverage stop applying, unless it's an extended plan and the report then comes before it began.
+**Which report a line is judged by** (src/reports.stet). That report's day and miles are the line's *first report*. With no report, they're those of the car's arrival.
+- On an open order, a line is judged by the earliest of the report that it names, the open reports for its part, and the open reports that other lines for its part name. It's judged by no other.
+- A report from after the car arrived never judges a line, even one that the line named before the miles were corrected. Closing still treats that report as named.
+- A line is judged by no later day or mileage than any of those open reports. This relies on the odometer running forward, which the database checks.
 
-Of an open order's lines, for the open reports that were loaded (src/reports.stet):
-- A report that a line names is set aside if it's from after the arrival, as it can be once the miles are corrected, and the line then starts from the arrival. No other is set aside.
-- A line is judged by the earliest of the report that it names, unless that was set aside, and the open ones that the car arrived with, which either have its part or are named by a line for its part. It's judged by no other report.
-- It's judged by no later day or mileage than any open report that has its part, or that its order names for its part, given that the odometer runs forward and that a report from after the arrival was set aside first.
-- For each part that the order repairs, closing picks as repaired every report that a line for that part names, and those that have that part and are dated no later than the closing. It picks no others.
-- For each deferred line, and each diagnosis whose part and named report weren't repaired, closing either leaves open a report for its part that's as early as the line's first report, or picks a line for that part to record one. A report that's picked to take a part stays open, had none, and is the one that its line was judged by.
+Nothing checks that a report is true, or that the adviser named the right one.
 
-The proofs stop at the SQL on one side and the JSON on the other. They're about an estimate that's returned, so it's only tested that working one out doesn't fail, and one for a car with thousands of guarantees can. An estimate explains every guarantee for every line, however long ago it ended. An order of 200 lines closes with 1,000 of them, but runs out of memory and gets a 500 with 2,000, or fewer if plans have long names. An administrator can then remove old ones.
+**When a coverage applies** (src/coverage.stet, contracts.stet and estimates.stet)
+- It applies just when it lists the part, its `starts_on` and `bought_on` had come when the car arrived, and it hadn't ended by date, mileage or sale at the first report. For an extended plan, those two days must also have come by the first report.
+- Its parts, days and limits are those that were loaded for it. All of a plan's coverages have the same deductible.
+- Unless its plan is transferable, the first sale after its `bought_on` ends it. It applies to no fault first reported on or after the day of that sale.
+- Reporting a fault sooner, or repairing it later, never loses a coverage, unless the report then comes before an extended plan began.
+
+**Who pays** (`estimate`, in src/estimates.stet). This holds for an estimate, and for the bill that closing makes of it.
+- Nobody pays for a deferred line. It's listed only in `deferred`, and the rest of this list is about the other lines.
+- A line's payer is the first coverage that applies, and the customer if none does. Guarantees and factory warranties with no deductible come before all others. Within each of those two groups, the order is guarantee, basic, powertrain, extended. A tie goes to the lower deductible, and then to the older record.
+- The customer pays nothing for a line if a guarantee or factory warranty with no deductible applies to it.
+- Each line lists every other coverage once, with a true `reason` and a true sentence. That includes the dates and miles that it quotes, and why it was outranked.
+- On one order, the customer pays a plan's deductible once, or the cost of that plan's lines if that's less. A visit that's entered as two orders pays it twice.
+- Each line is paid for exactly, and no amount is negative. Each plan that's a line's payer has one share, and no other plan has any. Each share, including the customer's, is the sum of its lines, and the shares add up to the total.
+
+**What closing decides about the open reports** (src/reports.stet)
+- A repair of a part ends every report that a line for that part names, and every report for that part that's dated no later than the closing. No other report is ended.
+- A deferred line's fault stays on record, at a day and mileage no later than its first report. Either an open report for its part does that already, or closing chooses to record one.
+- So does a diagnosed fault, unless the order repairs its part or ends the report that the diagnosis names.
+- Closing gives a part only to a report that has none, stays open, and judged a line for that part.
+
+An estimate explains every guarantee for every line, however long ago it ended. So an order of 200 lines closes for a car with 1,000 guarantees, but runs out of memory and gets a 500 with 2,000, or fewer if plans have long names. An administrator can then remove old ones.
 
 ## What's only tested, or checked as it runs
-- **Tested against a separate model:** what's stored and loaded, which includes the report that a line names, that each line is judged along with the rest of its order, after a later report is set aside, that a corrected order is priced and guaranteed as if it had been opened with the new miles, that a correction changes nothing else, which reports are open, the refusal to name one that isn't (so that no later visit is judged by a repaired one), what closing does to them and reopening undoes, a coverage's parts, limits and day of purchase, sales, the customer's name, and the guarantees that closing gives and reopening withdraws; that closing leaves no more reports than it has to, and enters one only where none can take the part; which reason is given where several are true; which lines a deductible is taken from; the sentence that says who pays a line; the reports that an order offers; the JSON; and that a bill outlasts later changes. src/histories.tests takes 32 drawn histories of three cars through the routes, and compares them after each step with src/model.tests and books.tests. A plain `stet test` runs only a few of them, and `--thorough` runs them all.
+- **Tested against a separate model.** src/histories.tests takes 32 drawn histories of three cars through the routes, and compares them after each step with src/model.tests and books.tests. A plain `stet test` runs only a few of them, and `--thorough` runs them all. They cover:
+  - *Records:* a coverage's parts, limits and day of purchase, sales, the customer's name, and the JSON.
+  - *Reports:* which are open, which one a line names, and which ones an order offers. Each line is judged along with the rest of its order, and by no report from after the arrival. A line can't name a report that isn't open, so no later visit is judged by a repaired one.
+  - *Corrections:* a corrected order is priced and guaranteed as if it had been opened with the new miles, and nothing else changes.
+  - *Closing:* the reports and guarantees that it saves, and that reopening undoes them. It leaves no more reports than it has to, and enters one only where none can take the part. A bill outlasts later changes.
+  - *Estimates:* which reason is given where several are true, which lines a deductible is taken from, and the sentence that says who pays a line.
 - **Tested by examples and simulations:** roles, retries and requests that race; that every route that writes refuses a token that ends during its request; closing, reopening and correcting through crashes; that an upgrade gives stored coverages their `bought_on`, keeps stored reports' state and leaves closed orders and their bills alone; and an order of 200 lines for a car with 200 coverages or 2,000 reports (test/largest.py).
 - **Checked on every estimate:** its coverages were loaded in the order of their ids, with none repeated. The proofs of "the older record" rely on that.
 - **Checked by the database on every write:** account 1 has no stored token, the odometer never runs backward, a car has one open order and one for each day of arrival, a report that a closed order repaired or was judged by isn't removed, a line changes only its `work`, a reading changes only its miles and only if it's an open order's arrival, and a closed order, its lines and its bill are neither changed nor removed unless it's reopened.
