@@ -37,3 +37,46 @@ Each of these follows NOTES.md or looks deliberate, but could hurt someone. I sa
 13. **A plan for miles 36,000 to 72,000 pays at mile 10.**
 14. **`POST /accounts/:id/token` ignores `Idempotency-Key`.** A repeat returns a second token, and the first then gets 401. README.md promised that every write is done once.
 15. **An order of 200 lines gets a 500 on closing if its car has 2,000 guarantees,** as README.md says. A real car is unlikely to have so many.
+
+## 2027-01-07, at 67c0d80: no bug found
+I read the code, and looked where the last review didn't, with the built server on Postgres. I tried:
+- Upgrades from five older builds, each by itself and all in turn, with 50 drawn cars each time and three new copies starting at once. Every record and closed bill read as before, and a token and a retry's key still worked. Every closed order could then be reopened, closed again and removed. A build from before `work` refused to start afterward.
+- 120 visits while the connection to the database was cut about 700 times, 75 of them just after a commit. Each retry under its key was done once. Without a key, no write was doubled, and one that was saved in spite of a 503 said that it might have been.
+- Keys that were shared by two accounts, or reused after a new token, a reopening or a removal. With its stored time moved back, a key held at 23 hours, and had ended at 25.
+- 50,000 cars with a million lines, where no request took 2 s. 64 callers at once on separate cars, and 24 estimates at once of 200 lines and 100 plans. None failed, and the slowest took 6 s.
+- Changes to plans, limits at a month's end and in leap years, a part named `null`, pages of several sizes with ties, another list's cursor, and a database with another time zone and date style.
+- Breaking the database's own rules by plain SQL, which it refused; and `stet release`, whose program I ran.
+
+I didn't try two different builds running at once, or a restore from a backup.
+
+### For the owner to decide
+These go on from the list above, with the same Basic and pump. I saw each one. Plus is an extended plan of 84 months or 100,000 miles, with a $100 deductible, and isn't transferable. Shop is a guarantee of 12 months or 12,000 miles.
+
+**Accounts**
+
+16. **Nobody can list the accounts.** An administrator makes a spare administrator's account, and keeps its token. Once her own token is replaced, the spare still works, and can get her a new one. No route shows that it exists, or turns a report's `entered_by` into a name.
+
+**What any adviser can do**
+
+17. **Remove a sale, and so revive a plan.** Ada sold the car to Ben, who owes $900, since Plus is `car_sold`. An adviser removes the sale, closes the order and enters the sale again. The bill names Ada, and Plus pays $800.
+18. **Backdate a report by years.** On 2026-12-01 at 90,000 miles, a pump report dated 2022-02-01 at mile 1 has Basic pay $900. The report shows when it was entered, but the estimate doesn't. A reading that stands in the way of low miles can be removed too.
+19. **Give a guarantee for nothing.** A $0 repair of the pump is closed, and Shop pays $900 a month later.
+20. **Overwrite another car by mistake.** `PUT /vehicles/:vin` with a VIN that's in use gets 204, and replaces its description and first owner. Ada's open order is then billed to Cy.
+
+**Reports**
+
+21. **Closing brings back a dismissed fault,** with no reopening as in 4. A diagnosis names a pump report at 35,000 miles, which is dismissed while the order is open. Closing enters a new open report at 35,000, and Basic pays $900 on 2026-12-01 at 90,000.
+22. **A declined quote outlives the repair.** An order at 35,000 miles repairs the pump for $900, and has a $1,200 quote for it marked `deferred`. Closing enters an open pump report, and Basic again pays $900 at 90,000.
+23. **A buyer inherits the seller's deferral.** Ada puts off the pump in 2022. Ben buys the car and Plus in 2024, and pays all $900 for a pump in 2026, as `reported_before_plan`.
+
+**Sales, guarantees and miles**
+
+24. **A sale to the same owner ends a plan.** A sale from Ada to Ada is accepted, and she pays $900, as `car_sold`.
+25. **A plan with no `bought_on` can pass to the buyer.** Ada's Plus starts on 2025-01-15, and she sells the car in 2024. It pays $800 for Ben.
+26. **Raising Shop's deductible changes guarantees that were already given.** Ada's pump was guaranteed with none. The plan's is raised to $500, and she pays that when the pump fails.
+27. **Miles that were mistyped low cost the guarantee.** An order closes at 4,000 for 40,000. At 41,000 Shop is `past_mileage_limit`, and Ada pays $900. The first order can't be reopened until the second is removed.
+28. **Readings of one day can be any distance apart.** After a reading of 40,000, an order at 4,000 on that day is accepted, and Basic pays $900.
+
+**Running it**
+
+29. **`/healthz` answers 200 while the database can't be reached,** and other requests get 503. A load balancer would keep sending callers to a copy that has lost it.
