@@ -488,6 +488,51 @@ test "a dismissed report counts only for the lines that name it" {
   })
 }
 
+// Returns an open order whose $150 line for the pump may name a report, which is then dismissed.
+fn find_nothing(ann: TestClient, part: Str?, work: Str, is_named: Bool) -> Text {
+  id = report(ann, "2024-02-01", 35_000, part: part).int_at("id")
+  order = new_order(ann, "2024-03-01", 35_500)
+  expect enter_line(ann, order, "pump", 150_00, if is_named { id } else { none }, work).status()
+    == 201
+  expect dismiss(ann, id).status() == 204
+  order
+}
+
+test "closing doesn't bring back a dismissed fault, though its report still says who pays" {
+  with_server(() => {
+    ann = with_only_basic()
+    (part, work) = (each(some("pump"), none), each("diagnosis", "deferred"))
+    order = find_nothing(ann, part, work, is_named: true)
+    close(ann, order)
+    expect shares(ann, order)
+      == if work == "deferred" { ["Ada 0"] } else { ["Basic 15000", "Ada 0"] }
+    expect on_record(ann) == ["{part else "no part"}, 2024-02-01, 35000, dismissed"]
+
+    later = new_order(ann, "2026-12-01", 90_000)
+    _ = add(ann, later, "pump")
+    expect shares(ann, later) == ["Ada 90000"]
+  })
+}
+
+test "another part that's put off beside a dismissed fault still leaves its report" {
+  with_server(() => {
+    ann = with_only_basic()
+    order = find_nothing(ann, "pump", "diagnosis", is_named: true)
+    _ = add(ann, order, "radio", work: "deferred")
+    close(ann, order)
+    expect on_record(ann)
+      == ["pump, 2024-02-01, 35000, dismissed", "radio, 2024-03-01, 35500, open"]
+  })
+}
+
+test "a diagnosis that doesn't name the dismissed report still leaves one of its own" {
+  with_server(() => {
+    ann = with_only_basic()
+    close(ann, find_nothing(ann, "pump", "diagnosis", is_named: false))
+    expect on_record(ann) == ["pump, 2024-02-01, 35000, dismissed", "pump, 2024-03-01, 35500, open"]
+  })
+}
+
 test "an extended plan doesn't pay for a repair whose diagnosis names a report from before it" {
   with_server(() => {
     ann = set_up()
