@@ -97,10 +97,6 @@ fn Books.give(edit self, car_at: Int, cover: Cover) {
   @cars[car_at].covers.push(Cover { ..cover, id: @covers_given })
 }
 
-fn Order.repairs_part(self, part: Str) -> Bool {
-  @lines.any(line => line.work == "repair" and line.part == part)
-}
-
 fn repair_faults(edit car: Car, at: Int, closed_on: Date) {
   for line in car.orders[at].lines.filter(each => each.work == "repair") {
     for fault in car.faults.filter(each => car.is_open(each)) {
@@ -120,6 +116,8 @@ fn leave_faults(edit car: Car, at: Int, bill: Estimate, new_id: Int) {
     if line.work == "repair" or (line.work == "diagnosis" and is_settled) { continue }
 
     Quoted { fault_id, first_reported: first, .. } = bill.quote_of(line.id)
+    if car.faults.any(fault => some(fault.id) == fault_id and fault.is_dismissed) { continue }
+
     open = car.faults.filter(fault => car.is_open(fault))
     earliest = open
       .filter(fault => fault.part == some(line.part))

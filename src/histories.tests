@@ -352,6 +352,21 @@ fn check_named_reports(adviser: TestClient, car: Car) {
   }
 }
 
+// Likewise: each report that closing an order entered is for a line that no dismissed one judges.
+// The car is as it was before the closing.
+fn check_entered_reports(adviser: TestClient, car: Car, order_id: Int) {
+  bill = json.decode<Estimate>(adviser.get("/repair-orders/{order_id}/estimate").body)
+  faults = list_faults(adviser, car)
+  dismissed = faults.filter(each => each.dismissed_by is not none).map(each => some(each.id))
+  for entered in faults[car.faults.size..] {
+    expect bill.quotes().any(line => {
+      entered.part == some(line.part)
+        and line.first_reported == Point { day: entered.day, miles: entered.miles }
+        and not dismissed.has(line.fault_id)
+    })
+  }
+}
+
 data ListedReading is Json { id: Int, day: Date, miles: Int }
 
 // Returns the readings of all of the cars, by their ids.
@@ -396,6 +411,10 @@ test "the service agrees with the model through a drawn history" (seed: Seed)
       reply = match step {
         :correct_miles(_, miles) => send_correction(ann, vin, step, miles)
         else => send(ann, vin, step)
+      }
+
+      if step is :close(id, _) and reply.status() == 200 {
+        check_entered_reports(ann, all.cars[car_at], id)
       }
 
       var expected = status_when_done(step)
@@ -576,6 +595,21 @@ fn cases_in_naming(plans: [Plan], car: Car) -> List<Text> {
   cases
 }
 
+// Names what's notable about closing the car's open order.
+fn cases_in_closing(plans: [Plan], car: Car) -> List<Text> {
+  order = car.orders.first_where(each => each.bill is none) else return []
+  estimate = car.estimate(plans, order)
+  var cases = List<Text>()
+  for line in order.lines.filter(each => not order.repairs_part(each.part)) {
+    first_id = estimate.quote_of(line.id).fault_id
+    if car.faults.any(fault => some(fault.id) == first_id and fault.is_dismissed) {
+      cases.push("a dismissed fault isn't kept")
+    }
+  }
+
+  cases
+}
+
 // Names what reopening the car's last order has to undo.
 fn cases_in_reopening(car: Car) -> List<Text> {
   order = car.orders.last() else return []
@@ -621,7 +655,12 @@ test "the drawn histories reach each of the hard cases" {
     _ = run_history(seed, (all, car_at, step) => {
       id += 200  // A closing can enter a report for each of its lines.
       covers = all.cars[car_at].covers.size
-      undone = if step is :reopen(_) { cases_in_reopening(all.cars[car_at]) } else { [] }
+      if_done: List<Text> = match step {
+        :close(_, _) => cases_in_closing(all.plans, all.cars[car_at])
+        :reopen(_) => cases_in_reopening(all.cars[car_at])
+        else => []
+      }
+
       if step is :correct_miles(order_id, miles) {
         reached.extend(cases_in_correcting(all.plans, all.cars[car_at], order_id, miles))
       }
@@ -632,14 +671,14 @@ test "the drawn histories reach each of the hard cases" {
       }
 
       car = all.cars[car_at]
-      reached.extend(cases_in(all.plans, car) + cases_in_reports(all.plans, car) + undone)
+      reached.extend(cases_in(all.plans, car) + cases_in_reports(all.plans, car) + if_done)
       reached.extend(cases_in_naming(all.plans, car))
     })
 
     for case in reached { counts.increment(case) }
   }
 
-  // There are 4 kinds, 7 reasons, the 38 cases above and the guarantee's withdrawal.
-  expect counts.size == 50
+  // There are 4 kinds, 7 reasons, the 39 cases above and the guarantee's withdrawal.
+  expect counts.size == 51
   expect counts.filter((_, histories) => histories < 4).is_empty()
 }

@@ -163,6 +163,10 @@ pub fn Order.came_with(self, fault: Fault) -> Bool {
   not (fault.reported.day > @arrived.day or fault.reported.miles > @arrived.miles)
 }
 
+pub fn Order.repairs_part(self, part: Str) -> Bool {
+  @lines.any(line => line.work == "repair" and line.part == part)
+}
+
 // The parts of its lines that name this report.
 pub fn Order.parts_naming(self, fault: Fault) -> List<Text> {
   @lines.filter(line => line.fault_id == some(fault.id)).map(line => line.part)

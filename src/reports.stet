@@ -233,6 +233,12 @@ pub fn settle(lines: [Line], open: [OpenReport], closed_on: Date) -> Settlement 
     }
   }
 
+  // A dismissed fault doesn't come back: what's kept dates from the arrival, or from an open
+  // report.
+  claim every each in result.kept {
+    each.line.judged_by is none or any report in open { each.line.judged_by == some(report.id) }
+  }
+
   // Only such a line leaves a report. One that takes a part stays open, had none and gets just one.
   claim every each in result.kept {
     lines.has(each.line) and is_unfinished(each.line, lines, result.repaired)
