@@ -15,13 +15,14 @@
 9. A plan that isn't transferable never pays for a fault first reported once its holder has sold the car. Its holder is the car's owner on the day that it was bought.
 10. An extended plan never pays for a fault first reported before it began.
 11. I pay nothing for a line that a guarantee or factory warranty with no deductible covers.
-12. Once a fault in a part is on record, by a report or by a closed order's diagnosis or deferral, no line for that part is judged by a later day or mileage, until that report is repaired, dismissed or removed.
+12. Once a fault in a part is on record, by a report or by a closed order's diagnosis or deferral, no line for that part is judged by a later day or mileage, until that report is repaired, dismissed or removed. A line that's judged by a dismissed report puts no fault on record.
 13. Nobody pays for work that was put off.
 14. No line on a later visit is judged by a report that's been repaired.
 15. No line is judged by a later day or mileage than an open report that its order names for the same part.
 16. Once an order that repairs a part is closed, no report that it names for that part is still open. An order that an earlier build closed can have left one open, until it's reopened and closed again.
 17. An order whose miles were corrected is priced and guaranteed just as if it had been opened with the new miles.
 18. A correction of an order's miles changes nothing else on record, and one that fails changes nothing at all.
+19. Closing enters no report for a line that's judged by a dismissed one.
 
 ## Other rules
 - The four kinds of coverage are a repair guarantee, a basic factory warranty, a powertrain warranty and an extended plan.
@@ -41,7 +42,7 @@
 - An order's `other_faults` are the reports that a line could name and none does, apart from those for a part that's on the order, for any kind of work.
 - A diagnosis is paid for just as a repair is, but repairs nothing. A deferred line counts in no total, share or deductible, but is one of the order's 200 lines.
 - On closing, each repair line first repairs every open report that it, or another of the order's lines for its part, names. It also repairs every open report for its part that's dated no later than the closing, even one from during the visit.
-- Then, in order and going by each report's own part, each deferred line must leave an open report for its part that's as early as its own first report. So must each diagnosis, unless the order repaired its part or the report that it names. If there's none, the report that it was judged by takes its part, if that report is open and has no part. Otherwise closing enters a new one, with the line's part and description, and its first report's day and miles. That one shows as entered by whoever closed the order.
+- Then, in order and going by each report's own part, each deferred line must leave an open report for its part that's as early as its own first report. So must each diagnosis, unless the order repaired its part or the report that it names. Neither has to if it's judged by a dismissed report. If there's none, the report that it was judged by takes its part, if that report is open and has no part. Otherwise closing enters a new one, with the line's part and description, and its first report's day and miles. That one shows as entered by whoever closed the order.
 - Reopening undoes both of those steps, but no dismissal. So a report that the closing entered stays if it has been dismissed, and closing again can enter another.
 - Removing a line or an open order leaves no report behind, so mark a repair that the customer puts off as `deferred`.
 - Reports that were stored before they had parts have none, and keep their state. Lines from then are repairs, and bills from then have no `deferred`, `work` or `fault_id`.

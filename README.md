@@ -63,9 +63,12 @@ api POST /repair-orders/3/close '{"day": "2024-03-20"}'
 
 Basic pays $150 for the diagnosis, which leaves the report open and makes the pump its part. So the repair is judged by that report without naming it, and Basic pays the $900 too. Closing the second order repairs the report. A `deferred` line keeps its fault on record in the same way, and costs nothing.
 
-That memory has two limits:
+A diagnosis or a deferred line that's judged by a dismissed report leaves no report, though that report still decides who pays it.
+
+That memory has three limits:
 - **A part's code counts as one place on the car.** With one code for all four tires, a report of one serves a line for any, and repairing any ends it. Give each place its own code.
 - **A report with no part is used only on an order where a line names it.** It then counts for all of that order's lines for the same part, and closing repairs it if any of them is a repair. Until a line names it, an order shows it in `other_faults`.
+- **A dismissal only counts for a line that names the report.** A diagnosis or a deferred line that doesn't name it still leaves a report of its own. Dismiss that one after closing.
 
 ## Routes
 Send a token as `Authorization: Bearer …`. Those marked * are for administrators, and the rest for any account. A field marked ? may be left out. Money is in cents, and days are YYYY-MM-DD.
@@ -127,8 +130,9 @@ Nothing checks that a report is true, or that the adviser named the right one.
 
 **What closing decides about the open reports** (src/reports.stet)
 - A repair of a part ends every report that a line for that part names, and every report for that part that's dated no later than the closing. No other report is ended.
-- A deferred line's fault stays on record, at a day and mileage no later than its first report. Either an open report for its part does that already, or closing chooses to record one.
-- So does a diagnosed fault, unless the order repairs its part or ends the report that the diagnosis names.
+- Nothing is kept on record for a line whose report isn't open. On an open order, that means that it was dismissed.
+- Any other deferred line's fault stays on record, at a day and mileage no later than its first report. Either an open report for its part does that already, or closing chooses to record one.
+- So does any other diagnosed fault, unless the order repairs its part or ends the report that the diagnosis names.
 - Closing gives a part only to a report that has none, stays open, and judged a line for that part.
 
 An estimate explains every guarantee for every line, however long ago it ended. So an order of 200 lines closes for a car with 1,000 guarantees, but runs out of memory and gets a 500 with 2,000, or fewer if plans have long names. An administrator can then remove old ones.
@@ -138,7 +142,7 @@ An estimate explains every guarantee for every line, however long ago it ended. 
   - *Records:* a coverage's parts, limits and day of purchase, sales, the customer's name, and the JSON.
   - *Reports:* which are open, which one a line names, and which ones an order offers. Each line is judged along with the rest of its order, and by no report from after the arrival. A line can't name a report that isn't open, so no later visit is judged by a repaired one.
   - *Corrections:* a corrected order is priced and guaranteed as if it had been opened with the new miles, and nothing else changes.
-  - *Closing:* the reports and guarantees that it saves, and that reopening undoes them. It leaves no more reports than it has to, and enters one only where none can take the part. A bill outlasts later changes.
+  - *Closing:* the reports and guarantees that it saves, and that reopening undoes them. It leaves no more reports than it has to, and enters one only where none can take the part, and never for a line that a dismissed report judges. A bill outlasts later changes.
   - *Estimates:* which reason is given where several are true, which lines a deductible is taken from, and the sentence that says who pays a line.
 - **Tested by examples and simulations:** roles, retries and requests that race; that every route that writes refuses a token that ends during its request; closing, reopening and correcting through crashes; that an upgrade gives stored coverages their `bought_on`, keeps stored reports' state and leaves closed orders and their bills alone; and an order of 200 lines for a car with 200 coverages or 2,000 reports (test/largest.py).
 - **Checked on every estimate:** its coverages were loaded in the order of their ids, with none repeated. The proofs of "the older record" rely on that.

@@ -146,12 +146,14 @@ spec fn take_different_reports(kept: [Kept]) -> Bool {
   }
 }
 
-// Whether the line is put off, or is a diagnosis that the order has no repair for.
-spec fn is_unfinished(line: Line, lines: [Line], repaired: [Int]) -> Bool {
-  line.work is :deferred
-    or (line.work is :diagnosis
-      and (every other in lines { other.work is not :repair or other.part != line.part })
-      and every id in repaired { line.fault_id != some(id) })
+// Whether the line is put off, or is a diagnosis that the order has no repair for, and isn't judged
+// by a dismissed report.
+spec fn is_unfinished(line: Line, lines: [Line], open: [OpenReport], repaired: [Int]) -> Bool {
+  (line.judged_by is none or any report in open { line.judged_by == some(report.id) })
+    and (line.work is :deferred
+      or (line.work is :diagnosis
+        and (every other in lines { other.work is not :repair or other.part != line.part })
+        and every id in repaired { line.fault_id != some(id) }))
 }
 
 fn has_repair(lines: [Line], part: Str) -> Bool {
@@ -165,8 +167,11 @@ fn is_repaired(report: OpenReport, lines: [Line], closed_on: Date) -> Bool {
     or lines.any(line => line.fault_id == some(report.id) and has_repair(lines, line.part))
 }
 
-fn must_leave_report(line: Line, lines: [Line], repaired: [Int]) -> Bool {
-  claim result == is_unfinished(line, lines, repaired)
+fn must_leave_report(line: Line, lines: [Line], open: [OpenReport], repaired: [Int]) -> Bool {
+  claim result == is_unfinished(line, lines, open, repaired)
+
+  // No repaired report judges an open order's line, so one that isn't open was dismissed.
+  if line.judged_by is some(id) and not open.any(report => report.id == id) { return false }
 
   match line.work {
     :repair => false
@@ -203,7 +208,8 @@ fn keep_faults(unfinished: [Line], left_open: [OpenReport]) -> List<Kept> {
   kept
 }
 
-// Works out what closing an order with these lines does to the open reports.
+// Works out what closing an order with these lines does to the open reports. `open` has all of
+// those that the lines name, or that are for their parts.
 pub fn settle(lines: [Line], open: [OpenReport], closed_on: Date) -> Settlement {
   // It repairs just the reports that its repair lines are for.
   claim every report in open {
@@ -224,9 +230,9 @@ pub fn settle(lines: [Line], open: [OpenReport], closed_on: Date) -> Settlement 
     }
   }
 
-  // No fault that's left unrepaired is forgotten, or remembered by a later day or mileage.
+  // No fault that's neither repaired nor dismissed is forgotten, or kept by a later day or mileage.
   claim every line in lines {
-    if is_unfinished(line, lines, result.repaired) {
+    if is_unfinished(line, lines, open, result.repaired) {
       is_kept(line, result.kept) or any report in open {
         serves(report.part, report.reported, line) and not is_ended_by(report, lines, closed_on)
       }
@@ -241,7 +247,7 @@ pub fn settle(lines: [Line], open: [OpenReport], closed_on: Date) -> Settlement 
 
   // Only such a line leaves a report. One that takes a part stays open, had none and gets just one.
   claim every each in result.kept {
-    lines.has(each.line) and is_unfinished(each.line, lines, result.repaired)
+    lines.has(each.line) and is_unfinished(each.line, lines, open, result.repaired)
   }
 
   claim every each in result.kept {
@@ -252,6 +258,6 @@ pub fn settle(lines: [Line], open: [OpenReport], closed_on: Date) -> Settlement 
 
   repaired = open.filter(each => is_repaired(each, lines, closed_on)).map(each => each.id)
   left_open = open.filter(each => not is_repaired(each, lines, closed_on))
-  unfinished = lines.filter(line => must_leave_report(line, lines, repaired))
+  unfinished = lines.filter(line => must_leave_report(line, lines, open, repaired))
   Settlement { repaired, kept: keep_faults(unfinished, left_open) }
 }

@@ -362,7 +362,7 @@ test "deferred lines leave their reports in order, and reopening undoes no dismi
   })
 }
 
-test "a deferred line leaves a report of its own if an earlier line's is too late for it" {
+test "of two deferred lines for a part, only the one that no dismissed report judges leaves one" {
   with_server(() => {
     ann = with_basic()
     id = report(ann, "2024-02-20", 35_500).int_at("id")
@@ -371,11 +371,8 @@ test "a deferred line leaves a report of its own if an earlier line's is too lat
     _ = add(ann, order, "pump", id, "deferred")
     expect dismiss(ann, id).status() == 204
     close(ann, order)
-    expect on_record(ann) == [
-      "no part, 2024-02-20, 35500, dismissed",
-      "pump, 2024-03-01, 35800, open",
-      "pump, 2024-02-20, 35500, open",
-    ]
+    expect on_record(ann)
+      == ["no part, 2024-02-20, 35500, dismissed", "pump, 2024-03-01, 35800, open"]
   })
 }
 
