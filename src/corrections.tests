@@ -1,10 +1,10 @@
 // Correcting the miles on arrival of an open order.
 import keys
 import tasks
-import server/scenarios { TestClient, anonymous }
+import server/scenarios { Reply, TestClient, anonymous }
 import ./helpers {
-  SamplePlan, add_plan, admin, car, close_order, correct, cover, enter_line, new_order, on_record,
-  reading, report, set_up, shares, with_server,
+  SamplePlan, add_plan, admin, car, close_order, correct, cover, dismiss, enter_line, new_order,
+  on_record, reading, report, set_up, shares, with_server,
 }
 
 with scenarios
@@ -163,6 +163,83 @@ test "a correction has to fit between the car's earlier and later readings" {
 
     expect records(ann, order) == before
     for miles in [35_500, 36_200] { expect correct(ann, order, miles).status() == 204 }
+  })
+}
+
+fn expect_stranding(refused: Reply, fault_id: Int, miles: Str) {
+  expect refused.status() == 409 and refused.text_at("code") == "reported_after_arrival"
+  expect refused.text_at("error").contains("report {fault_id}, at {miles} miles")
+}
+
+test "a report that was mistyped with its order has to be removed before the correction" {
+  with_server(() => {
+    ann = with_basic()
+    id = report(ann, day, 358_000, part: "pump").int_at("id")
+    order = open_at(ann, 358_000)
+    before = records(ann, order)
+    expect_stranding(correct(ann, order, 35_800), id, "358,000")
+    expect records(ann, order) == before
+
+    expect ann.delete("{car}/faults/{id}").status() == 204
+    expect correct(ann, order, 35_800).status() == 204
+    expect shares(ann, order) == ["Basic 90000", "Ada 0"]
+    expect close_order(ann, order, day).status() == 200
+    expect helpers.arrive(ann, "2024-06-01", 38_000).status() == 201
+  })
+}
+
+test "a correction can't go below a report that a line names, even a dismissed one" {
+  with_server(() => {
+    ann = with_basic()
+    id = report(ann, day, 35_900, part: "pump").int_at("id")
+    order = open_at(ann, 358_000)
+    line_id = enter_line(ann, order, "radio", 50_00, id, "diagnosis").int_at("id")
+    expect_stranding(correct(ann, order, 35_800), id, "35,900")
+    expect correct(ann, order, 35_900).status() == 204
+
+    expect dismiss(ann, id).status() == 204
+    expect_stranding(correct(ann, order, 35_800), id, "35,900")
+    expect ann.delete("{order}/lines/{line_id}").status() == 204
+    expect correct(ann, order, 35_800).status() == 204
+  })
+}
+
+test "a report from after the arrival doesn't stop a correction" {
+  with_server(() => {
+    ann = with_basic()
+    order = open_at(ann, 35_800)
+    _ = report(ann, day, 35_810, part: "pump")
+    _ = report(ann, "2024-03-02", 35_810, part: "pump")
+    expect correct(ann, order, 35_700).status() == 204
+  })
+}
+
+test "a correction's refusal gives the lowest id in its way, whatever that report's part" {
+  with_server(() => {
+    ann = with_basic()
+    order = open_at(ann, 36_000)
+    _ = report(ann, day, 36_001, part: "pump")
+    _ = dismiss(ann, report(ann, day, 35_900, part: "pump").int_at("id"))
+    _ = report(ann, day, 35_800, part: "pump")
+    lowest = report(ann, day, 35_900, part: each(none, some("tire"))).int_at("id")
+    for miles in [35_801, 36_000] { _ = report(ann, day, miles, part: "pump") }
+    expect_stranding(correct(ann, order, 35_800), lowest, "35,900")
+  })
+}
+
+test "a correction's other refusals come before the one for a report" {
+  with_server(() => {
+    ann = with_basic()
+    expect ann.post("{car}/readings", reading("2024-02-20", 35_500).finish()).status() == 201
+    id = report(ann, day, 35_800).int_at("id")
+    order = open_at(ann, 35_800)
+    expect correct(ann, order, -1).status() == 400
+    refused = correct(ann, order, 35_499)
+    expect refused.status() == 409 and refused.text_at("error").contains("day's reading")
+    expect_stranding(correct(ann, order, 35_500), id, "35,800")
+
+    expect close_order(ann, order, day).status() == 200
+    expect correct(ann, order, 35_500).text_at("code") == "order_closed"
   })
 }
 
