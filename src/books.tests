@@ -212,6 +212,14 @@ pub fn Books.apply(edit self, car_at: Int, step: Step, new_id: Int) {
       at = find_open(car, id)
       arrived = Point { day: car.orders[at].arrived.day, miles }
       check_odometer(Car { ..car, orders: car.orders.filter(order => order.id != id) }, arrived)
+      order = car.orders[at]
+      refuse_if(
+        car.faults.any(fault => {
+          is_in_use = car.is_open(fault) or is_named([order], fault.id)
+          is_in_use and order.came_with(fault) and miles < fault.reported.miles
+        }),
+        409,
+      )
       car.orders[at].arrived = arrived
     }
     :remove_order(id) => _ = car.orders.remove(find_open(car, id))

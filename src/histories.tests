@@ -378,10 +378,30 @@ fn list_readings(adviser: TestClient) -> List<ListedReading> {
     .sorted_by(reading => reading.id)
 }
 
+data ShownOrder is Json { arrived: Point, lines: List<ShownLine> }
+
+// Returns the ids of the open or named reports that the service shows the car as arriving with.
+fn reports_on_arrival(adviser: TestClient, car: Car, order_id: Int) -> Set<Int> {
+  order = json.decode<ShownOrder>(adviser.get("/repair-orders/{order_id}").body)
+  Set.of(
+    list_faults(adviser, car)
+      .filter(fault => {
+        is_open = not fault.is_repaired and fault.dismissed_by is none
+        is_named = order.lines.any(line => line.fault_id == some(fault.id))
+        (is_open or is_named)
+          and fault.day <= order.arrived.day
+          and fault.miles <= order.arrived.miles
+      })
+      .map(fault => fault.id)
+  )
+}
+
 // Sends a correction, and checks that it changed at most one reading, and only that one's miles.
-fn send_correction(adviser: TestClient, vin: Str, step: Step, miles: Int) -> Reply {
-  before = list_readings(adviser)
-  reply = send(adviser, vin, step)
+// It mustn't put any report that the car arrived with after the arrival, if that's open or named.
+fn send_correction(adviser: TestClient, car: Car, order_id: Int, miles: Int) -> Reply {
+  (before, arrived_with) = (list_readings(adviser), reports_on_arrival(adviser, car, order_id))
+  reply = send(adviser, car.vin, :correct_miles(order_id, miles))
+  expect reports_on_arrival(adviser, car, order_id).has_all(arrived_with)
   after = list_readings(adviser)
   expect after.map(each => (each.id, each.day)) == before.map(each => (each.id, each.day))
   changed = after.filter(each => not before.has(each)).map(each => each.miles)
@@ -407,10 +427,9 @@ test "the service agrees with the model through a drawn history" (seed: Seed)
     }
 
     final = run_history(seed, (all, car_at, step) => {
-      vin = all.cars[car_at].vin
       reply = match step {
-        :correct_miles(_, miles) => send_correction(ann, vin, step, miles)
-        else => send(ann, vin, step)
+        :correct_miles(id, miles) => send_correction(ann, all.cars[car_at], id, miles)
+        else => send(ann, all.cars[car_at].vin, step)
       }
 
       if step is :close(id, _) and reply.status() == 200 {
@@ -629,7 +648,15 @@ fn cases_in_correcting(plans: [Plan], car: Car, id: Int, miles: Int) -> List<Tex
   if readings.any(each => each.day > day and each.miles < miles) { return ["corrected too high"] }
 
   corrected = Order { ..order, arrived: Point { day, miles } }
+  crossed = car.faults.filter(fault => order.came_with(fault) and not corrected.came_with(fault))
+  if crossed.any(fault => not order.parts_naming(fault).is_empty()) {
+    return ["stopped by a named report"]
+  }
+
+  if crossed.any(fault => car.is_open(fault)) { return ["stopped by an open report"] }
+
   var cases = List<Text>()
+  if not crossed.is_empty() { cases.push("corrected below a report that has ended") }
   if car.estimate(plans, corrected).plans != car.estimate(plans, order).plans {
     cases.push("a correction changes who pays")
   }
@@ -637,10 +664,6 @@ fn cases_in_correcting(plans: [Plan], car: Car, id: Int, miles: Int) -> List<Tex
   for fault in car.faults {
     if not order.came_with(fault) and corrected.came_with(fault) {
       cases.push("corrected up to a report")
-    }
-
-    if not order.parts_naming(fault).is_empty() and not corrected.came_with(fault) {
-      cases.push("corrected below a named report")
     }
   }
 
@@ -678,7 +701,7 @@ test "the drawn histories reach each of the hard cases" {
     for case in reached { counts.increment(case) }
   }
 
-  // There are 4 kinds, 7 reasons, the 39 cases above and the guarantee's withdrawal.
-  expect counts.size == 51
+  // There are 4 kinds, 7 reasons, the 41 cases above and the guarantee's withdrawal.
+  expect counts.size == 53
   expect counts.filter((_, histories) => histories < 4).is_empty()
 }
