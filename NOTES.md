@@ -1,7 +1,7 @@
 # Notes
 
 ## Open questions
-- **15. What if a correction takes an order's miles below those of a report from that same day which a line names?** It's accepted, and the line still names the report. But that report is now from after the car arrived, so the line isn't judged by it: an order opened with the new miles couldn't have named it. A repair of the line's part still repairs it. The alternative is to refuse the correction until the line is removed.
+None.
 
 ## Rules that must always hold
 1. No plan pays for a part that it doesn't cover, or for a fault first reported after its date or mileage limit.
@@ -23,6 +23,7 @@
 17. An order whose miles were corrected is priced and guaranteed just as if it had been opened with the new miles.
 18. A correction of an order's miles changes nothing else on record, and one that fails changes nothing at all.
 19. Closing enters no report for a line that's judged by a dismissed one.
+20. A correction never leaves an open or named report that the car arrived with after its arrival.
 
 ## Other rules
 - The four kinds of coverage are a repair guarantee, a basic factory warranty, a powertrain warranty and an extended plan.
@@ -36,7 +37,7 @@
 - A coverage that isn't transferable is ended by the first sale after its `bought_on`. As with the other limits, a fault that was reported before then is still honored, even for the new owner.
 - A visit is one repair order. So that it can't be split and its deductible charged twice, a car has one open order at a time, and one order for each day of arrival. An order that arrives on the day that the last one closed is still a new visit, with its own deductible, even if the car never left.
 - A report is open until it's repaired or dismissed, and never lapses. A fault that comes back is a new fault, and is for the repair's guarantee.
-- A line is judged by the earliest of the report that it names and the open reports for its part, by day, then miles, then id. Reports from after the car arrived don't count, even one that the line named before the order's miles were corrected. With none, it's judged by the arrival. An open order follows the reports as they change, and a closed one doesn't.
+- A line is judged by the earliest of the report that it names and the open reports for its part, by day, then miles, then id. Reports from after the car arrived don't count, even one that the line named before an earlier build corrected the order's miles. With none, it's judged by the arrival. An open order follows the reports as they change, and a closed one doesn't.
 - An open report that a line names also counts, on that order, as an open report for that line's part. That's so for any kind of work, whichever line was entered first, and whether the report has another part or none.
 - A line may name a report for another part or for none. It can't name one that's repaired, dismissed or from after the car arrived, and is refused for the first of those that's so. A line that named a report before it was dismissed keeps it, and can still be judged by it. A dismissed report counts for no other line.
 - An order's `other_faults` are the reports that a line could name and none does, apart from those for a part that's on the order, for any kind of work.
@@ -57,7 +58,8 @@
 - The customer is the car's owner on the day of arrival. A car is the buyer's from the day of the sale, and so is a coverage that's bought on that day. A car changes hands at most once a day.
 - A new order has to arrive on a later day than the car's last one, and not before that one closed.
 - A fault's report and an order's arrival are odometer readings too. Readings of one day may differ. A report can't be removed if a line names it, or if a closed order repaired it or was judged by it. Nor can a reading that belongs to a report or an order.
-- Any account can correct an open order's miles on arrival, up or down and any number of times. The arrival's reading keeps its id and its day, and the mistyped number isn't kept. Reports keep their own miles, even one that was mistyped in the same way.
+- Any account can correct an open order's miles on arrival, up or down and any number of times. The arrival's reading keeps its id and its day, and the mistyped number isn't kept. Reports keep their own miles.
 - A correction is refused with 409, as a new order would be, if its miles are below an earlier day's reading or above a later day's.
+- Failing that, it's refused as `reported_after_arrival` if it would take the miles below those of a report that the car arrived with, going by the order's present miles, and that's open or named by one of the order's lines. The sentence gives the lowest such id, and that report's miles.
 - A reading, a report, a sale, a closing or a `bought_on` that's given can't be dated in the future, going by the earliest time zone (UTC+14).
 - A line has one price, for its parts, labor and any tax, of up to $10,000,000. An order has up to 200 lines, a plan up to 2,000 parts, and a car up to 100 coverages besides the guarantees that closing gives it.

@@ -96,7 +96,10 @@ Send a token as `Authorization: Bearer …`. Those marked * are for administrato
 
 - `GET` lists `/parts`, `/plans` and each of a car's five lists, by `?limit=` and `?after=`. It also shows a plan, a car or an order. `/healthz` needs no token.
 - `DELETE` removes a mistake: an open order, `/repair-orders/:id/lines/:id`, or an item of a car's `coverages` *, `ownership-changes`, `readings` or `faults`, by its id.
-- A correction keeps the order's id, day and lines, and its reading's id. It gets 409 for a closed order, as `order_closed`, and for miles that would make the odometer run backward. It changes no report, so remove one that was mistyped too, along with any line that names it, before closing. Otherwise its miles block the car's later readings.
+- A correction keeps the order's id, day and lines, and its reading's id. It gets 409 for a closed order, as `order_closed`, and for miles that would make the odometer run backward. It changes no report.
+  - Failing those, it gets 409 as `reported_after_arrival` if it would go below the miles of a report that the car arrived with, and that's open or named by one of the order's lines. The sentence gives the report's id and miles. If that report was mistyped too, remove any line that names it and then the report, correct the order, and enter them again with the right miles. If the report is right, correct the order to no fewer miles than it has.
+  - Dismissing a report that no line names also gets past that refusal, but its miles stay on record. So remove a mistyped one, or it blocks the car's later readings.
+  - Nothing notices a report that was mistyped low. Remove it by hand, or it goes on judging its lines after the order is corrected upward.
 - A plan's `kind` is `repair_guarantee`, `factory_basic`, `factory_powertrain` or `extended`. Its miles count from the coverage's `start_miles`, which is 0 for a plan that counts from new.
 - A coverage's `bought_on` says whose it is, and it begins on the later of that day and `starts_on`. Left out, it's `starts_on`. Its months always count from `starts_on`.
 - A line's `work` is `repair`, which is the default, `diagnosis` or `deferred`. Its `fault_id` on an order is the report that it names, and on an estimate the one that it's judged by.
@@ -109,7 +112,7 @@ The proofs are about the records as they were loaded. Loading the right ones, ha
 
 **Which report a line is judged by** (src/reports.stet). That report's day and miles are the line's *first report*. With no report, they're those of the car's arrival.
 - On an open order, a line is judged by the earliest of the report that it names, the open reports for its part, and the open reports that other lines for its part name. It's judged by no other.
-- A report from after the car arrived never judges a line, even one that the line named before the miles were corrected. Closing still treats that report as named.
+- A report from after the car arrived never judges a line, even one that the line named before an earlier build corrected the miles. Closing still treats that report as named.
 - A line is judged by no later day or mileage than any of those open reports. This relies on the odometer running forward, which the database checks.
 
 Nothing checks that a report is true, or that the adviser named the right one.
@@ -141,9 +144,9 @@ An estimate explains every guarantee for every line, however long ago it ended. 
 - **Tested against a separate model.** src/histories.tests takes 32 drawn histories of three cars through the routes, and compares them after each step with src/model.tests and books.tests. A plain `stet test` runs only a few of them, and `--thorough` runs them all. They cover:
   - *Records:* a coverage's parts, limits and day of purchase, sales, the customer's name, and the JSON.
   - *Reports:* which are open, which one a line names, and which ones an order offers. Each line is judged along with the rest of its order, and by no report from after the arrival. A line can't name a report that isn't open, so no later visit is judged by a repaired one.
-  - *Corrections:* a corrected order is priced and guaranteed as if it had been opened with the new miles, and nothing else changes.
+  - *Corrections:* a corrected order is priced and guaranteed as if it had been opened with the new miles, and nothing else changes. No correction puts an open or named report that the car arrived with after its arrival.
   - *Closing:* the reports and guarantees that it saves, and that reopening undoes them. It leaves no more reports than it has to, and enters one only where none can take the part, and never for a line that a dismissed report judges. A bill outlasts later changes.
   - *Estimates:* which reason is given where several are true, which lines a deductible is taken from, and the sentence that says who pays a line.
-- **Tested by examples and simulations:** roles, retries and requests that race; that every route that writes refuses a token that ends during its request; closing, reopening and correcting through crashes; that an upgrade gives stored coverages their `bought_on`, keeps stored reports' state and leaves closed orders and their bills alone; and an order of 200 lines for a car with 200 coverages or 2,000 reports (test/largest.py).
+- **Tested by examples and simulations:** roles, retries and requests that race; that every route that writes refuses a token that ends during its request; closing, reopening and correcting through crashes; which refusal a correction gets; that an order which an earlier build corrected below a named report is priced as it was; that an upgrade gives stored coverages their `bought_on`, keeps stored reports' state and leaves closed orders and their bills alone; and an order of 200 lines for a car with 200 coverages or 2,000 reports (test/largest.py).
 - **Checked on every estimate:** its coverages were loaded in the order of their ids, with none repeated. The proofs of "the older record" rely on that.
 - **Checked by the database on every write:** account 1 has no stored token, the odometer never runs backward, a car has one open order and one for each day of arrival, a report that a closed order repaired or was judged by isn't removed, a line changes only its `work`, a reading changes only its miles and only if it's an open order's arrival, and a closed order, its lines and its bill are neither changed nor removed unless it's reopened.

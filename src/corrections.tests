@@ -1,7 +1,10 @@
 // Correcting the miles on arrival of an open order.
 import keys
 import tasks
+import server/db
 import server/scenarios { Reply, TestClient, anonymous }
+import server/test_db
+import ./access
 import ./helpers {
   SamplePlan, add_plan, admin, car, close_order, correct, cover, dismiss, enter_line, new_order,
   on_record, reading, report, set_up, shares, with_server,
@@ -227,6 +230,17 @@ test "a correction's refusal gives the lowest id in its way, whatever that repor
   })
 }
 
+test "a correction's refusal writes a report's miles as an estimate does" {
+  with_server(() => {
+    ann = with_basic()
+    order = open_at(ann, 9_999_999)
+    for miles in [1, 999, 1000, 40_050, 1_002_003, 9_999_999] {
+      id = report(ann, day, miles).int_at("id")
+      expect_stranding(correct(ann, order, miles - 1), id, miles.with_commas())
+    }
+  })
+}
+
 test "a correction's other refusals come before the one for a report" {
   with_server(() => {
     ann = with_basic()
@@ -243,11 +257,22 @@ test "a correction's other refusals come before the one for a report" {
   })
 }
 
-test "a line keeps a report that a correction puts after the arrival, but isn't judged by it" {
+// Corrects the open order as an earlier build did, whatever its reports.
+fn correct_as_before(miles: Int) {
+  with db.Pool = db.new_pool(), db.Db = test_db.of_scene() {
+    db.transaction(tx => tx.must_change("""
+      update {access.readings()} set miles = {miles}
+      where id = (select reading_id from {access.orders()} where closed_on is null)
+      """))
+  }
+}
+
+test "a line keeps a report that an earlier build's correction passed, but isn't judged by it" {
   with_server(() => {
     ann = with_basic()
     leak = report(ann, day, 358_000, part: each(none, some("pump"))).int_at("id")
     order = open_at(ann, 358_000, leak)
+    correct_as_before(35_900)
     expect correct(ann, order, 35_800).status() == 204
     expect shares(ann, order) == ["Basic 90000", "Ada 0"]
     expect ann.get("{order}/estimate").json_at("lines.0.fault_id") == "null"
@@ -266,13 +291,13 @@ test "a line keeps a report that a correction puts after the arrival, but isn't 
   })
 }
 
-test "work that's put off is kept by the corrected miles, even if it names a report with more" {
+test "work that's put off is kept by an earlier build's correction, below the report it names" {
   with_server(() => {
     ann = with_basic()
     hum = report(ann, day, 36_100).int_at("id")
     order = open_at(ann, 36_100)
     _ = enter_line(ann, order, "radio", 300_00, hum, "deferred")
-    expect correct(ann, order, 35_800).status() == 204
+    correct_as_before(35_800)
     expect close_order(ann, order, day).status() == 200
     expect on_record(ann) == ["no part, 2024-03-01, 36100, open", "radio, 2024-03-01, 35800, open"]
   })

@@ -27,6 +27,15 @@ pub fn record(edit tx: Tx, vin: Vin, new: NewReading) -> Added {
     """))
 }
 
+// Whether the car has a reading above these miles from before that day.
+pub fn was_above(edit tx: Tx, vin: Vin, miles: Miles, before: Date) -> Bool {
+  tx.one<Int>("""
+    select id from {access.readings()}
+    where vin = {vin} and day < {before} and miles > {miles} limit 1
+    """)
+    is not none
+}
+
 // A foreign key refuses this with 409 while the reading belongs to another record.
 pub fn remove(edit tx: Tx, vin: Str, id: Int) {
   tx.must_change("delete from {access.readings()} where vin = {vin} and id = {id}")

@@ -39,8 +39,8 @@ spec fn fit_odometer(a: Reading, b: Reading) -> Bool {
   not (a.day < b.day and a.miles > b.miles) and not (b.day < a.day and b.miles > a.miles)
 }
 
-// Correcting an order's miles can leave a line naming a report from after the car arrived. The line
-// keeps that name, but goes by the arrival, as one that names nothing does.
+// An earlier build's correction can have left a line naming a report from after the car arrived.
+// The line keeps that name, but goes by the arrival, as one that names nothing does.
 pub fn without_later_report(line: Line, arrived: Reading) -> Line {
   // No day or mileage from after the arrival counts against the customer.
   claim result.first_reported.day <= arrived.day and result.first_reported.miles <= arrived.miles
