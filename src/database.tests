@@ -269,3 +269,41 @@ test "a closed order is judged by today's rules only once it's reopened" {
     },
   )
 }
+
+test "an order that an earlier build closed repairs nothing past its stored day when closed again" {
+  earlier = Migrations.steps[..35]  // those up to the drop of reading_is_final
+  test_db.run(
+    main.main,
+    earlier,
+    inserts: [
+      "insert into part values ('pump', 'Pump')",
+      "insert into vehicle values ('A', 'Sedan', 'Ada')",
+      """
+        insert into plan (name, kind, months, miles, is_transferable, deductible_cents, parts)
+        values ('Shop', 'repair_guarantee', 12, 12000, true, 0, array['pump', 'radio']);
+        insert into reading (vin, day, miles) values ('A', '2024-03-01', 35000);
+        insert into repair_order (vin, reading_id, arrived_on) values ('A', 1, '2024-03-01');
+        insert into line (order_id, part, description, cents) values (1, 'pump', 'Replace', 90000)
+        """,
+      """
+        update repair_order set closed_on = '2024-03-01', bill = 'the first bill';
+        insert into coverage (vin, plan_id, order_id, starts_on, last_day, last_mile, repaired_parts)
+        values ('A', 1, 1, '2024-03-01', '2025-03-01', 47000, array['pump'])
+        """,
+    ],
+    () => {
+      (boss, order, car) = (helpers.admin(), "/repair-orders/1", "/vehicles/A")
+      expect helpers.report(boss, "2025-02-01", 45_000, car, "pump").status() == 201
+      for _ in 0..2 {
+        expect boss.post("{order}/reopen", "").status() == 204
+        expect close_order(boss, order, "2025-02-10").status() == 200
+        expect boss.get("{car}/faults").json_at("items.0.is_repaired") == "false"
+      }
+
+      expect boss.get("{car}/coverages").text_at("items.0.last_day") == "2026-02-10"
+      _ = boss.post("{car}/repair-orders", helpers.reading("2025-03-20", 48_000).finish())
+      _ = enter_line(boss, "/repair-orders/2", "pump", 900_00)
+      expect helpers.shares(boss, "/repair-orders/2") == ["Shop 90000", "Ada 0"]
+    },
+  )
+}

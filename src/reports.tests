@@ -177,6 +177,63 @@ test "a repair ends only its part's open reports up to the closing, and reopenin
   })
 }
 
+test "closing an old order again doesn't repair a fault that has come back since" {
+  with_server(() => {
+    ann = with_shop()
+    order = new_order(ann, "2024-03-01", 35_000)
+    _ = add(ann, order, "pump")
+    close(ann, order)
+    _ = report(ann, "2025-02-01", 45_000, part: "pump")
+    for _ in 0..2 {
+      reopen(order)
+      expect close_order(ann, order, "2025-02-10").status() == 200
+      expect on_record(ann) == ["pump, 2025-02-01, 45000, open"]
+    }
+
+    coverages = ann.get("{car}/coverages")
+    expect coverages.int_at("items.size") == 1
+    expect coverages.text_at("items.0.last_day") == "2026-02-10"
+    expect coverages.int_at("items.0.last_mile") == 47_000
+
+    later = new_order(ann, "2025-03-20", 48_000)
+    _ = add(ann, later, "pump")
+    expect shares(ann, later) == ["Shop 90000", "Ada 0"]
+  })
+}
+
+test "closing again repairs the reports up to the first closing, whenever they were entered" {
+  with_server(() => {
+    ann = with_only_basic()
+    order = new_order(ann, "2024-03-01", 36_500)
+    _ = add(ann, order, "pump")
+    _ = report(ann, "2024-03-02", 36_510, part: "radio")
+    expect close_order(ann, order, "2024-03-03").int_at("customer_cents") == 900_00
+
+    _ = report(ann, "2024-02-20", 35_500, part: "pump")
+    reopen(order)
+    _ = add(ann, order, "radio")
+    expect close_order(ann, order, "2024-04-01").status() == 200
+    expect shares(ann, order) == ["Basic 90000", "Ada 30000"]
+    expect on_record(ann)
+      == ["radio, 2024-03-02, 36510, repaired", "pump, 2024-02-20, 35500, repaired"]
+  })
+}
+
+test "it's the earliest day of closing that counts, and not the first or the last" {
+  with_server(() => {
+    ann = with_only_basic()
+    order = begin(ann, :a)
+    _ = add(ann, order, "pump")
+    for day in 2..=5 { _ = report(ann, "2024-03-0{day}", 35_810, part: "pump") }
+    for (day, repaired) in [(4, 3), (5, 3), (2, 1), (3, 1), (5, 1)] {
+      expect close_order(ann, order, "2024-03-0{day}").status() == 200
+      expect on_record(ann).map(each => each.ends_with("repaired"))
+        == List.filled_by(4, at => at < repaired)
+      reopen(order)
+    }
+  })
+}
+
 test "a diagnosis is paid for, but repairs nothing, and each visit has its own deductible" {
   with_server(() => {
     ann = with_shop()
