@@ -97,10 +97,11 @@ fn Books.give(edit self, car_at: Int, cover: Cover) {
   @cars[car_at].covers.push(Cover { ..cover, id: @covers_given })
 }
 
-fn repair_faults(edit car: Car, at: Int, closed_on: Date) {
+fn repair_faults(edit car: Car, at: Int) {
   for line in car.orders[at].lines.filter(each => each.work == "repair") {
     for fault in car.faults.filter(each => car.is_open(each)) {
-      is_for_part = fault.part == some(line.part) and fault.reported.day <= closed_on
+      is_for_part = fault.part == some(line.part)
+        and car.orders[at].closings.all(day => fault.reported.day <= day)
       is_named_for_part = car.orders[at].parts_naming(fault).has(line.part)
       if is_named_for_part or is_for_part { car.orders[at].repaired.push(fault.id) }
     }
@@ -141,8 +142,8 @@ fn leave_faults(edit car: Car, at: Int, bill: Estimate, new_id: Int) {
 }
 
 fn reopen(edit car: Car, at: Int) {
-  Order { id, arrived, lines, given_parts, entered, .. } = copy car.orders[at]
-  car.orders[at] = Order { id, arrived, lines }
+  Order { id, arrived, lines, closings, given_parts, entered, .. } = copy car.orders[at]
+  car.orders[at] = Order { id, arrived, lines, closings }
   car.covers.retain(cover => cover.order_id != some(id))
   car.faults.retain(fault => fault.is_dismissed or not entered.has(fault.id))
   for edit fault in car.faults {
@@ -156,8 +157,9 @@ fn Books.close(edit self, car_at: Int, id: Int, day: Date, new_id: Int) {
   refuse_if(day < order.arrived.day, 400)
   bill = Estimate { ..@cars[car_at].estimate(@plans, order), closed_on: day }
   @cars[car_at].orders[at].bill = bill
+  @cars[car_at].orders[at].closings.push(day)
 
-  repair_faults(edit @cars[car_at], at, day)
+  repair_faults(edit @cars[car_at], at)
   leave_faults(edit @cars[car_at], at, bill, new_id)
   for plan in @plans.filter(each => each.kind == "repair_guarantee") {
     parts = plan.terms.parts.filter(part => order.repairs_part(part))

@@ -90,6 +90,20 @@ fn draw_correction(edit rng: Rng, car: Car, plans: [Plan], order: Order) -> Int 
   max(pick(edit rng, edges) + pick(edit rng, [-1, -1, 0, 1]), 0)
 }
 
+// Reports a part just after the order that repaired it first closed, or else closes that again.
+fn draw_comeback(edit rng: Rng, car: Car, order: Order) -> Step? {
+  first = try order.closings.first()
+  day = first.plus_days(1 + rng.below(2)) else panic("it's in range")
+  part = (try order.lines.first_where(line => line.work == "repair")).part
+  if not car.faults.any(fault => fault.part == some(part) and fault.reported.day > first) {
+    if not rng.chance(0.04) { return none }
+    return :report(Fault { reported: Point { day, miles: order.arrived.miles }, part })
+  }
+
+  if order.closings.size > 2 or not rng.chance(0.4) { return none }
+  if order.bill is none { :close(order.id, day) } else { :reopen(order.id) }
+}
+
 // Returns none if the step that's drawn has no record to act on. Some steps name another car's
 // record, or an order that's closed, and have to be refused.
 fn draw_step(edit rng: Rng, all: Books, car: Car) -> Step? {
@@ -104,12 +118,17 @@ fn draw_step(edit rng: Rng, all: Books, car: Car) -> Step? {
     return if rng.chance(0.5) { :dismiss(id) } else { :reopen(closed.id) }
   }
 
+  if order is some(repair) and draw_comeback(edit rng, car, repair) is some(step) { return step }
+
   // An open order is sometimes corrected to either side of a report from its day of arrival, or has
   // a report that it names dismissed.
   if order is some(open) and open.bill is none {
     same_day = car.faults.filter(fault => fault.reported.day == open.arrived.day)
-    if rng.choice(same_day) is some(fault) and rng.chance(0.2) {
-      return :correct_miles(open.id, max(fault.reported.miles - rng.below(2), 0))
+    if rng.choice(same_day) is some(fault) {
+      odds = if open.parts_naming(fault).is_empty() { 0.15 } else { 0.4 }
+      if rng.chance(odds) {
+        return :correct_miles(open.id, max(fault.reported.miles - rng.below(2), 0))
+      }
     }
 
     if rng.choice(open.lines)?.fault_id is some(id) and rng.chance(0.05) { return :dismiss(id) }
@@ -367,6 +386,17 @@ fn check_entered_reports(adviser: TestClient, car: Car, order_id: Int) {
   }
 }
 
+// Likewise: a closing repairs no report that's dated after any earlier closing of its order. The
+// car is as it was before the closing.
+fn check_repaired_reports(adviser: TestClient, car: Car) {
+  order = car.orders.last() else panic("it has the order that was closed")
+  for fault in list_faults(adviser, car) {
+    if fault.is_repaired and not car.is_repaired(fault.id) {
+      expect order.closings.all(day => fault.day <= day)
+    }
+  }
+}
+
 data ListedReading is Json { id: Int, day: Date, miles: Int }
 
 // Returns the readings of all of the cars, by their ids.
@@ -434,6 +464,7 @@ test "the service agrees with the model through a drawn history" (seed: Seed)
 
       if step is :close(id, _) and reply.status() == 200 {
         check_entered_reports(ann, all.cars[car_at], id)
+        check_repaired_reports(ann, all.cars[car_at])
       }
 
       var expected = status_when_done(step)
@@ -614,8 +645,8 @@ fn cases_in_naming(plans: [Plan], car: Car) -> List<Text> {
   cases
 }
 
-// Names what's notable about closing the car's open order.
-fn cases_in_closing(plans: [Plan], car: Car) -> List<Text> {
+// Names what's notable about closing the car's open order with this day.
+fn cases_in_closing(plans: [Plan], car: Car, day: Date) -> List<Text> {
   order = car.orders.first_where(each => each.bill is none) else return []
   estimate = car.estimate(plans, order)
   var cases = List<Text>()
@@ -623,6 +654,13 @@ fn cases_in_closing(plans: [Plan], car: Car) -> List<Text> {
     first_id = estimate.quote_of(line.id).fault_id
     if car.faults.any(fault => some(fault.id) == first_id and fault.is_dismissed) {
       cases.push("a dismissed fault isn't kept")
+    }
+  }
+
+  for fault in car.faults.filter(each => car.is_open(each) and each.reported.day <= day) {
+    is_for_repair = fault.part is some(part) and order.repairs_part(part)
+    if is_for_repair and order.closings.any(earlier => earlier < fault.reported.day) {
+      cases.push("reported since an earlier closing")
     }
   }
 
@@ -679,7 +717,7 @@ test "the drawn histories reach each of the hard cases" {
       id += 200  // A closing can enter a report for each of its lines.
       covers = all.cars[car_at].covers.size
       if_done: List<Text> = match step {
-        :close(_, _) => cases_in_closing(all.plans, all.cars[car_at])
+        :close(_, day) => cases_in_closing(all.plans, all.cars[car_at], day)
         :reopen(_) => cases_in_reopening(all.cars[car_at])
         else => []
       }
@@ -701,7 +739,7 @@ test "the drawn histories reach each of the hard cases" {
     for case in reached { counts.increment(case) }
   }
 
-  // There are 4 kinds, 7 reasons, the 41 cases above and the guarantee's withdrawal.
-  expect counts.size == 53
+  // There are 4 kinds, 7 reasons, the 42 cases above and the guarantee's withdrawal.
+  expect counts.size == 54
   expect counts.filter((_, histories) => histories < 4).is_empty()
 }

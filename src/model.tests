@@ -31,12 +31,14 @@ pub data Sale { id: Int = 0, day: Date, owner: Text }
 pub data Fault { id: Int = 0, reported: Point, part: Text? = none, is_dismissed: Bool = false }
 pub data Line { id: Int = 0, part: Text, cents: Int, work: Text = "repair", fault_id: Int? = none }
 
-// The last three have the ids of the reports that closing it repaired, gave a part to and entered.
+// `closings` has every day that it has been closed with. The last three have the ids of the reports
+// that closing it repaired, gave a part to and entered.
 pub data Order {
   id: Int,
   arrived: Point,
   lines: List<Line> = [],
   bill: Estimate? = none,
+  closings: List<Date> = [],
   repaired: List<Int> = [],
   given_parts: List<Int> = [],
   entered: List<Int> = [],
