@@ -24,6 +24,7 @@ None.
 18. A correction of an order's miles changes nothing else on record, and one that fails changes nothing at all.
 19. Closing enters no report for a line that's judged by a dismissed one.
 20. A correction never leaves an open or named report that the car arrived with after its arrival.
+21. Closing an order again repairs no report that's dated after an earlier closing of it.
 
 ## Other rules
 - The four kinds of coverage are a repair guarantee, a basic factory warranty, a powertrain warranty and an extended plan.
@@ -42,13 +43,13 @@ None.
 - A line may name a report for another part or for none. It can't name one that's repaired, dismissed or from after the car arrived, and is refused for the first of those that's so. A line that named a report before it was dismissed keeps it, and can still be judged by it. A dismissed report counts for no other line.
 - An order's `other_faults` are the reports that a line could name and none does, apart from those for a part that's on the order, for any kind of work.
 - A diagnosis is paid for just as a repair is, but repairs nothing. A deferred line counts in no total, share or deductible, but is one of the order's 200 lines.
-- On closing, each repair line first repairs every open report that it, or another of the order's lines for its part, names. It also repairs every open report for its part that's dated no later than the closing, even one from during the visit.
+- On closing, each repair line first repairs every open report that it, or another of the order's lines for its part, names. It also repairs every open report for its part that's dated no later than the earliest day that the order has ever been closed with, counting this closing, even one from during the visit. An order that an earlier build left closed counts its stored day, but that build kept nothing of a closing that it undid.
 - Then, in order and going by each report's own part, each deferred line must leave an open report for its part that's as early as its own first report. So must each diagnosis, unless the order repaired its part or the report that it names. Neither has to if it's judged by a dismissed report. If there's none, the report that it was judged by takes its part, if that report is open and has no part. Otherwise closing enters a new one, with the line's part and description, and its first report's day and miles. That one shows as entered by whoever closed the order.
 - Reopening undoes both of those steps, but no dismissal. So a report that the closing entered stays if it has been dismissed, and closing again can enter another.
 - Removing a line or an open order leaves no report behind, so mark a repair that the customer puts off as `deferred`.
 - Reports that were stored before they had parts have none, and keep their state. Lines from then are repairs, and bills from then have no `deferred`, `work` or `fault_id`.
 - Reports can be backdated, as far as the odometer allows. Each shows who entered it, and when.
-- Closing an order guarantees the parts of its repair lines under every `repair_guarantee` plan that lists them, whoever paid. The guarantee runs from the day of closing and the mileage on arrival. To stop offering one, empty its plan's `parts`. Reopening the order withdraws it.
+- Closing an order guarantees the parts of its repair lines under every `repair_guarantee` plan that lists them, whoever paid. The guarantee runs from the day that's given, even on closing again, and the mileage on arrival. To stop offering one, empty its plan's `parts`. Reopening the order withdraws it.
 - A reopened order is priced and guaranteed again by the plans as they now are, so correcting a bill can lose a guarantee that's no longer offered.
 - A change to a plan's deductible or parts applies to every car that has the plan, in every open order. But a guarantee keeps the parts that it was given with.
 - A guarantee that an administrator enters by hand covers the parts that it names, even if its plan doesn't list them.

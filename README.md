@@ -100,6 +100,7 @@ Send a token as `Authorization: Bearer …`. Those marked * are for administrato
   - Failing those, it gets 409 as `reported_after_arrival` if it would go below the miles of a report that the car arrived with, and that's open or named by one of the order's lines. The sentence gives the report's id and miles. If that report was mistyped too, remove any line that names it and then the report, correct the order, and enter them again with the right miles. If the report is right, correct the order to no fewer miles than it has.
   - Dismissing a report that no line names also gets past that refusal, but its miles stay on record. So remove a mistyped one, or it blocks the car's later readings.
   - Nothing notices a report that was mistyped low. Remove it by hand, or it goes on judging its lines after the order is corrected upward.
+- On closing again, a repair ends its part's reports only up to the earliest day that the order has ever been closed with, counting this closing. So a fault that has come back since stays open, and a later report that really was repaired has to be dismissed. Reports that its lines name are repaired as usual, and the guarantee still runs from the day that's given.
 - A plan's `kind` is `repair_guarantee`, `factory_basic`, `factory_powertrain` or `extended`. Its miles count from the coverage's `start_miles`, which is 0 for a plan that counts from new.
 - A coverage's `bought_on` says whose it is, and it begins on the later of that day and `starts_on`. Left out, it's `starts_on`. Its months always count from `starts_on`.
 - A line's `work` is `repair`, which is the default, `diagnosis` or `deferred`. Its `fault_id` on an order is the report that it names, and on an estimate the one that it's judged by.
@@ -132,7 +133,7 @@ Nothing checks that a report is true, or that the adviser named the right one.
 - Each line is paid for exactly, and no amount is negative. Each plan that's a line's payer has one share, and no other plan has any. Each share, including the customer's, is the sum of its lines, and the shares add up to the total.
 
 **What closing decides about the open reports** (src/reports.stet)
-- A repair of a part ends every report that a line for that part names, and every report for that part that's dated no later than the closing. No other report is ended.
+- A repair of a part ends every report that a line for that part names, and every report for that part that's dated no later than the order's earliest closing. No other report is ended. Remembering that day through a reopening is only tested.
 - Nothing is kept on record for a line whose report isn't open. On an open order, that means that it was dismissed.
 - Any other deferred line's fault stays on record, at a day and mileage no later than its first report. Either an open report for its part does that already, or closing chooses to record one.
 - So does any other diagnosed fault, unless the order repairs its part or ends the report that the diagnosis names.
@@ -145,8 +146,8 @@ An estimate explains every guarantee for every line, however long ago it ended. 
   - *Records:* a coverage's parts, limits and day of purchase, sales, the customer's name, and the JSON.
   - *Reports:* which are open, which one a line names, and which ones an order offers. Each line is judged along with the rest of its order, and by no report from after the arrival. A line can't name a report that isn't open, so no later visit is judged by a repaired one.
   - *Corrections:* a corrected order is priced and guaranteed as if it had been opened with the new miles, and nothing else changes. No correction puts an open or named report that the car arrived with after its arrival.
-  - *Closing:* the reports and guarantees that it saves, and that reopening undoes them. It leaves no more reports than it has to, and enters one only where none can take the part, and never for a line that a dismissed report judges. A bill outlasts later changes.
+  - *Closing:* the reports and guarantees that it saves, and that reopening undoes them. It leaves no more reports than it has to, and enters one only where none can take the part, and never for a line that a dismissed report judges. Closing again repairs no report that's dated after an earlier closing. A bill outlasts later changes.
   - *Estimates:* which reason is given where several are true, which lines a deductible is taken from, and the sentence that says who pays a line.
-- **Tested by examples and simulations:** roles, retries and requests that race; that every route that writes refuses a token that ends during its request; closing, reopening and correcting through crashes; which refusal a correction gets; that an order which an earlier build corrected below a named report is priced as it was; that an upgrade gives stored coverages their `bought_on`, keeps stored reports' state and leaves closed orders and their bills alone; and an order of 200 lines for a car with 200 coverages or 2,000 reports (test/largest.py).
+- **Tested by examples and simulations:** roles, retries and requests that race; that every route that writes refuses a token that ends during its request; closing, reopening and correcting through crashes; which refusal a correction gets; that an order which an earlier build corrected below a named report is priced as it was; that an upgrade gives stored coverages their `bought_on`, keeps stored reports' state, counts a closed order's stored day and leaves closed orders and their bills alone; and an order of 200 lines for a car with 200 coverages or 2,000 reports (test/largest.py).
 - **Checked on every estimate:** its coverages were loaded in the order of their ids, with none repeated. The proofs of "the older record" rely on that.
 - **Checked by the database on every write:** account 1 has no stored token, the odometer never runs backward, a car has one open order and one for each day of arrival, a report that a closed order repaired or was judged by isn't removed, a line changes only its `work`, a reading changes only its miles and only if it's an open order's arrival, and a closed order, its lines and its bill are neither changed nor removed unless it's reopened.

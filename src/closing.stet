@@ -3,8 +3,10 @@
 import error
 import json { Json }
 import sql
+import time { Date }
 import server/db { Tx }
 import server/http
+import server/row
 import server/verbs { Verbs }
 import ./access { Admin, Credential, Employee }
 import ./contracts
@@ -59,7 +61,11 @@ fn reopen(_: Admin, edit tx: Tx, id: Int) {
 
   tx.execute("delete from {access.guarantees_of(id)} where order_id = {id}")
   unsettle_reports(edit tx, order)
-  tx.must_change("update {access.orders()} set closed_on = null, bill = null where id = {id}")
+  tx.must_change("""
+    update {access.orders()}
+    set once_closed_on = least(once_closed_on, closed_on), closed_on = null, bill = null
+    where id = {id}
+    """)
 }
 
 // ## The car's reports
@@ -73,8 +79,14 @@ fn save_judgments(edit tx: Tx, lines: [Line]) {
 }
 
 fn settle_reports(caller: Employee, edit tx: Tx, order: Order, lines: [Line], closed_on: Day) {
+  // The work was done by its earliest closing, so a later report is of a fault that came back.
+  earliest_closing = row.required(
+    tx.one<Date>(
+      "select least(once_closed_on, {closed_on}) from {access.orders()} where id = {order.id}"
+    )
+  )
   Settlement { repaired, kept } =
-    reports.settle(lines, faults.open_reports_for(edit tx, order), closed_on)
+    reports.settle(lines, faults.open_reports_for(edit tx, order), earliest_closing)
   tx.execute("update {access.faults()} set repaired_in = {order.id} where id = any({repaired})")
   for Kept { line, report_id } in kept {
     if report_id is some(id) {

@@ -255,5 +255,7 @@ pub Migrations is db.Schema {
       message: "That mileage is below an earlier day's reading, or above a later day's.",
     ),
     db_rules.drop("reading_is_final"),
+    // The earliest day of the closings that have been undone. It's null until an order is reopened.
+    db.step("add_order_once_closed_on", "alter table repair_order add column once_closed_on date"),
   ]
 }

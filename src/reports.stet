@@ -114,11 +114,11 @@ pub data Kept { line: Line, report_id: Int? }
 pub data Settlement { repaired: List<Int>, kept: List<Kept> }
 
 // The first step of closing, for claims.
-spec fn is_ended_by(report: OpenReport, lines: [Line], closed_on: Date) -> Bool {
+spec fn is_ended_by(report: OpenReport, lines: [Line], done_by: Date) -> Bool {
   (any line in lines {
     line.work is :repair and is_named_for(report, line.part, lines)
   })
-    or (report.reported.day <= closed_on
+    or (report.reported.day <= done_by
       and any line in lines { line.work is :repair and report.part == some(line.part) })
 }
 
@@ -160,10 +160,10 @@ fn has_repair(lines: [Line], part: Str) -> Bool {
   lines.any(line => line.work is :repair and line.part == part)
 }
 
-fn is_repaired(report: OpenReport, lines: [Line], closed_on: Date) -> Bool {
-  claim result == is_ended_by(report, lines, closed_on)
+fn is_repaired(report: OpenReport, lines: [Line], done_by: Date) -> Bool {
+  claim result == is_ended_by(report, lines, done_by)
 
-  (report.part is some(part) and report.reported.day <= closed_on and has_repair(lines, part))
+  (report.part is some(part) and report.reported.day <= done_by and has_repair(lines, part))
     or lines.any(line => line.fault_id == some(report.id) and has_repair(lines, line.part))
 }
 
@@ -209,15 +209,16 @@ fn keep_faults(unfinished: [Line], left_open: [OpenReport]) -> List<Kept> {
 }
 
 // Works out what closing an order with these lines does to the open reports. `open` has all of
-// those that the lines name, or that are for their parts.
-pub fn settle(lines: [Line], open: [OpenReport], closed_on: Date) -> Settlement {
+// those that the lines name, or that are for their parts. `done_by` is the order's earliest
+// closing.
+pub fn settle(lines: [Line], open: [OpenReport], done_by: Date) -> Settlement {
   // It repairs just the reports that its repair lines are for.
   claim every report in open {
-    if is_ended_by(report, lines, closed_on) { result.repaired.has(report.id) }
+    if is_ended_by(report, lines, done_by) { result.repaired.has(report.id) }
   }
 
   claim every id in result.repaired {
-    any report in open { report.id == id and is_ended_by(report, lines, closed_on) }
+    any report in open { report.id == id and is_ended_by(report, lines, done_by) }
   }
 
   // A part that's repaired leaves open no report that the order names for it.
@@ -234,7 +235,7 @@ pub fn settle(lines: [Line], open: [OpenReport], closed_on: Date) -> Settlement 
   claim every line in lines {
     if is_unfinished(line, lines, open, result.repaired) {
       is_kept(line, result.kept) or any report in open {
-        serves(report.part, report.reported, line) and not is_ended_by(report, lines, closed_on)
+        serves(report.part, report.reported, line) and not is_ended_by(report, lines, done_by)
       }
     }
   }
@@ -251,13 +252,13 @@ pub fn settle(lines: [Line], open: [OpenReport], closed_on: Date) -> Settlement 
   }
 
   claim every each in result.kept {
-    may_take_part(each, open.filter(report => not is_ended_by(report, lines, closed_on)))
+    may_take_part(each, open.filter(report => not is_ended_by(report, lines, done_by)))
   }
 
   claim take_different_reports(result.kept)
 
-  repaired = open.filter(each => is_repaired(each, lines, closed_on)).map(each => each.id)
-  left_open = open.filter(each => not is_repaired(each, lines, closed_on))
+  repaired = open.filter(each => is_repaired(each, lines, done_by)).map(each => each.id)
+  left_open = open.filter(each => not is_repaired(each, lines, done_by))
   unfinished = lines.filter(line => must_leave_report(line, lines, open, repaired))
   Settlement { repaired, kept: keep_faults(unfinished, left_open) }
 }
