@@ -1,6 +1,7 @@
+import json
 import keys
-import server/scenarios
-import ./helpers { add_adviser, add_car, car, sell, with_server }
+import server/scenarios { TestClient }
+import ./helpers { SamplePlan, add_adviser, add_car, car, sell, shares, with_server }
 
 with scenarios
 with keys.Keys, KeyChecks = helpers.server_keys()
@@ -34,5 +35,62 @@ test "a sale needs a day of its own, which has begun somewhere" {
 
     scenarios.wait(1h)  // It's now past 10:00 UTC, which is midnight in Kiribati.
     expect sell(ann, "2027-03-02", "Cy").status() == 201
+  })
+}
+
+// Gives Ada's car Plus, which isn't transferable, and returns an order with a $900 pump.
+fn order_under_plus(ann: TestClient) -> Text {
+  plus = SamplePlan {
+    name: "Plus",
+    kind: :extended,
+    months: 84,
+    miles: 100_000,
+    is_transferable: false,
+    deductible_cents: 100_00,
+  }
+
+  _ = helpers.cover(helpers.add_plan(plus), "2022-01-15")
+  order = helpers.new_order(ann, "2024-03-01", 40_000)
+  expect helpers.enter_line(ann, order, "pump", 900_00).status() == 201
+  order
+}
+
+fn expect_sold(ann: TestClient, order: Str, on: Str, customer: Str) {
+  estimate = ann.get("{order}/estimate")
+  expect estimate.text_at("lines.0.passed_over.0.reason") == "car_sold"
+  expect estimate.text_at("lines.0.passed_over.0.explanation").ends_with("sold on {on}.")
+  expect estimate.text_at("customer.name") == customer
+  expect estimate.int_at("customer.cents") == 900_00
+}
+
+test "a sale to the car's owner ends no plan, going by the records as they now stand" {
+  with_server(() => {
+    ann = helpers.set_up()
+    order = order_under_plus(ann)
+    expect sell(ann, "2023-01-01", "Ada").status() == 201
+    expect ann.get("{car}/ownership-changes").text_at("items.0.owner") == "Ada"
+    expect shares(ann, order) == ["Plus 80000", "Ada 10000"]
+
+    to_ben = sell(ann, "2022-06-01", "Ben").int_at("id")
+    expect_sold(ann, order, "2022-06-01", "Ada")
+    expect ann.delete("{car}/ownership-changes/{to_ben}").status() == 204
+    expect shares(ann, order) == ["Plus 80000", "Ada 10000"]
+
+    expect sell(ann, "2023-06-01", "Ben").status() == 201
+    expect_sold(ann, order, "2023-06-01", "Ben")
+  })
+}
+
+test "a sale ends a plan unless the names are exactly the same, and the first can be corrected" {
+  with_server(() => {
+    ann = helpers.set_up()
+    order = order_under_plus(ann)
+    buyer = each("ada", "Ada ", "Ada (junior)")
+    expect sell(ann, "2023-01-01", buyer).status() == 201
+    expect_sold(ann, order, "2023-01-01", buyer)
+
+    details = json.object().put("description", "2024 sedan").put("first_owner", buyer)
+    expect ann.put(car, details.finish()).status() == 204
+    expect ann.get("{order}/estimate").int_at("customer.cents") == 100_00
   })
 }
