@@ -139,7 +139,7 @@ fn draw_step(edit rng: Rng, all: Books, car: Car) -> Step? {
     1..=2 => :change_plan((try rng.choice(all.plans)).id, draw_terms(edit rng))
     3..=7 => :cover(draw_cover(edit rng, car, all.plans, at))
     8 => :remove_cover((try rng.choice(owner.covers)).id)
-    9..=11 => :sell(Sale { day: at.day, owner: "Owner {rng.below(100)}" })
+    9..=11 => :sell(Sale { day: at.day, owner: pick(edit rng, [car.first_owner, "Bo", "Cy"]) })
     12 => :remove_sale((try rng.choice(owner.sales)).id)
     13 => :read_odometer(at)
     14..=17 =>
@@ -562,6 +562,10 @@ fn cases_in(plans: [Plan], car: Car) -> List<Text> {
           ),
       ),
       (
+        "sold to its holder",
+        is_personal and car.sales.any(sale => limits.bought_on < sale.day <= reported.day),
+      ),
+      (
         "sold since the report",
         car.sales.any(sale => reported.day < sale.day <= order.arrived.day),
       ),
@@ -739,7 +743,7 @@ test "the drawn histories reach each of the hard cases" {
     for case in reached { counts.increment(case) }
   }
 
-  // There are 4 kinds, 7 reasons, the 42 cases above and the guarantee's withdrawal.
-  expect counts.size == 54
+  // There are 4 kinds, 7 reasons, the 43 cases above and the guarantee's withdrawal.
+  expect counts.size == 55
   expect counts.filter((_, histories) => histories < 4).is_empty()
 }

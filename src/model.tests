@@ -138,6 +138,14 @@ pub fn Cover.listed(self, plans: [Plan]) -> Listed {
   }
 }
 
+fn Car.owner_on(self, day: Date) -> Text {
+  @sales.filter(sale => sale.day <= day).max_by(sale => sale.day)?.owner else @first_owner
+}
+
+fn Car.changes_hands(self, sale: Sale) -> Bool {
+  sale.owner != @owner_on(sale.day.plus_days(-1) else panic("it's in range"))
+}
+
 // Returns the first reason in README.md's list that rules the coverage out.
 fn Car.objection(self, plans: [Plan], cover: Cover, order: Order, line: Line) -> Text? {
   (listed, reported) = (cover.listed(plans), @first_report(order, line))
@@ -148,7 +156,8 @@ fn Car.objection(self, plans: [Plan], cover: Cover, order: Order, line: Line) ->
   if is_extended and began.any(day => day > reported.day) { return "reported_before_plan" }
   if listed.last_day is some(last) and last < reported.day { return "past_date_limit" }
   if listed.last_mile is some(last) and last < reported.miles { return "past_mileage_limit" }
-  was_sold = @sales.any(sale => listed.bought_on < sale.day <= reported.day)
+  was_sold =
+    @sales.any(sale => listed.bought_on < sale.day <= reported.day and @changes_hands(sale))
   if was_sold and not plan_of(plans, cover.plan_id).is_transferable { return "car_sold" }
   none
 }
@@ -285,7 +294,6 @@ pub fn Car.estimate(self, plans: [Plan], order: Order) -> Estimate {
     shares.push(Share { plan, cents, deductible_charged_cents: terms.deductible_cents - owed })
   }
 
-  sales = @sales.filter(sale => sale.day <= order.arrived.day)
   total_cents = lines.sum(line => line.cents)
   Estimate {
     order_id: order.id,
@@ -294,7 +302,7 @@ pub fn Car.estimate(self, plans: [Plan], order: Order) -> Estimate {
     closed_on: none,
     total_cents,
     customer: Customer {
-      name: sales.max_by(sale => sale.day)?.owner else @first_owner,
+      name: @owner_on(order.arrived.day),
       cents: total_cents - shares.sum(share => share.cents),
     },
     plans: shares,

@@ -94,3 +94,38 @@ test "a sale ends a plan unless the names are exactly the same, and the first ca
     expect ann.get("{order}/estimate").int_at("customer.cents") == 100_00
   })
 }
+
+// Each of these days may have a sale. Plus was bought on the second, and the car arrives on the
+// last.
+const days: List<Text> = ["2021-06-01", "2022-01-15", "2022-01-16", "2022-01-17", "2024-03-01"]
+
+type Buyer = ada | ben | cy
+
+table name_of(buyer: Buyer) -> Str {
+  :ada => "Ada"
+  :ben => "Ben"
+  :cy  => "Cy"
+}
+
+test "whatever sales are entered, a plan lasts until someone other than its holder has the car" (
+  buyers: [Buyer?; 5],
+  is_entered_backward: Bool,
+) {
+  with_server(() => {
+    ann = helpers.set_up()
+    order = order_under_plus(ann)
+    for turn in 0..days.size {
+      at = if is_entered_backward { days.size - 1 - turn } else { turn }
+      if buyers[at] is some(buyer) { expect sell(ann, days[at], name_of(buyer)).status() == 201 }
+    }
+
+    holder = buyers[1] else buyers[0] else Buyer.ada
+    estimate = ann.get("{order}/estimate")
+    if buyers[2..].find_where(each => each is some(buyer) and buyer != holder) is some(at) {
+      expect estimate.text_at("lines.0.passed_over.0.explanation")
+        .ends_with("sold on {days[2 + at]}.")
+    } else {
+      expect estimate.int_at("customer.cents") == 100_00
+    }
+  })
+}
