@@ -12,7 +12,7 @@ None.
 6. A car's odometer never runs backward.
 7. A closed order's bill doesn't change, unless an administrator reopens it.
 8. An account has at most one token that works. One that has been replaced starts no change, even for a request that was already on its way.
-9. A plan that isn't transferable never pays for a fault first reported once its holder has sold the car. Its holder is the car's owner on the day that it was bought.
+9. A plan that isn't transferable never pays for a fault first reported once its holder has sold the car to someone else. Its holder is the car's owner on the day that it was bought.
 10. An extended plan never pays for a fault first reported before it began.
 11. I pay nothing for a line that a guarantee or factory warranty with no deductible covers.
 12. Once a fault in a part is on record, by a report or by a closed order's diagnosis or deferral, no line for that part is judged by a later day or mileage, until that report is repaired, dismissed or removed. A line that's judged by a dismissed report puts no fault on record.
@@ -35,7 +35,7 @@ None.
 - A coverage's `bought_on` may be before or after its `starts_on`. Left out, it's `starts_on`, even a future one. A guarantee that closing gives counts as bought on its order's day of arrival. Coverages that were stored without a day get theirs by those two rules.
 - A coverage of any kind begins on the later of `starts_on` and `bought_on`, and is `not_started` for a car that arrived before that day.
 - An extended plan covers a fault that's first reported on the day that it began, but none from before. The other three kinds cover older faults. This is the only way in which reporting a fault sooner can lose a coverage.
-- A coverage that isn't transferable is ended by the first sale after its `bought_on`. As with the other limits, a fault that was reported before then is still honored, even for the new owner.
+- A coverage that isn't transferable is ended by the first sale after its `bought_on`. But a sale ends nothing if its buyer has exactly the name of the car's owner on the day before, as the records now stand. As with the other limits, a fault that was reported before then is still honored, even for the new owner.
 - A visit is one repair order. So that it can't be split and its deductible charged twice, a car has one open order at a time, and one order for each day of arrival. An order that arrives on the day that the last one closed is still a new visit, with its own deductible, even if the car never left.
 - A report is open until it's repaired or dismissed, and never lapses. A fault that comes back is a new fault, and is for the repair's guarantee.
 - A line is judged by the earliest of the report that it names and the open reports for its part, by day, then miles, then id. Reports from after the car arrived don't count, even one that the line named before an earlier build corrected the order's miles. With none, it's judged by the arrival. An open order follows the reports as they change, and a closed one doesn't.
@@ -56,7 +56,7 @@ None.
 - A plan needs a limit in months or miles. If the last month is too short, the limit is that month's last day.
 - A deductible is taken from the plan's lines in the order that they were entered. Two coverages under one plan share it.
 - Where several reasons rule a plan out, the estimate gives the first in README.md's list.
-- The customer is the car's owner on the day of arrival. A car is the buyer's from the day of the sale, and so is a coverage that's bought on that day. A car changes hands at most once a day.
+- The customer is the car's owner on the day of arrival. A car is the buyer's from the day of the sale, and so is a coverage that's bought on that day. A car has at most one sale a day.
 - A new order has to arrive on a later day than the car's last one, and not before that one closed.
 - A fault's report and an order's arrival are odometer readings too. Readings of one day may differ. A report can't be removed if a line names it, or if a closed order repaired it or was judged by it. Nor can a reading that belongs to a report or an order.
 - Any account can correct an open order's miles on arrival, up or down and any number of times. The arrival's reading keeps its id and its day, and the mistyped number isn't kept. Reports keep their own miles.

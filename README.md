@@ -103,6 +103,7 @@ Send a token as `Authorization: Bearer …`. Those marked * are for administrato
 - On closing again, a repair ends its part's reports only up to the earliest day that the order has ever been closed with, counting this closing. So a fault that has come back since stays open, and a later report that really was repaired has to be dismissed. Reports that its lines name are repaired as usual, and the guarantee still runs from the day that's given.
 - A plan's `kind` is `repair_guarantee`, `factory_basic`, `factory_powertrain` or `extended`. Its miles count from the coverage's `start_miles`, which is 0 for a plan that counts from new.
 - A coverage's `bought_on` says whose it is, and it begins on the later of that day and `starts_on`. Left out, it's `starts_on`. Its months always count from `starts_on`.
+- A sale ends no coverage if its buyer has exactly the name of the car's owner on the day before, as the records now stand. It's still accepted and listed. So two owners of one name have to be entered differently, and one owner always in the same way, down to capitals and spaces.
 - A line's `work` is `repair`, which is the default, `diagnosis` or `deferred`. Its `fault_id` on an order is the report that it names, and on an estimate the one that it's judged by.
 - A report shows its `part`, `is_repaired` and `dismissed_by`. Naming or dismissing one that isn't open gets 409, as `already_repaired` or `already_dismissed`.
 - A `reason` for passing a plan over is `part_not_covered`, `not_started`, `reported_before_plan`, `past_date_limit`, `past_mileage_limit`, `car_sold` or `outranked`.
@@ -121,7 +122,7 @@ Nothing checks that a report is true, or that the adviser named the right one.
 **When a coverage applies** (src/coverage.stet, contracts.stet and estimates.stet)
 - It applies just when it lists the part, its `starts_on` and `bought_on` had come when the car arrived, and it hadn't ended by date, mileage or sale at the first report. For an extended plan, those two days must also have come by the first report.
 - Its parts, days and limits are those that were loaded for it. All of a plan's coverages have the same deductible.
-- Unless its plan is transferable, the first sale after its `bought_on` ends it. It applies to no fault first reported on or after the day of that sale.
+- Unless its plan is transferable, the first sale after its `bought_on` ends it. It applies to no fault first reported on or after the day of that sale. A sale to the car's own owner isn't loaded, and leaving those out is only tested.
 - Reporting a fault sooner, or repairing it later, never loses a coverage, unless the report then comes before an extended plan began.
 
 **Who pays** (`estimate`, in src/estimates.stet). This holds for an estimate, and for the bill that closing makes of it.
@@ -143,7 +144,7 @@ An estimate explains every guarantee for every line, however long ago it ended. 
 
 ## What's only tested, or checked as it runs
 - **Tested against a separate model.** src/histories.tests takes 32 drawn histories of three cars through the routes, and compares them after each step with src/model.tests and books.tests. A plain `stet test` runs only a few of them, and `--thorough` runs them all. They cover:
-  - *Records:* a coverage's parts, limits and day of purchase, sales, the customer's name, and the JSON.
+  - *Records:* a coverage's parts, limits and day of purchase, sales and which of them end a plan, the customer's name, and the JSON.
   - *Reports:* which are open, which one a line names, and which ones an order offers. Each line is judged along with the rest of its order, and by no report from after the arrival. A line can't name a report that isn't open, so no later visit is judged by a repaired one.
   - *Corrections:* a corrected order is priced and guaranteed as if it had been opened with the new miles, and nothing else changes. No correction puts an open or named report that the car arrived with after its arrival.
   - *Closing:* the reports and guarantees that it saves, and that reopening undoes them. It leaves no more reports than it has to, and enters one only where none can take the part, and never for a line that a dismissed report judges. Closing again repairs no report that's dated after an earlier closing. A bill outlasts later changes.

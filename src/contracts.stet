@@ -218,5 +218,5 @@ pub fn coverages_of(edit tx: Tx, vin: Vin) -> List<Coverage> {
     "select id, name, kind, deductible_cents from {access.plans()} where id = any({plan_ids})"
   )
 
-  with_terms(rows, terms, vehicles.sale_days(edit tx, vin))
+  with_terms(rows, terms, vehicles.days_changing_hands(edit tx, vin))
 }

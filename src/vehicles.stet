@@ -37,8 +37,15 @@ pub fn owner_on(edit tx: Tx, vin: Vin, day: Date) -> Text {
     else find(edit tx, vin).first_owner
 }
 
-pub fn sale_days(edit tx: Tx, vin: Vin) -> List<Date> {
-  tx.all<Date>("select day from {access.sales()} where vin = {vin}")
+// Leaves out a sale whose buyer has exactly the name of the car's owner on the day before.
+pub fn days_changing_hands(edit tx: Tx, vin: Vin) -> List<Date> {
+  tx.all<Date>("""
+    select day from (
+      select day, owner, lag(owner, 1, first_owner) over (order by day) as seller
+      from {access.sales()} join {access.vehicles()} on vehicle.vin = sale.vin
+      where sale.vin = {vin}) sold
+    where owner <> seller
+    """)
 }
 
 data Vehicle is Json { vin: Vin, description: Text, first_owner: Text, owner: Text }
