@@ -17,6 +17,23 @@ test "only administrators hand out tokens, and a new token ends the last one" {
   })
 }
 
+test "an administrator sees every account, with or without a token, and nobody else does" {
+  with_server(() => {
+    al = add_adviser("Al")
+    _ = hire("Spare", "administrator")
+    first = `{"id":1,"name":"admin","role":"administrator"},{"id":2,"name":"Al","role":"adviser"}`
+    spare = `{"id":3,"name":"Spare","role":"administrator"}`
+    listed = admin().get("/accounts")
+    expect listed.status() == 200 and listed.json_at("items") == "[{first},{spare}]"
+
+    page = admin().get("/accounts?limit=2")
+    expect page.json_at("items") == "[{first}]"
+    expect admin().get("/accounts?limit=2&after={page.text_at("next")}").json_at("items")
+      == "[{spare}]"
+    expect al.get("/accounts").status() == 403 and anonymous().get("/accounts").status() == 401
+  })
+}
+
 // Starts a request with the account's token, and replaces that token before the body has all come.
 // The body takes under 3 s, since after that the server library signs the caller in again itself.
 fn status_if_dismissed_during(id: Int, method: Str, path: Str) -> Int {
