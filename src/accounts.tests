@@ -1,6 +1,8 @@
+import json { Json }
 import keys
 import tasks
 import server/scenarios { TestClient, anonymous }
+import ./access { Role }
 import ./helpers { hire, add_adviser, admin, new_token, with_server }
 
 with scenarios
@@ -109,5 +111,48 @@ test "of all the tokens that an account has had, only the newest works" {
         expect holder.get("/parts").status() == if newest[account] == at { 200 } else { 401 }
       }
     }
+  })
+}
+
+data Listed is Json { id: Int, name: Text, role: Text }
+data ListedPage is Json { items: List<Listed>, next: Text? }
+
+type PageSize = Int where 1 <= it <= 4
+
+// Reads every page, and fails for a field that Listed doesn't have.
+fn list_all(limit: PageSize) -> List<Listed> {
+  var all = List<Listed>(), after = ""
+  loop {
+    page = json.decode_strict<ListedPage>(admin().get("/accounts?limit={limit}&after={after}").body)
+    all += page.items
+    after = page.next else return all
+  }
+}
+
+data Hiring { role: Role, gets_token: Bool }
+
+// Each is hired by the newest administrator who has a token. They all have one name.
+test "once each listed account's token is replaced, no old token works" (
+  hirings: [Hiring; 4],
+  limit: PageSize,
+) {
+  with_server(() => {
+    var accounts: List<Listed> = [Listed { id: 1, name: "admin", role: "administrator" }]
+    var boss = admin(), holders = List<TestClient>()
+    for Hiring { role, gets_token } in hirings {
+      body = json.object().put("name", "Al").put("role", role.name).finish()
+      id = boss.post("/accounts", body).int_at("id")
+      accounts.push(Listed { id, name: "Al", role: role.name })
+      if not gets_token { continue }
+
+      holder = helpers.with_token("holder", boss.post("/accounts/{id}/token", "").text_at("token"))
+      holders.push(holder)
+      if role is :administrator { boss = holder }
+    }
+
+    listed = list_all(limit)
+    expect listed == accounts
+    for account in listed[1..] { _ = new_token("nobody", account.id) }
+    expect holders.all(holder => holder.get("/parts").status() == 401)
   })
 }
