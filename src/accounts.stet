@@ -1,19 +1,27 @@
-// Administrators add accounts, and hand out their tokens.
+// Administrators list and add accounts, and hand out their tokens.
 import error
 import json { Json }
+import sql { Row }
 import server/auth
-import server/db { Tx }
+import server/db { Page, Tx }
 import server/http { Created }
 import server/row
 import server/verbs { Verbs }
 import ./access { Admin, Credential, Role }
-import ./fields { Added, Name }
+import ./fields { Added, Name, Paging }
 
 pub fn add_routes(edit router: http.Router<Credential>) {
+  router.query("GET /accounts", list_accounts)
   router.change("POST /accounts", add_account)
 
   // A token is never stored, so a retry can't be sent the same one. It gets a new one.
   router.change("POST /accounts/:id/token", replace_token, key: :ignored)
+}
+
+data Account is Json, Row { id: Int, name: Text, role: Role }
+
+fn list_accounts(admin: Admin, edit tx: Tx, paging: Paging) -> Page<Account> {
+  tx.page<Account>(access.accounts_for_admin(admin), "id", paging.page())
 }
 
 data NewAccount is Json { name: Name, role: Role }

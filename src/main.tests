@@ -53,6 +53,7 @@ fn set_up_adviser(name: Str) -> Customer {
         adviser,
         "POST PUT PATCH DELETE /accounts/* /parts/* /plans/* /vehicles/:vin/coverages/* /repair-orders/:id/reopen",
       ),
+      (adviser, "GET /accounts"),
     ],
   }
 }
