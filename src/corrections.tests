@@ -354,6 +354,30 @@ test "of a correction and a reading at once that contradict each other, one is r
   })
 }
 
+test "of a correction and a line that names a report as it's dismissed, at most one is accepted" {
+  with_server(() => {
+    ann = with_basic()
+    id = report(ann, day, 35_900).int_at("id")
+    order = open_at(ann, 36_000)
+    lag = each(0s, 1s)  // The correction only wins if the line is late.
+    statuses = simulate(only: [], () => tasks.map_index(2, i => {
+      if i == 0 {
+        expect dismiss(ann, id).status() == 204
+        return correct(ann, order, 35_800).status()
+      }
+
+      scenarios.wait(lag)
+      enter_line(ann, order, "radio", 50_00, id).status()
+    }))
+
+    is_corrected = statuses[0] == 204
+    expect statuses == if is_corrected { [204, 409] } else { [409, 201] }
+    shown = ann.get(order)
+    expect shown.int_at("arrived.miles") == if is_corrected { 35_800 } else { 36_000 }
+    expect shown.int_at("lines.size") == if is_corrected { 1 } else { 2 }
+  })
+}
+
 test "whatever fails, a correction changes the miles everywhere or changes nothing" {
   with_server(() => {
     ann = with_basic()
