@@ -150,6 +150,6 @@ An estimate explains every guarantee for every line, however long ago it ended. 
   - *Corrections:* a corrected order is priced and guaranteed as if it had been opened with the new miles, and nothing else changes. No correction puts an open or named report that the car arrived with after its arrival.
   - *Closing:* the reports and guarantees that it saves, and that reopening undoes them. It leaves no more reports than it has to, and enters one only where none can take the part, and never for a line that a dismissed report judges. Closing again repairs no report that's dated after an earlier closing. A bill outlasts later changes.
   - *Estimates:* which reason is given where several are true, which lines a deductible is taken from, and the sentence that says who pays a line.
-- **Tested by examples and simulations:** roles, retries and requests that race; that every account is listed; that every route that writes refuses a token that ends during its request; closing, reopening and correcting through crashes; which refusal a correction gets; that an order which an earlier build corrected below a named report is priced as it was; that an upgrade gives stored coverages their `bought_on`, keeps stored reports' state, counts a closed order's stored day and leaves closed orders and their bills alone; and an order of 200 lines for a car with 200 coverages or 2,000 reports (test/largest.py).
+- **Tested by examples and simulations:** roles, retries and requests that race; that every account is listed; that every route that writes refuses a token that ends during its request; closing, reopening and correcting through crashes; which refusal a correction gets; that an order which an earlier build corrected below a named report is priced as it was; that an upgrade gives stored coverages their `bought_on`, keeps stored reports' state, counts a closed order's stored day and leaves closed orders and their bills alone; and an order of 200 lines for a car with 200 coverages, or 2,000 reports and 2,000 sales (test/largest.py).
 - **Checked on every estimate:** its coverages were loaded in the order of their ids, with none repeated. The proofs of "the older record" rely on that.
 - **Checked by the database on every write:** account 1 has no stored token, the odometer never runs backward, a car has one open order and one for each day of arrival, a report that a closed order repaired or was judged by isn't removed, a line changes only its `work`, a reading changes only its miles and only if it's an open order's arrival, and a closed order, its lines and its bill are neither changed nor removed unless it's reopened.

@@ -1,7 +1,8 @@
 #!/usr/bin/env python3
-"""Runs the largest order, for a car with 200 coverages or 2,000 reports, through two copies of the built server."""
+"""Runs the largest order, for a car with 200 coverages or 2,000 reports and sales, through two copies of the built server."""
 import json, os, subprocess, time, urllib.error, urllib.request
 from concurrent.futures import ThreadPoolExecutor
+from datetime import date, timedelta
 
 TOKEN = "the-admin-token-for-this-script"
 PORTS = [int(os.environ["PORT"]), int(os.environ["PORT"]) + 1]
@@ -91,13 +92,17 @@ def run():
     ok("DELETE", order)
 
 
-def all_reports(car):
-    page = ok("GET", f"{car}/faults")
-    reports = page["items"]
+def all_items(path):
+    page = ok("GET", path)
+    items = page["items"]
     while page.get("next"):
-        page = ok("GET", f"{car}/faults?after={page['next']}")
-        reports += page["items"]
-    return reports
+        page = ok("GET", f"{path}?after={page['next']}")
+        items += page["items"]
+    return items
+
+
+def all_reports(car):
+    return all_items(f"{car}/faults")
 
 
 def run_reports():
@@ -157,6 +162,40 @@ def run_reports():
     assert all_reports(car) == before
 
 
+def run_sales_and_dismissals():
+    car, text, part = "/vehicles/SALES", "\U0001f527" * 1000, f"{0:040}"
+    ok("PUT", car, {"description": "A car", "first_owner": "Ada"})
+    plan = {"name": "Plus", "kind": "extended", "months": 1200, "is_transferable": False, "deductible_cents": 0, "parts": [part]}
+    ok("POST", f"{car}/coverages", {"plan_id": ok("POST", "/plans", plan)["id"], "starts_on": "2000-01-01", "start_miles": 0})
+    for n in range(2000):
+        ok("POST", f"{car}/ownership-changes", {"day": f"{date(2001, 1, 1) + timedelta(n)}", "owner": "Ada"})
+
+    # All of the reports are from the day of arrival, and each line names one that's then dismissed.
+    report = {"part": part, "description": text, "day": "2024-01-01", "miles": 50_000}
+    ids = [ok("POST", f"{car}/faults", report)["id"] for _ in range(2000)]
+    order = f"/repair-orders/{ok('POST', f'{car}/repair-orders', {'day': '2024-01-01', 'miles': 50_000})['id']}"
+    for fault_id in ids[:200]:
+        line = {"part": part, "description": text, "cents": MAX_CENTS, "work": "diagnosis", "fault_id": fault_id}
+        ok("POST", f"{order}/lines", line)
+        ok("POST", f"{car}/faults/{fault_id}/dismiss")
+    before = all_reports(car)
+
+    started = time.monotonic()
+    status, refusal = call("PATCH", order, {"miles": 0})
+    assert status == 409 and f"report {ids[0]}, at 50,000 miles" in json.loads(refusal)["error"]
+    assert ok("POST", f"{order}/close", {"day": "2024-01-01"})["customer_cents"] == 0
+    ok("POST", f"{order}/reopen")
+    assert ok("POST", f"{order}/close", {"day": "2024-01-02"}, copy=1)["customer_cents"] == 0
+    print(f"a refused correction and two closings with 2,000 sales and reports: {time.monotonic() - started:.2f} s")
+    assert all_reports(car) == before
+
+
+def run_accounts():
+    account = {"name": "\U0001f697" * 100, "role": "adviser"}
+    added = [{"id": ok("POST", "/accounts", account)["id"], **account} for _ in range(1000)]
+    assert all_items("/accounts") == [{"id": 1, "name": "admin", "role": "administrator"}] + added
+
+
 with open("server.log", "w") as log:
     servers = [
         subprocess.Popen([os.environ["PROGRAM"]], env={**os.environ, "PORT": str(port), "ADMIN_TOKEN": TOKEN}, stderr=log)
@@ -167,6 +206,8 @@ try:
     wait_for(1)
     run()
     run_reports()
+    run_sales_and_dismissals()
+    run_accounts()
 except BaseException:
     print("".join(open("server.log").readlines()[-10:]))
     raise
