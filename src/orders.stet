@@ -114,7 +114,11 @@ fn show_order(_: Employee, edit tx: Tx, id: Int) -> OrderView {
 
 // A Sentence takes numbers but no text, so it can't use Int.with_commas.
 fn with_commas(miles: Int) -> error.Sentence {
+  claim terminates
+
   if miles < 1000 { return "{miles}" }
+
+  // allow(deep-input): each call takes off three digits, and an Int has 19.
   "{with_commas(miles / 1000)},{miles / 100 % 10}{miles / 10 % 10}{miles % 10}"
 }
 

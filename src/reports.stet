@@ -208,9 +208,8 @@ fn keep_faults(unfinished: [Line], left_open: [OpenReport]) -> List<Kept> {
   kept
 }
 
-// Works out what closing an order with these lines does to the open reports. `open` has all of
-// those that the lines name, or that are for their parts. `done_by` is the order's earliest
-// closing.
+// Works out what closing an order with these lines does to the open reports, which have to include
+// all that they name or that are for their parts. `done_by` is the order's earliest closing.
 pub fn settle(lines: [Line], open: [OpenReport], done_by: Date) -> Settlement {
   // It repairs just the reports that its repair lines are for.
   claim every report in open {
@@ -240,8 +239,7 @@ pub fn settle(lines: [Line], open: [OpenReport], done_by: Date) -> Settlement {
     }
   }
 
-  // A dismissed fault doesn't come back: what's kept dates from the arrival, or from an open
-  // report.
+  // A dismissed fault doesn't come back: what's kept dates from the arrival or an open report.
   claim every each in result.kept {
     each.line.judged_by is none or any report in open { each.line.judged_by == some(report.id) }
   }
