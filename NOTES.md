@@ -1,7 +1,7 @@
 # Notes
 
 ## Open questions
-None.
+- **16. Should closing ignore a name that an earlier build's correction put after the arrival?** Such an order is priced as before, and closing still treats the report as named. So a radio diagnosis that names a stranded pump report still leaves no radio report if the order repairs the pump. Removing that line and entering it with no name avoids this. No new correction can make such an order.
 
 ## Rules that must always hold
 1. No plan pays for a part that it doesn't cover, or for a fault first reported after its date or mileage limit.
@@ -35,7 +35,7 @@ None.
 - A coverage's `bought_on` may be before or after its `starts_on`. Left out, it's `starts_on`, even a future one. A guarantee that closing gives counts as bought on its order's day of arrival. Coverages that were stored without a day get theirs by those two rules.
 - A coverage of any kind begins on the later of `starts_on` and `bought_on`, and is `not_started` for a car that arrived before that day.
 - An extended plan covers a fault that's first reported on the day that it began, but none from before. The other three kinds cover older faults. This is the only way in which reporting a fault sooner can lose a coverage.
-- A coverage that isn't transferable is ended by the first sale after its `bought_on`. But a sale ends nothing if its buyer has exactly the name of the car's owner on the day before, as the records now stand. As with the other limits, a fault that was reported before then is still honored, even for the new owner.
+- A coverage that isn't transferable is ended by the first sale after its `bought_on`. As with the other limits, a fault that was reported before then is still honored, even for the new owner. A sale doesn't count if its buyer has exactly the name of the car's owner on the day before, as the records now stand.
 - A visit is one repair order. So that it can't be split and its deductible charged twice, a car has one open order at a time, and one order for each day of arrival. An order that arrives on the day that the last one closed is still a new visit, with its own deductible, even if the car never left.
 - A report is open until it's repaired or dismissed, and never lapses. A fault that comes back is a new fault, and is for the repair's guarantee.
 - A line is judged by the earliest of the report that it names and the open reports for its part, by day, then miles, then id. Reports from after the car arrived don't count, even one that the line named before an earlier build corrected the order's miles. With none, it's judged by the arrival. An open order follows the reports as they change, and a closed one doesn't.
@@ -44,7 +44,7 @@ None.
 - An order's `other_faults` are the reports that a line could name and none does, apart from those for a part that's on the order, for any kind of work.
 - A diagnosis is paid for just as a repair is, but repairs nothing. A deferred line counts in no total, share or deductible, but is one of the order's 200 lines.
 - On closing, each repair line first repairs every open report that it, or another of the order's lines for its part, names. It also repairs every open report for its part that's dated no later than the earliest day that the order has ever been closed with, counting this closing, even one from during the visit. An order that an earlier build left closed counts its stored day, but that build kept nothing of a closing that it undid.
-- Then, in order and going by each report's own part, each deferred line must leave an open report for its part that's as early as its own first report. So must each diagnosis, unless the order repaired its part or the report that it names. Neither has to if it's judged by a dismissed report. If there's none, the report that it was judged by takes its part, if that report is open and has no part. Otherwise closing enters a new one, with the line's part and description, and its first report's day and miles. That one shows as entered by whoever closed the order.
+- Then, in order and going by each report's own part, each deferred line must leave an open report for its part that's as early as its own first report. So must each diagnosis, unless the order repaired its part or the report that it names. If there's none, the report that it was judged by takes its part, if that report is open and has no part. Otherwise closing enters a new one, with the line's part and description, and its first report's day and miles. That one shows as entered by whoever closed the order. This step skips a line that's judged by a dismissed report.
 - Reopening undoes both of those steps, but no dismissal. So a report that the closing entered stays if it has been dismissed, and closing again can enter another.
 - Removing a line or an open order leaves no report behind, so mark a repair that the customer puts off as `deferred`.
 - Reports that were stored before they had parts have none, and keep their state. Lines from then are repairs, and bills from then have no `deferred`, `work` or `fault_id`.

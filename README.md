@@ -68,7 +68,7 @@ A diagnosis or a deferred line that's judged by a dismissed report leaves no rep
 That memory has three limits:
 - **A part's code counts as one place on the car.** With one code for all four tires, a report of one serves a line for any, and repairing any ends it. Give each place its own code.
 - **A report with no part is used only on an order where a line names it.** It then counts for all of that order's lines for the same part, and closing repairs it if any of them is a repair. Until a line names it, an order shows it in `other_faults`.
-- **A dismissal only counts for a line that names the report.** A diagnosis or a deferred line that doesn't name it still leaves a report of its own. Dismiss that one after closing.
+- **A line that doesn't name the dismissed report still leaves one.** Closing takes such a diagnosis or deferred line for a new fault, so dismiss its report after closing.
 
 ## Routes
 Send a token as `Authorization: Bearer …`. Those marked * are for administrators, and the rest for any account. A field marked ? may be left out. Money is in cents, and days are YYYY-MM-DD.
@@ -136,7 +136,7 @@ Nothing checks that a report is true, or that the adviser named the right one.
 
 **What closing decides about the open reports** (src/reports.stet)
 - A repair of a part ends every report that a line for that part names, and every report for that part that's dated no later than the order's earliest closing. No other report is ended. Remembering that day through a reopening is only tested.
-- Nothing is kept on record for a line whose report isn't open. On an open order, that means that it was dismissed.
+- A line that's judged by a report which isn't open leaves nothing on record. That such a report is always a dismissed one is only tested.
 - Any other deferred line's fault stays on record, at a day and mileage no later than its first report. Either an open report for its part does that already, or closing chooses to record one.
 - So does any other diagnosed fault, unless the order repairs its part or ends the report that the diagnosis names.
 - Closing gives a part only to a report that has none, stays open, and judged a line for that part.
