@@ -13,6 +13,8 @@ It needs Postgres 14 or later.
 
 `HOST` and `PORT` say where it listens, and `HOSTS` lists the names that it answers to. Several copies can share one database. When you upgrade from a build whose lines have no `work`, stop its copies first, since they'd bill deferred work. Such a build won't start on the database again.
 
+An earlier build could correct an order's miles to below a report that one of its lines names. That report no longer judges the line, but closing still treats it as named. So if a radio diagnosis names such a pump report, and the order repairs the pump, closing leaves no report of the radio. To avoid that, remove the line and enter it again with no `fault_id` before you close the order.
+
 ## An example
 A leak is reported 200 miles before the basic warranty ends, and the car comes back 2,000 miles after. Run this on an empty database, with the same `ADMIN_TOKEN`.
 
