@@ -4,8 +4,8 @@ import server/db
 import server/scenarios { TestClient }
 import server/test_db
 import ./helpers {
-  SamplePlan, add_plan, admin, arrive, car, close_order, cover, enter_line, new_order, report, sell,
-  set_up, with_server,
+  SamplePlan, add_plan, admin, arrive, car, close_order, cover, enter_line, new_order,
+  offer_guarantee, plus, pump_order, report, sell, set_up, set_up_with, with_server,
 }
 
 with scenarios
@@ -115,9 +115,8 @@ test "a line that races the closing is either on the bill or refused" {
 
 test "a reopened order takes a forgotten line without a second deductible" {
   with_server(() => {
-    ann = set_up()
-    _ = cover(add_plan(SamplePlan { kind: :extended, deductible_cents: 100_00 }), "2024-01-15")
-    _ = add_plan(SamplePlan { kind: :repair_guarantee })
+    ann = set_up_with(plus)
+    offer_guarantee()
     fault_id = report(ann, "2025-01-01", 9_000).int_at("id")
     order = new_order(ann, "2025-03-01", 10_000)
     _ = enter_line(ann, order, "pump", 500_00, fault_id)
@@ -125,7 +124,7 @@ test "a reopened order takes a forgotten line without a second deductible" {
     _ = close_order(ann, order, "2025-03-01")
 
     expect ann.post("{order}/reopen", "").status() == 403
-    expect admin().post("{order}/reopen", "").status() == 204
+    helpers.reopen(order)
     expect ann.get("{car}/coverages").int_at("items.size") == 1  // Its guarantee is withdrawn.
     expect enter_line(ann, order, "radio", 300_00, fault_id).status() == 201
     expect close_order(ann, order, "2025-03-01").body
@@ -137,21 +136,13 @@ test "a reopened order takes a forgotten line without a second deductible" {
   })
 }
 
-// Returns an open order for a pump, which a plan covers and which closing will guarantee.
-fn order_to_guarantee(ann: TestClient) -> Text {
-  _ = cover(add_plan(SamplePlan { kind: :extended, deductible_cents: 100_00 }), "2024-01-15")
-  _ = add_plan(SamplePlan { kind: :repair_guarantee })
-  order = new_order(ann, "2025-03-01", 10_000)
-  _ = enter_line(ann, order, "pump", 500_00)
-  order
-}
-
 fn count_guarantees(ann: TestClient) -> Int { ann.get("{car}/coverages").int_at("items.size") - 1 }
 
 test "whatever fails, an order has a guarantee exactly when it has a bill" {
   with_server(() => {
-    ann = set_up()
-    order = order_to_guarantee(ann)
+    ann = set_up_with(plus)
+    offer_guarantee()
+    order = pump_order(ann, "2025-03-01", 10_000)
     is_reopening = each(false, true)
     if is_reopening { _ = close_order(ann, order, "2025-03-01") }
     reply = simulate(() => if is_reopening {
@@ -170,8 +161,9 @@ test "whatever fails, an order has a guarantee exactly when it has a bill" {
 
 test "a reopening that races the next visit leaves one open order" {
   with_server(() => {
-    ann = set_up()
-    order = order_to_guarantee(ann)
+    ann = set_up_with(plus)
+    offer_guarantee()
+    order = pump_order(ann, "2025-03-01", 10_000)
     _ = close_order(ann, order, "2025-03-01")
     replies = simulate(only: [], () => tasks.map_index(2, i => {
       if i == 0 { admin().post("{order}/reopen", "") } else { arrive(ann, "2025-04-01", 11_000) }

@@ -2,8 +2,8 @@ import keys
 import tasks
 import server/scenarios
 import ./helpers {
-  SamplePlan, add_adviser, add_car, add_plan, admin, car, close_order, cover, enter_line, new_order,
-  with_server,
+  SamplePlan, add_adviser, add_car, add_plan, admin, basic, car, close_order, cover, enter_line,
+  new_order, with_server,
 }
 
 with scenarios
@@ -13,7 +13,7 @@ test "a coverage's limits are counted from its own start" {
   with_server(() => {
     helpers.add_parts()
     add_car(admin())
-    _ = cover(add_plan(SamplePlan {}), "2024-01-15")
+    _ = cover(add_plan(basic), "2024-01-15")
     _ = cover(add_plan(SamplePlan { months: 12, miles: 12_000 }), "2024-02-29", 30_500)
     _ = cover(add_plan(SamplePlan { months: none }), "2024-01-15")
     _ = cover(add_plan(SamplePlan { months: 1200, miles: none }), "2999-12-31")
@@ -30,7 +30,7 @@ test "a coverage's limits are counted from its own start" {
 test "a coverage shows the day that it was bought, which is its start unless one is given" {
   with_server(() => {
     _ = helpers.set_up()
-    plan_id = add_plan(SamplePlan {})
+    plan_id = add_plan(basic)
     _ = cover(plan_id, "2025-01-15", bought_on: "2022-01-15")
     _ = cover(plan_id, "2022-01-15", bought_on: "2027-03-01")  // That's today.
     _ = cover(plan_id, "2025-01-15")
@@ -45,7 +45,7 @@ test "a coverage shows the day that it was bought, which is its start unless one
 test "a day of purchase that hasn't come, or doesn't exist, is refused" {
   with_server(() => {
     _ = helpers.set_up()
-    plan_id = add_plan(SamplePlan {})
+    plan_id = add_plan(basic)
     for day in ["2027-03-02", "2999-01-01", "2024-02-30"] {
       refused = helpers.enter_coverage(plan_id, "2022-01-15", 0, day)
       expect refused.status() == 400 and refused.text_at("field") == "bought_on"
@@ -60,7 +60,7 @@ test "only administrators give and remove coverage" {
     helpers.add_parts()
     ann = add_adviser("ann")
     add_car(ann)
-    id = cover(add_plan(SamplePlan {}), "2024-01-15")
+    id = cover(add_plan(basic), "2024-01-15")
     body = `{"plan_id":1,"starts_on":"2024-01-15","start_miles":0}`
     expect ann.post("{car}/coverages", body).status() == 403
     expect ann.delete("{car}/coverages/{id}").status() == 403
@@ -74,9 +74,9 @@ test "a guarantee of an old repair names its parts, and no other coverage does" 
   with_server(() => {
     helpers.add_parts()
     add_car(admin())
-    (basic, guarantee) = (add_plan(SamplePlan {}), add_plan(SamplePlan { kind: :repair_guarantee }))
+    (warranty, guarantee) = (add_plan(basic), add_plan(helpers.shop))
     for (plan_id, parts, status) in [
-      (basic, `["pump"]`, 400),
+      (warranty, `["pump"]`, 400),
       (guarantee, "[]", 400),
       (guarantee, `["pmup"]`, 400),
       (99, "[]", 400),
@@ -95,12 +95,7 @@ test "closing an order guarantees its parts, and two guarantees share one deduct
   with_server(() => {
     ann = helpers.set_up()
     _ = add_plan(SamplePlan { name: "Never given to this car" })
-    _ = add_plan(SamplePlan {
-      kind: :repair_guarantee,
-      months: 12,
-      miles: 12_000,
-      deductible_cents: 25_00,
-    })
+    _ = add_plan(SamplePlan { ..helpers.shop, name: "Shop 25", deductible_cents: 25_00 })
 
     first = new_order(ann, "2025-03-01", 10_000)
     for part in ["pump", "pump", "tire"] { _ = enter_line(ann, first, part, 100_00) }

@@ -6,8 +6,8 @@ import server/scenarios { Reply, TestClient, anonymous }
 import server/test_db
 import ./access
 import ./helpers {
-  SamplePlan, add_plan, admin, car, close_order, correct, cover, dismiss, enter_line, new_order,
-  on_record, reading, report, set_up, shares, with_server,
+  basic, car, close_order, correct, dismiss, enter_line, offer_guarantee, on_record, pump_order,
+  reading, reopen, report, set_up_with, shares, with_server,
 }
 
 with scenarios
@@ -15,24 +15,6 @@ with keys.Keys, KeyChecks = helpers.server_keys()
 
 // The day that each order arrives and closes.
 const day: Str = "2024-03-01"
-
-// Sets up a car that has Basic from 2022-01-15, for 36 months or 36,000 miles.
-fn with_basic() -> TestClient {
-  ann = set_up()
-  _ = cover(add_plan(SamplePlan {}), "2022-01-15")
-  ann
-}
-
-fn offer_guarantee() {
-  _ = add_plan(SamplePlan { name: "Shop", kind: :repair_guarantee, months: 12, miles: 12_000 })
-}
-
-// Returns a new order that has a $900 repair of the pump.
-fn open_at(ann: TestClient, miles: Int, fault_id: Int? = none) -> Text {
-  order = new_order(ann, day, miles)
-  expect enter_line(ann, order, "pump", 900_00, fault_id).status() == 201
-  order
-}
 
 // Returns all that the service shows of the order and its car.
 fn records(ann: TestClient, order: Str) -> List<Text> {
@@ -42,8 +24,8 @@ fn records(ann: TestClient, order: Str) -> List<Text> {
 
 test "a correction changes the miles of the order and its reading, and keeps their ids" {
   with_server(() => {
-    ann = with_basic()
-    order = open_at(ann, 358_000)
+    ann = set_up_with(basic)
+    order = pump_order(ann, day, 358_000)
     expect shares(ann, order) == ["Ada 90000"]
     (shown, readings) = (ann.get(order).body, ann.get("{car}/readings").body)
 
@@ -58,8 +40,8 @@ test "a correction changes the miles of the order and its reading, and keeps the
 
 test "the estimate follows each correction, and the same miles again change nothing" {
   with_server(() => {
-    ann = with_basic()
-    order = open_at(ann, 3_600)
+    ann = set_up_with(basic)
+    order = pump_order(ann, day, 3_600)
     expect correct(ann, order, 36_000).status() == 204
     expect shares(ann, order) == ["Basic 90000", "Ada 0"]
 
@@ -77,9 +59,9 @@ test "the estimate follows each correction, and the same miles again change noth
 
 test "a report keeps its own miles, and its line is still judged by them" {
   with_server(() => {
-    ann = with_basic()
+    ann = set_up_with(basic)
     _ = report(ann, "2024-02-20", 35_500, part: "pump")
-    order = open_at(ann, 35_900)
+    order = pump_order(ann, day, 35_900)
     _ = enter_line(ann, order, "radio", 300_00)
     expect shares(ann, order) == ["Basic 120000", "Ada 0"]
 
@@ -91,9 +73,9 @@ test "a report keeps its own miles, and its line is still judged by them" {
 
 test "closing gives its guarantees and enters its reports by the corrected miles" {
   with_server(() => {
-    ann = with_basic()
+    ann = set_up_with(basic)
     offer_guarantee()
-    order = open_at(ann, 358_000)
+    order = pump_order(ann, day, 358_000)
     _ = enter_line(ann, order, "radio", 300_00, work: "deferred")
     expect correct(ann, order, 35_800).status() == 204
     expect close_order(ann, order, day).status() == 200
@@ -107,8 +89,8 @@ test "closing gives its guarantees and enters its reports by the corrected miles
 
 test "a closed order can be corrected only once it's reopened" {
   with_server(() => {
-    ann = with_basic()
-    order = open_at(ann, 36_800)
+    ann = set_up_with(basic)
+    order = pump_order(ann, day, 36_800)
     expect close_order(ann, order, day).int_at("customer_cents") == 900_00
     before = records(ann, order)
     for miles in [35_800, 36_800] {
@@ -118,7 +100,7 @@ test "a closed order can be corrected only once it's reopened" {
 
     expect records(ann, order) == before
 
-    expect admin().post("{order}/reopen", "").status() == 204
+    reopen(order)
     expect correct(ann, order, 35_800).status() == 204
     expect close_order(ann, order, day).int_at("customer_cents") == 0
   })
@@ -126,8 +108,8 @@ test "a closed order can be corrected only once it's reopened" {
 
 test "a correction needs a token, a known order, and miles in range with nothing else" {
   with_server(() => {
-    ann = with_basic()
-    order = open_at(ann, 35_800)
+    ann = set_up_with(basic)
+    order = pump_order(ann, day, 35_800)
     before = records(ann, order)
     for body in [
       `{}`,
@@ -153,9 +135,9 @@ test "a correction needs a token, a known order, and miles in range with nothing
 
 test "a correction has to fit between the car's earlier and later readings" {
   with_server(() => {
-    ann = with_basic()
+    ann = set_up_with(basic)
     _ = report(ann, "2024-02-20", 35_500)
-    order = open_at(ann, 35_800)
+    order = pump_order(ann, day, 35_800)
     expect ann.post("{car}/readings", reading(day, 35_800).finish()).status() == 201
     expect ann.post("{car}/readings", reading("2024-03-02", 36_200).finish()).status() == 201
     before = records(ann, order)
@@ -176,9 +158,9 @@ fn expect_stranding(refused: Reply, fault_id: Int, miles: Str) {
 
 test "a report that was mistyped with its order has to be removed before the correction" {
   with_server(() => {
-    ann = with_basic()
+    ann = set_up_with(basic)
     id = report(ann, day, 358_000, part: "pump").int_at("id")
-    order = open_at(ann, 358_000)
+    order = pump_order(ann, day, 358_000)
     before = records(ann, order)
     expect_stranding(correct(ann, order, 35_800), id, "358,000")
     expect records(ann, order) == before
@@ -193,9 +175,9 @@ test "a report that was mistyped with its order has to be removed before the cor
 
 test "a correction can't go below a report that a line names, even a dismissed one" {
   with_server(() => {
-    ann = with_basic()
+    ann = set_up_with(basic)
     id = report(ann, day, 35_900, part: "pump").int_at("id")
-    order = open_at(ann, 358_000)
+    order = pump_order(ann, day, 358_000)
     line_id = enter_line(ann, order, "radio", 50_00, id, "diagnosis").int_at("id")
     expect_stranding(correct(ann, order, 35_800), id, "35,900")
     expect correct(ann, order, 35_900).status() == 204
@@ -209,8 +191,8 @@ test "a correction can't go below a report that a line names, even a dismissed o
 
 test "a report from after the arrival doesn't stop a correction" {
   with_server(() => {
-    ann = with_basic()
-    order = open_at(ann, 35_800)
+    ann = set_up_with(basic)
+    order = pump_order(ann, day, 35_800)
     _ = report(ann, day, 35_810, part: "pump")
     _ = report(ann, "2024-03-02", 35_810, part: "pump")
     expect correct(ann, order, 35_700).status() == 204
@@ -219,8 +201,8 @@ test "a report from after the arrival doesn't stop a correction" {
 
 test "a correction's refusal gives the lowest id in its way, whatever that report's part" {
   with_server(() => {
-    ann = with_basic()
-    order = open_at(ann, 36_000)
+    ann = set_up_with(basic)
+    order = pump_order(ann, day, 36_000)
     _ = report(ann, day, 36_001, part: "pump")
     _ = dismiss(ann, report(ann, day, 35_900, part: "pump").int_at("id"))
     _ = report(ann, day, 35_800, part: "pump")
@@ -232,8 +214,8 @@ test "a correction's refusal gives the lowest id in its way, whatever that repor
 
 test "a correction's refusal writes a report's miles as an estimate does" {
   with_server(() => {
-    ann = with_basic()
-    order = open_at(ann, 9_999_999)
+    ann = set_up_with(basic)
+    order = pump_order(ann, day, 9_999_999)
     for miles in [1, 999, 1000, 40_050, 1_002_003, 9_999_999] {
       id = report(ann, day, miles).int_at("id")
       expect_stranding(correct(ann, order, miles - 1), id, miles.with_commas())
@@ -243,10 +225,10 @@ test "a correction's refusal writes a report's miles as an estimate does" {
 
 test "a correction's other refusals come before the one for a report" {
   with_server(() => {
-    ann = with_basic()
+    ann = set_up_with(basic)
     expect ann.post("{car}/readings", reading("2024-02-20", 35_500).finish()).status() == 201
     id = report(ann, day, 35_800).int_at("id")
-    order = open_at(ann, 35_800)
+    order = pump_order(ann, day, 35_800)
     expect correct(ann, order, -1).status() == 400
     refused = correct(ann, order, 35_499)
     expect refused.status() == 409 and refused.text_at("error").contains("day's reading")
@@ -269,9 +251,9 @@ fn correct_as_before(miles: Int) {
 
 test "a line keeps a report that an earlier build's correction passed, but isn't judged by it" {
   with_server(() => {
-    ann = with_basic()
+    ann = set_up_with(basic)
     leak = report(ann, day, 358_000, part: each(none, some("pump"))).int_at("id")
-    order = open_at(ann, 358_000, leak)
+    order = pump_order(ann, day, 358_000, leak)
     correct_as_before(35_900)
     expect correct(ann, order, 35_800).status() == 204
     expect shares(ann, order) == ["Basic 90000", "Ada 0"]
@@ -285,7 +267,7 @@ test "a line keeps a report that an earlier build's correction passed, but isn't
     expect ann.get(order).json_at("lines") == shown.json_at("lines")
     expect on_record(ann)[0].ends_with("358000, repaired")
 
-    expect admin().post("{order}/reopen", "").status() == 204
+    reopen(order)
     expect correct(ann, order, 358_000).status() == 204
     expect ann.get("{order}/estimate").int_at("lines.0.fault_id") == leak
   })
@@ -293,9 +275,9 @@ test "a line keeps a report that an earlier build's correction passed, but isn't
 
 test "work that's put off is kept by an earlier build's correction, below the report it names" {
   with_server(() => {
-    ann = with_basic()
+    ann = set_up_with(basic)
     hum = report(ann, day, 36_100).int_at("id")
-    order = open_at(ann, 36_100)
+    order = pump_order(ann, day, 36_100)
     _ = enter_line(ann, order, "radio", 300_00, hum, "deferred")
     correct_as_before(35_800)
     expect close_order(ann, order, day).status() == 200
@@ -305,8 +287,8 @@ test "work that's put off is kept by an earlier build's correction, below the re
 
 test "a report from the day of arrival counts once the miles are corrected up to it" {
   with_server(() => {
-    ann = with_basic()
-    order = open_at(ann, 3_610)
+    ann = set_up_with(basic)
+    order = pump_order(ann, day, 3_610)
     _ = report(ann, day, 35_990, part: "pump")
     expect correct(ann, order, 36_100).status() == 204
     expect ann.get(order).int_at("lines.0.first_reported.miles") == 35_990
@@ -316,9 +298,9 @@ test "a report from the day of arrival counts once the miles are corrected up to
 
 test "a correction that races the closing is either in all that it leaves, or refused" {
   with_server(() => {
-    ann = with_basic()
+    ann = set_up_with(basic)
     offer_guarantee()
-    order = open_at(ann, 36_800)
+    order = pump_order(ann, day, 36_800)
     _ = enter_line(ann, order, "radio", 300_00, work: "deferred")
     lag = each(0s, 1s)  // Closing takes more statements, so it only wins with a head start.
     statuses = simulate(only: [], () => tasks.map_index(2, i => {
@@ -340,8 +322,8 @@ test "a correction that races the closing is either in all that it leaves, or re
 
 test "of a correction and a reading at once that contradict each other, one is refused" {
   with_server(() => {
-    (ann, bo) = (with_basic(), helpers.add_adviser("bo"))
-    order = open_at(ann, 35_800)
+    (ann, bo) = (set_up_with(basic), helpers.add_adviser("bo"))
+    order = pump_order(ann, day, 35_800)
     statuses = simulate(only: [], () => tasks.map_index(2, i => {
       if i == 0 { return correct(ann, order, 36_500).status() }
       bo.post("{car}/readings", reading("2024-03-02", 36_000).finish()).status()
@@ -356,9 +338,9 @@ test "of a correction and a reading at once that contradict each other, one is r
 
 test "of a correction and a line that names a report as it's dismissed, at most one is accepted" {
   with_server(() => {
-    ann = with_basic()
+    ann = set_up_with(basic)
     id = report(ann, day, 35_900).int_at("id")
-    order = open_at(ann, 36_000)
+    order = pump_order(ann, day, 36_000)
     lag = each(0s, 1s)  // The correction only wins if the line is late.
     statuses = simulate(only: [], () => tasks.map_index(2, i => {
       if i == 0 {
@@ -380,9 +362,9 @@ test "of a correction and a line that names a report as it's dismissed, at most 
 
 test "whatever fails, a correction changes the miles everywhere or changes nothing" {
   with_server(() => {
-    ann = with_basic()
+    ann = set_up_with(basic)
     _ = report(ann, "2024-02-20", 35_500, part: "pump")
-    order = open_at(ann, 35_900)
+    order = pump_order(ann, day, 35_900)
     before = records(ann, order)
     corrected = before.map(body => body.replace("35900", "35800"))
     reply = simulate(() => correct(ann, order, 35_800))

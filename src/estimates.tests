@@ -1,8 +1,8 @@
 import keys
 import server/scenarios { Reply, TestClient }
 import ./helpers {
-  SamplePlan, add_plan, admin, close_order, cover, enter_line, new_order, report, sell, set_up,
-  with_server,
+  SamplePlan, add_plan, admin, basic, close_order, cover, enter_line, new_order, plus, pump_order,
+  report, sell, set_up, set_up_with, shares, shop, with_server,
 }
 
 with scenarios
@@ -18,16 +18,8 @@ fn reasons(reply: Reply, line: Int) -> List<Text> {
 test "an order is divided among two plans and the customer, honoring an early report" {
   with_server(() => {
     ann = set_up()
-    basic = cover(add_plan(SamplePlan {}), "2024-01-15")
-    extended = SamplePlan {
-      name: "Plus",
-      kind: :extended,
-      months: 84,
-      miles: 100_000,
-      deductible_cents: 100_00,
-    }
-
-    _ = cover(add_plan(extended), "2024-01-15")
+    basic_id = cover(add_plan(basic), "2024-01-15")
+    _ = cover(add_plan(plus), "2024-01-15")
     fault_id = report(ann, "2026-11-01", 36_000).int_at("id")
 
     order = new_order(ann, "2027-01-10", 38_000)
@@ -44,7 +36,7 @@ test "an order is divided among two plans and the customer, honoring an early re
     expect [0, 1, 2, 3].map(at => reply.int_at("lines.{at}.customer_cents"))
       == [0, 60_00, 40_00, 90_00]
 
-    expect reply.int_at("lines.0.payer.coverage_id") == basic
+    expect reply.int_at("lines.0.payer.coverage_id") == basic_id
     expect reasons(reply, 0) == ["Plus outranked"]
     expect reply.text_at("lines.1.payer.plan") == "Plus"
     expect reasons(reply, 1) == ["Basic past_mileage_limit"]
@@ -80,7 +72,7 @@ test "a sale ends the plans that aren't transferable, apart from faults reported
 test "an open order follows corrections to its plan, and ignores other cars' coverage" {
   with_server(() => {
     ann = set_up()
-    plan_id = add_plan(SamplePlan {})
+    plan_id = add_plan(basic)
     helpers.add_car(ann, "/vehicles/OTHER")
     body = `{"plan_id":1,"starts_on":"2024-01-15","start_miles":0}`
     expect admin().post("/vehicles/OTHER/coverages", body).status() == 201
@@ -98,39 +90,17 @@ test "an open order follows corrections to its plan, and ignores other cars' cov
 
 // ## Who pays for a $900 pump
 
-const plus = SamplePlan {
-  name: "Plus",
-  kind: :extended,
-  months: 84,
-  miles: 100_000,
+// Unlike Shop, this guarantee has a deductible, and ends when the car is sold.
+const shop_100 = SamplePlan {
+  ..shop,
+  name: "Shop 100",
   is_transferable: false,
   deductible_cents: 100_00,
-}
-
-const shop = SamplePlan {
-  name: "Shop",
-  kind: :repair_guarantee,
-  months: 12,
-  miles: 12_000,
-  is_transferable: false,
-  deductible_cents: 100_00,
-}
-
-// Opens an order for the pump, and returns its path.
-fn pump_order(ann: TestClient, day: Str, miles: Int, fault_id: Int? = none) -> Text {
-  order = new_order(ann, day, miles)
-  expect enter_line(ann, order, "pump", 900_00, fault_id).status() == 201
-  order
 }
 
 // Lists each share in cents, and then why each other plan was passed over.
 fn outcome(ann: TestClient, order: Str) -> List<Text> {
-  reply = ann.get("{order}/estimate")
-  shares = List.filled_by(reply.int_at("plans.size"), at => {
-    "{reply.text_at("plans.{at}.plan.name")} {reply.int_at("plans.{at}.cents")}"
-  })
-
-  shares + ["{reply.text_at("customer.name")} {reply.int_at("customer.cents")}"] + reasons(reply, 0)
+  shares(ann, order) + reasons(ann.get("{order}/estimate"), 0)
 }
 
 test "a buyer's own plan serves him, even if it counts from new" {
@@ -158,14 +128,14 @@ test "a seller's plan doesn't serve the buyer, even if it starts after the sale"
 test "a repair's guarantee is for whoever owned the car as it arrived" {
   with_server(() => {
     ann = set_up()
-    _ = add_plan(shop)
+    _ = add_plan(shop_100)
     first = pump_order(ann, "2025-05-30", 50_000)
     is_adas = each(true, false)
     _ = sell(ann, if is_adas { "2025-06-01" } else { "2025-05-30" }, "Ben")
     _ = close_order(ann, first, "2025-06-02")
     expect ann.get("{helpers.car}/coverages").text_at("items.0.bought_on") == "2025-05-30"
     expect outcome(ann, pump_order(ann, "2025-08-01", 52_000))
-      == if is_adas { ["Ben 90000", "Shop car_sold"] } else { ["Shop 80000", "Ben 10000"] }
+      == if is_adas { ["Ben 90000", "Shop 100 car_sold"] } else { ["Shop 100 80000", "Ben 10000"] }
   })
 }
 
@@ -197,8 +167,7 @@ test "an extended plan pays only for a fault that's first reported once it has b
 
 test "a factory warranty pays for a fault that's older than it" {
   with_server(() => {
-    ann = set_up()
-    _ = cover(add_plan(SamplePlan {}), "2022-01-15")
+    ann = set_up_with(basic)
     fault_id = report(ann, "2022-01-10", 5).int_at("id")
     expect outcome(ann, pump_order(ann, "2022-02-01", 300, fault_id)) == ["Basic 90000", "Ada 0"]
   })
@@ -214,10 +183,10 @@ test "a plan that's bought while the car is in the shop doesn't pay for that vis
   })
 }
 
-// Returns the order for a pump that fails again under Shop's guarantee, on a car with these plans.
+// Returns the order for a pump that fails again under Shop 100, on a car with these plans.
 fn repeat_repair(ann: TestClient, plans: [SamplePlan]) -> Text {
   for plan in plans { _ = cover(add_plan(plan), "2022-01-15") }
-  _ = add_plan(shop)
+  _ = add_plan(shop_100)
   _ = close_order(ann, pump_order(ann, "2023-03-01", 15_000), "2023-03-01")
   pump_order(ann, "2023-06-01", 18_000)
 }
@@ -227,8 +196,8 @@ const basic_50 = SamplePlan { name: "Basic 50", deductible_cents: 50_00 }
 test "a free warranty pays before a guarantee that has a deductible" {
   with_server(() => {
     ann = set_up()
-    order = repeat_repair(ann, [SamplePlan {}])
-    expect outcome(ann, order) == ["Basic 90000", "Ada 0", "Shop outranked"]
+    order = repeat_repair(ann, [basic])
+    expect outcome(ann, order) == ["Basic 90000", "Ada 0", "Shop 100 outranked"]
     expect first_sentence(ann, order)
       == "It covers this line too, but Basic pays, because it has no deductible and this plan has one."
   })
@@ -239,7 +208,7 @@ test "a free powertrain warranty pays before a basic one that has a deductible" 
     ann = set_up()
     power = SamplePlan { name: "Power", kind: :factory_powertrain, months: 60, miles: 60_000 }
     expect outcome(ann, repeat_repair(ann, [basic_50, power]))
-      == ["Power 90000", "Ada 0", "Basic 50 outranked", "Shop outranked"]
+      == ["Power 90000", "Ada 0", "Basic 50 outranked", "Shop 100 outranked"]
   })
 }
 
@@ -248,6 +217,6 @@ test "an extended plan is last, even a free one" {
     ann = set_up()
     free = SamplePlan { name: "Free", kind: :extended, months: 84, miles: 100_000 }
     expect outcome(ann, repeat_repair(ann, [basic_50, free]))
-      == ["Shop 80000", "Ada 10000", "Basic 50 outranked", "Free outranked"]
+      == ["Shop 100 80000", "Ada 10000", "Basic 50 outranked", "Free outranked"]
   })
 }

@@ -52,7 +52,24 @@ pub data SamplePlan is Json {
   parts: List<Text> = ["pump", "radio"],
 }
 
+// Basic, Plus and Shop have these terms in every scene. One with other terms needs another name.
+pub const basic = SamplePlan {}
+
+pub const plus = SamplePlan {
+  name: "Plus",
+  kind: :extended,
+  months: 84,
+  miles: 100_000,
+  is_transferable: false,
+  deductible_cents: 100_00,
+}
+
+pub const shop = SamplePlan { name: "Shop", kind: :repair_guarantee, months: 12, miles: 12_000 }
+
 pub fn add_plan(plan: SamplePlan) -> Int { admin().post("/plans", json.encode(plan)).int_at("id") }
+
+// From now on, closing an order guarantees its repairs under Shop.
+pub fn offer_guarantee() { _ = add_plan(shop) }
 
 // The path of the car that most scenes are about.
 pub const car: Str = "/vehicles/1HGCM82633A004352"
@@ -138,6 +155,13 @@ pub fn enter_line(
   }))
 }
 
+// Opens an order that has a $900 repair of the pump, and returns its path.
+pub fn pump_order(client: TestClient, day: Str, miles: Int, fault_id: Int? = none) -> Text {
+  order = new_order(client, day, miles)
+  expect enter_line(client, order, "pump", 900_00, fault_id).status() == 201
+  order
+}
+
 pub fn change_work(client: TestClient, order: Str, line_id: Int, work: Str) -> Reply {
   client.patch("{order}/lines/{line_id}", json.object().put("work", work).finish())
 }
@@ -150,18 +174,27 @@ pub fn set_up() -> TestClient {
   ann
 }
 
+// Like `set_up`, and gives the car this plan from 2022-01-15 at mile 0. No guarantee is offered.
+pub fn set_up_with(plan: SamplePlan) -> TestClient {
+  ann = set_up()
+  _ = cover(add_plan(plan), "2022-01-15")
+  ann
+}
+
 pub fn close_order(client: TestClient, order: Str, day: Str) -> Reply {
   client.post("{order}/close", json.object().put("day", day).finish())
 }
 
-// Lists each share in cents.
+pub fn reopen(order: Str) { expect admin().post("{order}/reopen", "").status() == 204 }
+
+// Lists each plan's share in cents, and then the customer's.
 pub fn shares(client: TestClient, order: Str) -> List<Text> {
   reply = client.get("{order}/estimate")
   plans = List.filled_by(reply.int_at("plans.size"), at => {
     "{reply.text_at("plans.{at}.plan.name")} {reply.int_at("plans.{at}.cents")}"
   })
 
-  plans + ["Ada {reply.int_at("customer.cents")}"]
+  plans + ["{reply.text_at("customer.name")} {reply.int_at("customer.cents")}"]
 }
 
 data Shown is Json { part: Text?, day: Text, miles: Int, is_repaired: Bool, dismissed_by: Int? }

@@ -1,7 +1,7 @@
 import json
 import keys
 import server/scenarios
-import ./helpers { SamplePlan, add_adviser, add_parts, admin, with_server }
+import ./helpers { SamplePlan, add_adviser, add_parts, admin, basic, with_server }
 
 with scenarios
 with keys.Keys, KeyChecks = helpers.server_keys()
@@ -11,7 +11,7 @@ test "administrators record and correct plans, and advisers read them" {
     add_parts()
     ann = add_adviser("ann")
     id = helpers.add_plan(SamplePlan { kind: :extended, months: none, deductible_cents: 100_00 })
-    expect ann.post("/plans", json.encode(SamplePlan {})).status() == 403
+    expect ann.post("/plans", json.encode(basic)).status() == 403
     expect ann.patch("/plans/{id}", `{"deductible_cents":0}`).status() == 403
     expect admin().patch("/plans/{id}", `{"parts":["tire"]}`).status() == 204
 
@@ -36,7 +36,7 @@ test "a plan needs a limit, known parts and numbers in range" {
     expect admin().post("/plans", json.encode(SamplePlan { months: 0 })).status() == 400
     expect admin().post("/plans", json.encode(SamplePlan { deductible_cents: -1 })).status() == 400
 
-    id = helpers.add_plan(SamplePlan {})
+    id = helpers.add_plan(basic)
     expect admin().patch("/plans/{id}", `{"parts":["pmup"]}`).text_at("code") == "unknown_part"
     expect admin().patch("/plans/{id}", `{"months":1}`).status() == 400
   })

@@ -5,34 +5,13 @@ import tasks
 import server/scenarios { TestClient }
 import ./examples
 import ./helpers {
-  SamplePlan, add_plan, admin, car, change_work, close_order, cover, dismiss, enter_line, new_order,
-  on_record, report, set_up, shares, with_server,
+  add_plan, admin, basic, car, change_work, close_order, cover, dismiss, enter_line, new_order,
+  offer_guarantee, on_record, plus, pump_order, reopen, report, set_up, set_up_with, shares,
+  with_server,
 }
 
 with scenarios
 with keys.Keys, KeyChecks = helpers.server_keys()
-
-const plus = SamplePlan {
-  name: "Plus",
-  kind: :extended,
-  months: 84,
-  miles: 100_000,
-  deductible_cents: 100_00,
-}
-
-// Sets up a car that has no coverage, at a dealership that guarantees its repairs.
-fn with_shop() -> TestClient {
-  ann = set_up()
-  _ = add_plan(SamplePlan { name: "Shop", kind: :repair_guarantee, months: 12, miles: 12_000 })
-  ann
-}
-
-// Sets up a car that has Basic from 2022-01-15, for 36 months or 36,000 miles.
-fn with_basic() -> TestClient {
-  ann = with_shop()
-  _ = cover(add_plan(SamplePlan {}), "2022-01-15")
-  ann
-}
 
 // Each closes on the day that the car arrives.
 table Visit | day: Str     | miles: Int {
@@ -46,8 +25,6 @@ fn begin(ann: TestClient, visit: Visit) -> Text { new_order(ann, visit.day, visi
 fn close(ann: TestClient, order: Str) {
   expect close_order(ann, order, ann.get(order).text_at("arrived.day")).status() == 200
 }
-
-fn reopen(order: Str) { expect admin().post("{order}/reopen", "").status() == 204 }
 
 // Adds a line of $900 for the pump or $300 for the radio, and returns its id.
 fn add(ann: TestClient, order: Str, part: Str, fault_id: Int? = none, work: Str? = none) -> Int {
@@ -65,7 +42,8 @@ fn guaranteed_parts(ann: TestClient) -> List<Text> {
 
 test "a line is judged by its part's first report, even if it names another or none" {
   with_server(() => {
-    ann = with_basic()
+    ann = set_up_with(basic)
+    offer_guarantee()
     first = report(ann, "2024-02-20", 35_500, part: "pump").int_at("id")
     second = report(ann, "2024-03-01", 35_800, part: "pump").int_at("id")
     order = begin(ann, :b)
@@ -91,7 +69,8 @@ test "a line is judged by its part's first report, even if it names another or n
 
 test "an open order follows the reports, by day, miles and id, and a closed one doesn't" {
   with_server(() => {
-    ann = with_basic()
+    ann = set_up_with(basic)
+    offer_guarantee()
     order = begin(ann, :b)
     _ = add(ann, order, "pump")
     for (day, miles, first) in [
@@ -137,7 +116,8 @@ test "a line goes by the arrival if the report that it names is from after that"
 
 test "a report from during the visit doesn't judge its repair, but is repaired by it" {
   with_server(() => {
-    ann = with_basic()
+    ann = set_up_with(basic)
+    offer_guarantee()
     order = begin(ann, :a)
     id = report(ann, "2024-03-02", 35_810, part: "pump").int_at("id")
     refused = enter_line(ann, order, "pump", 900_00, id)
@@ -159,7 +139,8 @@ test "a report from during the visit doesn't judge its repair, but is repaired b
 
 test "a repair ends only its part's open reports up to the closing, and reopening opens them" {
   with_server(() => {
-    ann = with_basic()
+    ann = set_up_with(basic)
+    offer_guarantee()
     order = begin(ann, :a)
     _ = add(ann, order, "pump")
     _ = report(ann, "2024-03-01", 35_810, part: "pump")
@@ -179,9 +160,9 @@ test "a repair ends only its part's open reports up to the closing, and reopenin
 
 test "closing an old order again doesn't repair a fault that has come back since" {
   with_server(() => {
-    ann = with_shop()
-    order = new_order(ann, "2024-03-01", 35_000)
-    _ = add(ann, order, "pump")
+    ann = set_up()
+    offer_guarantee()
+    order = pump_order(ann, "2024-03-01", 35_000)
     close(ann, order)
     _ = report(ann, "2025-02-01", 45_000, part: "pump")
     for _ in 0..2 {
@@ -195,17 +176,15 @@ test "closing an old order again doesn't repair a fault that has come back since
     expect coverages.text_at("items.0.last_day") == "2026-02-10"
     expect coverages.int_at("items.0.last_mile") == 47_000
 
-    later = new_order(ann, "2025-03-20", 48_000)
-    _ = add(ann, later, "pump")
+    later = pump_order(ann, "2025-03-20", 48_000)
     expect shares(ann, later) == ["Shop 90000", "Ada 0"]
   })
 }
 
 test "closing again repairs the reports up to the first closing, whenever they were entered" {
   with_server(() => {
-    ann = with_only_basic()
-    order = new_order(ann, "2024-03-01", 36_500)
-    _ = add(ann, order, "pump")
+    ann = set_up_with(basic)
+    order = pump_order(ann, "2024-03-01", 36_500)
     _ = report(ann, "2024-03-02", 36_510, part: "radio")
     expect close_order(ann, order, "2024-03-03").int_at("customer_cents") == 900_00
 
@@ -221,7 +200,7 @@ test "closing again repairs the reports up to the first closing, whenever they w
 
 test "it's the earliest day of closing that counts, and not the first or the last" {
   with_server(() => {
-    ann = with_only_basic()
+    ann = set_up_with(basic)
     order = begin(ann, :a)
     _ = add(ann, order, "pump")
     for day in 2..=5 { _ = report(ann, "2024-03-0{day}", 35_810, part: "pump") }
@@ -236,8 +215,8 @@ test "it's the earliest day of closing that counts, and not the first or the las
 
 test "a diagnosis is paid for, but repairs nothing, and each visit has its own deductible" {
   with_server(() => {
-    ann = with_shop()
-    _ = cover(add_plan(plus), "2022-01-15")
+    ann = set_up_with(plus)
+    offer_guarantee()
     id = report(ann, "2024-02-20", 35_500, part: "pump").int_at("id")
     order = begin(ann, :a)
     _ = enter_line(
@@ -262,8 +241,8 @@ test "a diagnosis is paid for, but repairs nothing, and each visit has its own d
 
 test "work that's put off leaves the bill, and comes back in its place" {
   with_server(() => {
-    ann = with_shop()
-    _ = cover(add_plan(plus), "2022-01-15")
+    ann = set_up_with(plus)
+    offer_guarantee()
     order = begin(ann, :a)
     pump = add(ann, order, "pump")
     _ = enter_line(ann, order, "radio", 60_00)
@@ -302,7 +281,8 @@ fn diagnose_leak(ann: TestClient) -> Text {
 
 test "a diagnosis gives its part to the report, which then serves the repair" {
   with_server(() => {
-    ann = with_basic()
+    ann = set_up_with(basic)
+    offer_guarantee()
     order = diagnose_leak(ann)
     expect shares(ann, order) == ["Basic 15000", "Ada 0"]
     close(ann, order)
@@ -316,7 +296,8 @@ test "a diagnosis gives its part to the report, which then serves the repair" {
 
 test "reopening takes back the part that a diagnosis gave" {
   with_server(() => {
-    ann = with_basic()
+    ann = set_up_with(basic)
+    offer_guarantee()
     order = diagnose_leak(ann)
     close(ann, order)
     reopen(order)
@@ -326,7 +307,8 @@ test "reopening takes back the part that a diagnosis gave" {
 
 test "a diagnosis leaves no report if the order repaired its part, or the report that it names" {
   with_server(() => {
-    ann = with_basic()
+    ann = set_up_with(basic)
+    offer_guarantee()
     order = diagnose_leak(ann)
     (part, named, state) =
       each(("radio", some(1), "repaired"), ("pump", none, "repaired"), ("pump", none, "dismissed"))
@@ -339,7 +321,8 @@ test "a diagnosis leaves no report if the order repaired its part, or the report
 
 test "work that's put off twice keeps its first day and mileage" {
   with_server(() => {
-    ann = with_basic()
+    ann = set_up_with(basic)
+    offer_guarantee()
     for visit in [Visit.a, Visit.b] {
       order = begin(ann, visit)
       _ = add(ann, order, "pump", work: "deferred")
@@ -355,7 +338,8 @@ test "work that's put off twice keeps its first day and mileage" {
 
 test "an extended plan doesn't pay for work that was put off before it, unless that's dismissed" {
   with_server(() => {
-    ann = with_shop()
+    ann = set_up()
+    offer_guarantee()
     first = begin(ann, :a)
     _ = add(ann, first, "pump", work: "deferred")
     close(ann, first)
@@ -380,7 +364,8 @@ test "an extended plan doesn't pay for work that was put off before it, unless t
 
 test "a deferred line keeps the day of a report that another line repairs" {
   with_server(() => {
-    ann = with_basic()
+    ann = set_up_with(basic)
+    offer_guarantee()
     id = report(ann, "2024-02-20", 35_500).int_at("id")
     order = begin(ann, :a)
     _ = add(ann, order, "pump", id)
@@ -399,7 +384,8 @@ test "a deferred line keeps the day of a report that another line repairs" {
 
 test "deferred lines leave their reports in order, and reopening undoes no dismissal" {
   with_server(() => {
-    ann = with_basic()
+    ann = set_up_with(basic)
+    offer_guarantee()
     id = report(ann, "2024-02-20", 35_500).int_at("id")
     order = begin(ann, :a)
     for part in ["pump", "tire"] { _ = add(ann, order, part, work: "deferred") }
@@ -421,7 +407,8 @@ test "deferred lines leave their reports in order, and reopening undoes no dismi
 
 test "of two deferred lines for a part, only the one that no dismissed report judges leaves one" {
   with_server(() => {
-    ann = with_basic()
+    ann = set_up_with(basic)
+    offer_guarantee()
     id = report(ann, "2024-02-20", 35_500).int_at("id")
     order = begin(ann, :a)
     _ = add(ann, order, "pump", work: "deferred")
@@ -431,13 +418,6 @@ test "of two deferred lines for a part, only the one that no dismissed report ju
     expect on_record(ann)
       == ["no part, 2024-02-20, 35500, dismissed", "pump, 2024-03-01, 35800, open"]
   })
-}
-
-// Sets up a car that has Basic, at a dealership that guarantees no repair.
-fn with_only_basic() -> TestClient {
-  ann = set_up()
-  _ = cover(add_plan(SamplePlan {}), "2022-01-15")
-  ann
 }
 
 // The id of the report that `arrive_with_leak` enters.
@@ -463,7 +443,7 @@ fn fault_ids(ann: TestClient, path: Str) -> List<Int?> {
 
 test "a repair is judged by the report that its diagnosis names, and repairs it" {
   with_server(() => {
-    ann = with_only_basic()
+    ann = set_up_with(basic)
     order = arrive_with_leak(ann)
     find_and_fix(ann, order)
     _ = add(ann, order, "radio")
@@ -487,7 +467,7 @@ test "a repair is judged by the report that its diagnosis names, and repairs it"
 
 test "a report that a later line names serves an earlier one, until that line is removed" {
   with_server(() => {
-    ann = with_only_basic()
+    ann = set_up_with(basic)
     order = arrive_with_leak(ann)
     _ = enter_line(ann, order, "pump", 400_00)
     second = enter_line(ann, order, "pump", 500_00, leak).int_at("id")
@@ -501,7 +481,7 @@ test "a report that a later line names serves an earlier one, until that line is
 
 test "a named report counts for the line's part, even if it has another" {
   with_server(() => {
-    ann = with_only_basic()
+    ann = set_up_with(basic)
     order = arrive_with_leak(ann, "radio")
     find_and_fix(ann, order)
     expect shares(ann, order) == ["Basic 105000", "Ada 0"]
@@ -512,7 +492,7 @@ test "a named report counts for the line's part, even if it has another" {
 
 test "a deferred line is judged by the report that a diagnosis names, and gives it its part" {
   with_server(() => {
-    ann = with_only_basic()
+    ann = set_up_with(basic)
     order = arrive_with_leak(ann)
     _ = add(ann, order, "pump", work: "deferred")
     _ = enter_line(ann, order, "pump", 150_00, leak, "diagnosis")
@@ -531,7 +511,7 @@ test "a deferred line is judged by the report that a diagnosis names, and gives 
 
 test "a dismissed report counts only for the lines that name it" {
   with_server(() => {
-    ann = with_only_basic()
+    ann = set_up_with(basic)
     order = arrive_with_leak(ann)
     find_and_fix(ann, order)
     expect dismiss(ann, leak).status() == 204
@@ -554,7 +534,7 @@ fn find_nothing(ann: TestClient, part: Str?, work: Str, is_named: Bool) -> Text 
 
 test "closing doesn't bring back a dismissed fault, though its report still says who pays" {
   with_server(() => {
-    ann = with_only_basic()
+    ann = set_up_with(basic)
     (part, work) = (each(some("pump"), none), each("diagnosis", "deferred"))
     order = find_nothing(ann, part, work, is_named: true)
     close(ann, order)
@@ -562,15 +542,14 @@ test "closing doesn't bring back a dismissed fault, though its report still says
       == if work == "deferred" { ["Ada 0"] } else { ["Basic 15000", "Ada 0"] }
     expect on_record(ann) == ["{part else "no part"}, 2024-02-01, 35000, dismissed"]
 
-    later = new_order(ann, "2026-12-01", 90_000)
-    _ = add(ann, later, "pump")
+    later = pump_order(ann, "2026-12-01", 90_000)
     expect shares(ann, later) == ["Ada 90000"]
   })
 }
 
 test "another part that's put off beside a dismissed fault still leaves its report" {
   with_server(() => {
-    ann = with_only_basic()
+    ann = set_up_with(basic)
     order = find_nothing(ann, "pump", "diagnosis", is_named: true)
     _ = add(ann, order, "radio", work: "deferred")
     close(ann, order)
@@ -581,7 +560,7 @@ test "another part that's put off beside a dismissed fault still leaves its repo
 
 test "a diagnosis that doesn't name the dismissed report still leaves one of its own" {
   with_server(() => {
-    ann = with_only_basic()
+    ann = set_up_with(basic)
     close(ann, find_nothing(ann, "pump", "diagnosis", is_named: false))
     expect on_record(ann) == ["pump, 2024-02-01, 35000, dismissed", "pump, 2024-03-01, 35500, open"]
   })
@@ -603,7 +582,8 @@ test "an extended plan doesn't pay for a repair whose diagnosis names a report f
 
 test "a report that's dismissed or removed as its order closes agrees with the bill" {
   with_server(() => {
-    ann = with_basic()
+    ann = set_up_with(basic)
+    offer_guarantee()
     id = report(ann, "2024-02-20", 35_500, part: "pump").int_at("id")
     order = begin(ann, :b)
     _ = add(ann, order, "pump")
@@ -629,7 +609,8 @@ test "a report that's dismissed or removed as its order closes agrees with the b
 
 test "a line that's put off as its order closes is either billed or kept on record" {
   with_server(() => {
-    ann = with_basic()
+    ann = set_up_with(basic)
+    offer_guarantee()
     order = begin(ann, :b)
     pump = add(ann, order, "pump")
     lag = each(0s, 1s)
@@ -653,7 +634,8 @@ test "a line that's put off as its order closes is either billed or kept on reco
 
 test "whatever fails, an order's reports are settled exactly when it has a bill" {
   with_server(() => {
-    ann = with_basic()
+    ann = set_up_with(basic)
+    offer_guarantee()
     order = diagnose_leak(ann)
     _ = report(ann, "2024-02-20", 35_500, part: "radio")
     _ = add(ann, order, "radio")

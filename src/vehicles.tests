@@ -1,7 +1,9 @@
 import json
 import keys
 import server/scenarios { TestClient }
-import ./helpers { SamplePlan, add_adviser, add_car, car, sell, shares, with_server }
+import ./helpers {
+  add_adviser, add_car, car, plus, pump_order, sell, set_up_with, shares, with_server,
+}
 
 with scenarios
 with keys.Keys, KeyChecks = helpers.server_keys()
@@ -38,23 +40,6 @@ test "a sale needs a day of its own, which has begun somewhere" {
   })
 }
 
-// Gives Ada's car Plus, which isn't transferable, and returns an order with a $900 pump.
-fn order_under_plus(ann: TestClient) -> Text {
-  plus = SamplePlan {
-    name: "Plus",
-    kind: :extended,
-    months: 84,
-    miles: 100_000,
-    is_transferable: false,
-    deductible_cents: 100_00,
-  }
-
-  _ = helpers.cover(helpers.add_plan(plus), "2022-01-15")
-  order = helpers.new_order(ann, "2024-03-01", 40_000)
-  expect helpers.enter_line(ann, order, "pump", 900_00).status() == 201
-  order
-}
-
 fn expect_sold(ann: TestClient, order: Str, on: Str, customer: Str) {
   estimate = ann.get("{order}/estimate")
   expect estimate.text_at("lines.0.passed_over.0.reason") == "car_sold"
@@ -65,8 +50,8 @@ fn expect_sold(ann: TestClient, order: Str, on: Str, customer: Str) {
 
 test "a sale to the car's owner ends no plan, going by the records as they now stand" {
   with_server(() => {
-    ann = helpers.set_up()
-    order = order_under_plus(ann)
+    ann = set_up_with(plus)
+    order = pump_order(ann, "2024-03-01", 40_000)
     expect sell(ann, "2023-01-01", "Ada").status() == 201
     expect ann.get("{car}/ownership-changes").text_at("items.0.owner") == "Ada"
     expect shares(ann, order) == ["Plus 80000", "Ada 10000"]
@@ -83,8 +68,8 @@ test "a sale to the car's owner ends no plan, going by the records as they now s
 
 test "a sale ends a plan unless the names are exactly the same, and the first can be corrected" {
   with_server(() => {
-    ann = helpers.set_up()
-    order = order_under_plus(ann)
+    ann = set_up_with(plus)
+    order = pump_order(ann, "2024-03-01", 40_000)
     buyer = each("ada", "Ada ", "Ada (junior)")
     expect sell(ann, "2023-01-01", buyer).status() == 201
     expect_sold(ann, order, "2023-01-01", buyer)
@@ -112,8 +97,8 @@ test "whatever sales are entered, a plan lasts until someone other than its hold
   is_entered_backward: Bool,
 ) {
   with_server(() => {
-    ann = helpers.set_up()
-    order = order_under_plus(ann)
+    ann = set_up_with(plus)
+    order = pump_order(ann, "2024-03-01", 40_000)
     for turn in 0..days.size {
       at = if is_entered_backward { days.size - 1 - turn } else { turn }
       if buyers[at] is some(buyer) { expect sell(ann, days[at], name_of(buyer)).status() == 201 }
