@@ -14,7 +14,8 @@ import ./coverage { Reading }
 import ./estimates
 import ./faults { NewFault }
 import ./fields { Day }
-import ./orders { Line, Order }
+import ./orders { Order }
+import ./repair_lines { Line }
 import ./reports { Kept, Settlement }
 
 pub fn add_routes(edit router: http.Router<Credential>) {
@@ -33,7 +34,7 @@ fn close(caller: Employee, edit tx: Tx, id: Int, closing: Closing) -> Closed {
     fail error.with_field(refusal, "day")
   }
 
-  lines = orders.lines_of(edit tx, order)
+  lines = repair_lines.lines_of(edit tx, order)
   final = estimates.work_out(edit tx, Order { ..order, closed_on: closing.day }, lines)
   save_judgments(edit tx, lines)
   settle_reports(caller, edit tx, order, lines, closing.day)

@@ -10,9 +10,10 @@ import server/verbs { Verbs }
 import ./access { Admin, Credential, Employee }
 import ./coverage { Cents, Coverage, Kind, Plan, Repair }
 import ./fields { Added, Day, Miles, Paging }
-import ./orders { Line, Order }
+import ./orders { Order }
 import ./parts { PartCodes }
 import ./plans { PlanRow }
+import ./repair_lines { Line }
 import ./vehicles { Vin }
 
 pub fn add_routes(edit router: http.Router<Credential>) {

@@ -1,4 +1,3 @@
-// Correcting the miles on arrival of an open order.
 import keys
 import tasks
 import server/db

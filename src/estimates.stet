@@ -11,7 +11,8 @@ import ./choice { Verdict }
 import ./contracts
 import ./coverage { Coverage, Plan, Reading, Repair, covers }
 import ./explanations { PassedOver }
-import ./orders { Line, Order, Work }
+import ./orders { Order }
+import ./repair_lines { Line, Work }
 import ./vehicles
 
 // The largest order has 200 lines, and explains a hundred coverages or more for each.
@@ -381,6 +382,6 @@ fn show_estimate(_: Employee, edit tx: Tx, id: Int) -> http.Response {
   if saved is some(text) { return http.json(200, text) }
 
   order = orders.find(edit tx, id)
-  lines = orders.lines_of(edit tx, order)
+  lines = repair_lines.lines_of(edit tx, order)
   http.json(200, json.encode(work_out(edit tx, order, lines)))
 }

@@ -12,6 +12,7 @@ import ./access { Credential, Role }
 import ./accounts
 import ./closing
 import ./contracts
+import ./corrections
 import ./database
 import ./estimates
 import ./faults
@@ -19,6 +20,7 @@ import ./odometer
 import ./orders
 import ./parts
 import ./plans
+import ./repair_lines
 import ./vehicles
 
 fn add_routes(edit router: http.Router<Credential>) {
@@ -30,6 +32,8 @@ fn add_routes(edit router: http.Router<Credential>) {
   contracts.add_routes(edit router)
   faults.add_routes(edit router)
   orders.add_routes(edit router)
+  corrections.add_routes(edit router)
+  repair_lines.add_routes(edit router)
   estimates.add_routes(edit router)
   closing.add_routes(edit router)
   router.health("/healthz", () => true)

@@ -3,7 +3,7 @@
 import sql { Row }
 import time { Date }
 import ./coverage { Reading }
-import ./orders { Line }
+import ./repair_lines { Line }
 
 // A report that's neither repaired nor dismissed.
 pub data OpenReport is Row { id: Int, part: Text?, reported: Reading }

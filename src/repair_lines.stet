@@ -1,0 +1,122 @@
+// The lines of a repair order.
+import error
+import json { Json }
+import sql { Row }
+import server/db { Tx }
+import server/http { Created }
+import server/row
+import server/verbs { Verbs }
+import ./access { Credential, Employee }
+import ./coverage { Cents, Reading }
+import ./faults { Fault }
+import ./fields { Added, Description, PartCode }
+import ./orders { Order }
+import ./parts
+import ./reports
+
+pub fn add_routes(edit router: http.Router<Credential>) {
+  router.change("POST /repair-orders/:id/lines", add_line)
+  router.change("PATCH /repair-orders/:id/lines/:line_id", change_line)
+  router.change("DELETE /repair-orders/:id/lines/:line_id", remove_line)
+}
+
+const max_lines = 200
+
+// A diagnosis is paid for as a repair is, but repairs nothing. Deferred work is only quoted.
+pub type Work = repair | diagnosis | deferred
+pub Work is Json, Row
+
+// `fault_id` is the report that it names. `first_reported` is that of the report that it's judged
+// by, or with none, the car's arrival.
+pub data Line is Row {
+  id: Int,
+  part: PartCode,
+  description: Text,
+  cents: Cents,
+  work: Work,
+  fault_id: Int?,
+  judged_by: Int? = none,
+  first_reported: Reading,
+}
+
+Line is Json {
+  writes_null = true
+  skip judged_by
+}
+
+// A closed order's lines are as they were judged on closing, and an open one's follow the reports.
+pub fn lines_of(edit tx: Tx, order: Order) -> List<Line> {
+  loaded = tx.all<Line>("""
+    select line.id, line.part, line.description, cents, work,
+      line.fault_id, fault.id as judged_by, day, miles
+    from {access.lines()}
+      join {access.orders()} on repair_order.id = line.order_id
+      left join {access.judgments()} on judgment.line_id = line.id
+      left join {access.faults()} on fault.id = coalesce(judgment.fault_id, line.fault_id)
+      join {access.readings()} on reading.id = coalesce(fault.reading_id, repair_order.reading_id)
+    where line.order_id = {order.id}
+    order by line.id
+    """)
+  stored = loaded.map(line => reports.without_later_report(line, order.arrived))
+  if order.closed_on is not none { return stored }
+
+  open = faults.open_reports_for(edit tx, order)
+  stored.map(line => reports.judge(line, stored, open, order.arrived))
+}
+
+fn check_fault(edit tx: Tx, order: Order, part: PartCode, fault_id: Int) {
+  found = tx.find<Fault>(faults.faults_of(order.vin), fault_id)
+  fault = error.check_field("fault_id", found, "isn't a fault of this car")
+  fault.check_open()
+  if not order.arrived_with(fault) {
+    advice: Literal = if fault.part == some(part) {
+      "Leave fault_id out, since a repair of its part ends its report anyway."
+    } else {
+      "To repair it on this visit, remove its report and leave fault_id out."
+    }
+
+    fail error.conflict(
+      "That fault was reported after the car arrived. {advice}",
+      code: "reported_after_arrival",
+    )
+  }
+}
+
+data NewLine is Json {
+  part: PartCode,
+  description: Description,
+  cents: Cents,
+  work: Work = :repair,
+  fault_id: Int? = none,
+}
+
+fn add_line(_: Employee, edit tx: Tx, id: Int, new: NewLine) -> Created<Added> {
+  order = orders.find_open(edit tx, id)
+  parts.check_known(edit tx, "part", [new.part])
+  if new.fault_id is some(fault_id) { check_fault(edit tx, order, new.part, fault_id) }
+
+  count = row.required(tx.one<Int>("select count(*) from {access.lines()} where order_id = {id}"))
+  if count >= max_lines {
+    fail error.conflict("An order can have {max_lines} lines.", code: "too_many_lines")
+  }
+
+  Created(row.required(tx.execute_one<Added>("""
+    insert into {access.lines()} (order_id, part, description, cents, work, fault_id)
+    values ({id}, {new.part}, {new.description}, {new.cents}, {new.work}, {new.fault_id})
+    returning id
+    """)))
+}
+
+data LineChange is Json { work: Work }
+
+fn change_line(_: Employee, edit tx: Tx, id: Int, line_id: Int, change: LineChange) {
+  _ = orders.find_open(edit tx, id)
+  tx.must_change(
+    "update {access.lines()} set work = {change.work} where order_id = {id} and id = {line_id}"
+  )
+}
+
+fn remove_line(_: Employee, edit tx: Tx, id: Int, line_id: Int) {
+  _ = orders.find_open(edit tx, id)
+  tx.must_change("delete from {access.lines()} where order_id = {id} and id = {line_id}")
+}
