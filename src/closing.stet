@@ -14,6 +14,7 @@ import ./coverage { Reading }
 import ./estimates
 import ./faults { NewFault }
 import ./fields { Day }
+import ./order_reports
 import ./orders { Order }
 import ./repair_lines { Line }
 import ./reports { Kept, Settlement }
@@ -87,7 +88,7 @@ fn settle_reports(caller: Employee, edit tx: Tx, order: Order, lines: [Line], cl
     )
   )
   Settlement { repaired, kept } =
-    reports.settle(lines, faults.open_reports_for(edit tx, order), earliest_closing)
+    reports.settle(lines, order_reports.open_for(edit tx, order), earliest_closing)
   tx.execute("update {access.faults()} set repaired_in = {order.id} where id = any({repaired})")
   for Kept { line, report_id } in kept {
     if report_id is some(id) {

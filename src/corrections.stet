@@ -5,9 +5,9 @@ import server/db { Tx }
 import server/http
 import server/verbs { Verbs }
 import ./access { Credential, Employee }
-import ./faults { Fault }
 import ./fields { Miles }
 import ./odometer
+import ./order_reports
 import ./orders { Order }
 
 pub fn add_routes(edit router: http.Router<Credential>) {
@@ -34,14 +34,8 @@ fn correct_order(_: Employee, edit tx: Tx, id: Int, correction: Correction) {
 // Refuses miles that would put a report which the car arrived with after its arrival, if that
 // report is open or a line names it.
 fn check_reports_kept(edit tx: Tx, order: Order, miles: Miles) {
-  above = tx.all<Fault>("""
-    select * from {faults.faults_of(order.vin)}
-    where miles > {miles} and ((not is_repaired and dismissed_by is null)
-      or id in (select line.fault_id from {access.lines()} where line.order_id = {order.id}))
-    order by id
-    """)
-  stranded = above.first_where(fault => order.arrived_with(fault)) else return
-  which: error.Sentence = "report {stranded.id}, at {with_commas(stranded.miles)} miles"
+  stranded = order_reports.first_stranded_by(edit tx, order, miles) else return
+  which: error.Sentence = "report {stranded.id}, at {with_commas(stranded.reported.miles)} miles"
   fail error.conflict(
     "The car arrived with {which}. If that was mistyped too, remove it first.",
     code: "reported_after_arrival",

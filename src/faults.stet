@@ -11,9 +11,8 @@ import server/verbs { Verbs }
 import ./access { Credential, Employee }
 import ./fields { Added, Day, Description, Miles, Paging, PartCode }
 import ./odometer { NewReading }
-import ./orders { Order }
 import ./parts
-import ./reports { OpenReport }
+import ./reports { Report, State }
 import ./vehicles { Vin }
 
 pub fn add_routes(edit router: http.Router<Credential>) {
@@ -38,38 +37,39 @@ pub data Fault is Row {
 
 pub Fault is Json { writes_null = true }
 
-// An order that was closed before there was a `repaired_in` has only its lines to say what it
-// repaired.
-pub fn faults_of(vin: Str) -> sql.Rows<Fault> {
+pub data WithState is Row { fault: Fault, state: State }
+
+// The car's reports. Only this decides whether one is open. An order that was closed before there
+// was a `repaired_in` has only its lines to say what it repaired.
+pub fn faults_of(vin: Str) -> sql.Rows<WithState> {
   """
-    select fault.id, fault.part, description, day, miles, entered_by, entered_at, dismissed_by,
-      repaired_in is not null or (dismissed_by is null and exists (
-        select 1 from {access.lines()} join {access.orders()} on repair_order.id = line.order_id
-        where line.fault_id = fault.id and line.work = 'repair'
-          and repair_order.closed_on is not null)) as is_repaired
-    from {access.faults()} join {access.readings()} on reading.id = fault.reading_id
-    where fault.vin = {vin}
+    select *, state = 'repaired' as is_repaired from (
+      select fault.id, fault.part, description, day, miles, entered_by, entered_at, dismissed_by,
+        case
+          when repaired_in is not null then 'repaired'
+          when dismissed_by is not null then 'dismissed'
+          when exists (
+            select 1 from {access.lines()} join {access.orders()} on repair_order.id = line.order_id
+            where line.fault_id = fault.id and line.work = 'repair'
+              and repair_order.closed_on is not null) then 'repaired'
+          else 'open'
+        end as state
+      from {access.faults()} join {access.readings()} on reading.id = fault.reading_id
+      where fault.vin = {vin}) stated
     """
 }
 
-// Returns the open reports that the order's lines name, or that are for their parts.
-pub fn open_reports_for(edit tx: Tx, order: Order) -> List<OpenReport> {
-  tx.all<OpenReport>("""
-    select id, part, day, miles from {faults_of(order.vin)}
-    where not is_repaired and dismissed_by is null
-      and (id in (select line.fault_id from {access.lines()} where line.order_id = {order.id})
-        or part in (select line.part from {access.lines()} where line.order_id = {order.id}))
-    order by id
-    """)
+pub fn find(edit tx: Tx, vin: Str, id: Int) -> Report? {
+  tx.one<Report>("select id, part, day, miles, state from {faults_of(vin)} where id = {id}")
 }
 
-pub fn Fault.check_open(self) {
-  if @is_repaired {
-    fail error.conflict("That fault was repaired on an earlier visit.", code: "already_repaired")
-  }
-
-  if @dismissed_by is not none {
-    fail error.conflict("That fault's report was dismissed.", code: "already_dismissed")
+pub fn check_open(report: Report) {
+  match report.state {
+    :open => {}
+    :repaired =>
+      fail error.conflict("That fault was repaired on an earlier visit.", code: "already_repaired")
+    :dismissed =>
+      fail error.conflict("That fault's report was dismissed.", code: "already_dismissed")
   }
 }
 
@@ -114,6 +114,6 @@ fn remove_fault(_: Employee, edit tx: Tx, vin: Vin, id: Int) { remove(edit tx, v
 
 // Ends the report of a fault that went away, or was fixed elsewhere.
 fn dismiss_fault(caller: Employee, edit tx: Tx, vin: Vin, id: Int) {
-  error.found(tx.find<Fault>(faults_of(vin), id)).check_open()
+  check_open(error.found(find(edit tx, vin, id)))
   tx.must_change("update {access.faults()} set dismissed_by = {caller.account_id} where id = {id}")
 }

@@ -13,6 +13,7 @@ import ./coverage { Reading }
 import ./faults { Fault }
 import ./fields { Added, Paging }
 import ./odometer { NewReading }
+import ./order_reports
 import ./repair_lines { Line }
 import ./reports
 import ./vehicles { Vin }
@@ -80,8 +81,8 @@ fn open_order(_: Employee, edit tx: Tx, vin: Vin, arrived: NewReading) -> Create
     """)))
 }
 
-pub fn Order.arrived_with(self, fault: Fault) -> Bool {
-  reports.is_as_early(Reading { day: fault.day, miles: fault.miles }, @arrived)
+pub fn Order.arrived_with(self, reported: Reading) -> Bool {
+  reports.is_as_early(reported, @arrived)
 }
 
 // `other_faults` reminds the adviser of reports that a line could name and none does. It leaves out
@@ -91,16 +92,7 @@ OrderView is Json { writes_null = true }
 
 fn show_order(_: Employee, edit tx: Tx, id: Int) -> OrderView {
   order = find(edit tx, id)
-  unnamed = tx.all<Fault>("""
-    select * from {faults.faults_of(order.vin)}
-    where not is_repaired and dismissed_by is null and id not in (
-      select line.fault_id from {access.lines()}
-      where line.order_id = {id} and line.fault_id is not null)
-      and (part is null or part not in (
-        select line.part from {access.lines()} where line.order_id = {id}))
-    order by id
-    """)
-  other_faults = unnamed.filter(fault => order.arrived_with(fault))
+  other_faults = order_reports.unused(edit tx, order)
   OrderView {
     order: format.Flat(order),
     lines: repair_lines.lines_of(edit tx, order),

@@ -8,8 +8,9 @@ import server/row
 import server/verbs { Verbs }
 import ./access { Credential, Employee }
 import ./coverage { Cents, Reading }
-import ./faults { Fault }
+import ./faults
 import ./fields { Added, Description, PartCode }
+import ./order_reports
 import ./orders { Order }
 import ./parts
 import ./reports
@@ -60,16 +61,16 @@ pub fn lines_of(edit tx: Tx, order: Order) -> List<Line> {
   stored = loaded.map(line => reports.without_later_report(line, order.arrived))
   if order.closed_on is not none { return stored }
 
-  open = faults.open_reports_for(edit tx, order)
+  open = order_reports.open_for(edit tx, order)
   stored.map(line => reports.judge(line, stored, open, order.arrived))
 }
 
 fn check_fault(edit tx: Tx, order: Order, part: PartCode, fault_id: Int) {
-  found = tx.find<Fault>(faults.faults_of(order.vin), fault_id)
-  fault = error.check_field("fault_id", found, "isn't a fault of this car")
-  fault.check_open()
-  if not order.arrived_with(fault) {
-    advice: Literal = if fault.part == some(part) {
+  found = faults.find(edit tx, order.vin, fault_id)
+  report = error.check_field("fault_id", found, "isn't a fault of this car")
+  faults.check_open(report)
+  if not order.arrived_with(report.reported) {
+    advice: Literal = if report.part == some(part) {
       "Leave fault_id out, since a repair of its part ends its report anyway."
     } else {
       "To repair it on this visit, remove its report and leave fault_id out."

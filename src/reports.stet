@@ -5,6 +5,12 @@ import time { Date }
 import ./coverage { Reading }
 import ./repair_lines { Line }
 
+pub type State = open | repaired | dismissed
+pub State is Row
+
+// What the rules need to know of a fault's report.
+pub data Report is Row { id: Int, part: Text?, reported: Reading, state: State }
+
 // A report that's neither repaired nor dismissed.
 pub data OpenReport is Row { id: Int, part: Text?, reported: Reading }
 
