@@ -20,10 +20,11 @@ data Correction is Json { miles: Miles }
 fn correct_order(_: Employee, edit tx: Tx, id: Int, correction: Correction) {
   order = orders.find_open(edit tx, id)
 
-  // The database refuses an odometer that runs backward only at the commit, but that comes first.
-  if not odometer.was_above(edit tx, order.vin, correction.miles, before: order.arrived.day) {
-    check_reports_kept(edit tx, order, correction.miles)
-  }
+  // The odometer's refusal comes before the one for a report, and the database only gives it at the
+  // commit. So the half of its rule that's about earlier days is checked here first. The other half
+  // can wait, since only lowering the miles strands a report, and that passes no later reading.
+  odometer.check_not_below_earlier(edit tx, order.vin, order.arrived.day, correction.miles)
+  check_reports_kept(edit tx, order, correction.miles)
 
   tx.must_change("""
     update {access.readings()} set miles = {correction.miles}

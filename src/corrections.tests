@@ -140,11 +140,12 @@ test "a correction has to fit between the car's earlier and later readings" {
     expect ann.post("{car}/readings", reading(day, 35_800).finish()).status() == 201
     expect ann.post("{car}/readings", reading("2024-03-02", 36_200).finish()).status() == 201
     before = records(ann, order)
-    for miles in [35_499, 36_201] {
-      refused = correct(ann, order, miles)
+    (too_low, too_high) = (correct(ann, order, 35_499), correct(ann, order, 36_201))
+    for refused in [too_low, too_high] {
       expect refused.status() == 409 and refused.text_at("error").contains("day's reading")
     }
 
+    expect too_low.body == too_high.body  // The route refuses one, and the database the other.
     expect records(ann, order) == before
     for miles in [35_500, 36_200] { expect correct(ann, order, miles).status() == 204 }
   })

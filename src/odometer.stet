@@ -1,4 +1,5 @@
 // Odometer readings. A rule in the database refuses one that would make the odometer run backward.
+import error
 import json { Json }
 import sql { Row }
 import time { Date }
@@ -27,13 +28,15 @@ pub fn record(edit tx: Tx, vin: Vin, new: NewReading) -> Added {
     """))
 }
 
-// Whether the car has a reading above these miles from before that day.
-pub fn was_above(edit tx: Tx, vin: Vin, miles: Miles, before: Date) -> Bool {
-  tx.one<Int>("""
-    select id from {access.readings()}
-    where vin = {vin} and day < {before} and miles > {miles} limit 1
+// Refuses miles that are below an earlier day's reading, just as the database would at the commit.
+// It's only needed where another refusal would otherwise come first.
+pub fn check_not_below_earlier(edit tx: Tx, vin: Vin, day: Date, miles: Miles) {
+  higher = tx.one<Int>("""
+    select id from {access.readings()} where vin = {vin} and day < {day} and miles > {miles} limit 1
     """)
-    is not none
+  if higher is not none {
+    fail error.conflict("That mileage is below an earlier day's reading, or above a later day's.")
+  }
 }
 
 // A foreign key refuses this with 409 while the reading belongs to another record.
