@@ -16,8 +16,8 @@ import ./faults { NewFault }
 import ./fields { Day }
 import ./order_reports
 import ./orders { Order }
-import ./repair_lines { Line }
-import ./reports { Kept, Settlement }
+import ./repair_lines
+import ./reports { Judged, Kept, Settlement }
 
 pub fn add_routes(edit router: http.Router<Credential>) {
   router.with(estimates.options, group => group.change("POST /repair-orders/:id/close", close))
@@ -36,9 +36,14 @@ fn close(caller: Employee, edit tx: Tx, id: Int, closing: Closing) -> Closed {
   }
 
   lines = repair_lines.lines_of(edit tx, order)
-  final = estimates.work_out(edit tx, Order { ..order, closed_on: closing.day }, lines)
-  save_judgments(edit tx, lines)
-  settle_reports(caller, edit tx, order, lines, closing.day)
+  related = order_reports.for_lines(edit tx, order)
+  judged = reports.judge_all(lines, related, order.arrived)
+  final = estimates.work_out(edit tx, Order { ..order, closed_on: closing.day }, judged)
+  save_judgments(edit tx, judged)
+
+  open = related.filter(report => report.state is :open)
+  done_by = earliest_closing(edit tx, order, closing.day)
+  save_settlement(caller, edit tx, order, reports.settle(judged, open, done_by))
   tx.must_change("""
     update {access.orders()} set closed_on = {closing.day}, bill = {json.encode(final)}
     where id = {id}
@@ -75,28 +80,32 @@ fn reopen(_: Admin, edit tx: Tx, id: Int) {
 data Judgment is sql.Row { line_id: Int, fault_id: Int }
 
 // A foreign key then keeps those reports from being removed.
-fn save_judgments(edit tx: Tx, lines: [Line]) {
-  judgments = lines.filter_map(line => Judgment { line_id: line.id, fault_id: try line.judged_by })
+fn save_judgments(edit tx: Tx, judged: [Judged]) {
+  judgments =
+    judged.filter_map(each => Judgment { line_id: each.line.id, fault_id: try each.judged_by?.id })
   _ = tx.insert_all(access.judgments(), judgments)
 }
 
-fn settle_reports(caller: Employee, edit tx: Tx, order: Order, lines: [Line], closed_on: Day) {
-  // The work was done by its earliest closing, so a later report is of a fault that came back.
-  earliest_closing = row.required(
+// The work was done by its earliest closing, so a later report is of a fault that came back.
+fn earliest_closing(edit tx: Tx, order: Order, closed_on: Day) -> Date {
+  row.required(
     tx.one<Date>(
       "select least(once_closed_on, {closed_on}) from {access.orders()} where id = {order.id}"
     )
   )
-  Settlement { repaired, kept } =
-    reports.settle(lines, order_reports.open_for(edit tx, order), earliest_closing)
+}
+
+fn save_settlement(caller: Employee, edit tx: Tx, order: Order, settlement: Settlement) {
+  Settlement { repaired, kept } = settlement
   tx.execute("update {access.faults()} set repaired_in = {order.id} where id = any({repaired})")
-  for Kept { line, report_id } in kept {
+  for Kept { judged, report_id } in kept {
+    line = judged.line
     if report_id is some(id) {
       tx.must_change(
         "update {access.faults()} set part = {line.part}, part_given_in = {order.id} where id = {id}"
       )
     } else {
-      Reading { day, miles } = line.first_reported
+      Reading { day, miles } = judged.first_reported
       new = NewFault { part: line.part, description: line.description, day, miles }
       _ = faults.enter(caller, edit tx, order.vin, new, entered_in: order.id)
     }

@@ -12,7 +12,8 @@ import ./contracts
 import ./coverage { Coverage, Plan, Reading, Repair, covers }
 import ./explanations { PassedOver }
 import ./orders { Order }
-import ./repair_lines { Line, Work }
+import ./repair_lines { Work }
+import ./reports { Judged }
 import ./vehicles
 
 // The largest order has 200 lines, and explains a hundred coverages or more for each.
@@ -74,8 +75,12 @@ pub Estimate is Json { writes_null = true }
 // ## What an estimate promises
 // For claims. These read the record that's sent, and not the bill that it was made from.
 
-spec fn repair_of(line: Line, order: Order) -> Repair {
-  Repair { part: line.part, arrived_on: order.arrived.day, first_reported: line.first_reported }
+spec fn repair_of(judged: Judged, order: Order) -> Repair {
+  Repair {
+    part: judged.line.part,
+    arrived_on: order.arrived.day,
+    first_reported: judged.first_reported,
+  }
 }
 
 // Whether the payer that's named covers the repair, and comes before every other that does.
@@ -114,23 +119,25 @@ spec fn is_explained(sent: EstimateLine, coverages: [Coverage], repair: Repair) 
   }
 }
 
-spec fn is_copy_of(sent: EstimateLine, line: Line) -> Bool {
+spec fn is_copy_of(sent: EstimateLine, judged: Judged) -> Bool {
+  line = judged.line
   sent.id == line.id
     and sent.part == line.part
     and sent.description == line.description
     and sent.cents == line.cents
     and sent.work == line.work
-    and sent.fault_id == line.judged_by
-    and sent.first_reported == line.first_reported
+    and sent.fault_id == judged.judged_by?.id
+    and sent.first_reported == judged.first_reported
 }
 
-spec fn is_quote_of(sent: DeferredLine, line: Line) -> Bool {
+spec fn is_quote_of(sent: DeferredLine, judged: Judged) -> Bool {
+  line = judged.line
   sent.id == line.id
     and sent.part == line.part
     and sent.description == line.description
     and sent.cents == line.cents
-    and sent.fault_id == line.judged_by
-    and sent.first_reported == line.first_reported
+    and sent.fault_id == judged.judged_by?.id
+    and sent.first_reported == judged.first_reported
 }
 
 // The line is paid for exactly, and wholly by the customer if it has no payer.
@@ -165,23 +172,23 @@ proof fn sums_are_kept(plan_id: Int, lines: [EstimateLine], charges: [Charge]) {
 
 // ## Working it out
 
-fn item_of(line: Line, order: Order) -> Item {
+fn item_of(judged: Judged, order: Order) -> Item {
   Item {
     repair: Repair {
-      part: line.part,
+      part: judged.line.part,
       arrived_on: order.arrived.day,
-      first_reported: line.first_reported,
+      first_reported: judged.first_reported,
     },
-    cents: line.cents,
+    cents: judged.line.cents,
   }
 }
 
-fn explain(line: Line, repair: Repair, charge: Charge, coverages: [Coverage]) -> EstimateLine {
+fn explain(judged: Judged, repair: Repair, charge: Charge, coverages: [Coverage]) -> EstimateLine {
   proved require choice.is_right(charge.choice, coverages, repair)
   proved require coverage.are_in_recorded_order(coverages)
   claim is_explained(result, coverages, repair)
   claim result.payer?.plan_id == charge.choice.plan?.id
-  claim is_copy_of(result, line)
+  claim is_copy_of(result, judged)
   claim result.plan_cents == charge.plan_cents and result.customer_cents == charge.customer_cents
 
   verdicts = charge.choice.verdicts
@@ -202,14 +209,15 @@ fn explain(line: Line, repair: Repair, charge: Charge, coverages: [Coverage]) ->
     }
   }
 
+  line = judged.line
   EstimateLine {
     id: line.id,
     part: line.part,
     description: line.description,
     cents: line.cents,
     work: line.work,
-    fault_id: line.judged_by,
-    first_reported: line.first_reported,
+    fault_id: judged.judged_by?.id,
+    first_reported: judged.first_reported,
     payer: chosen.map(each => Payer {
       coverage_id: each.id,
       plan_id: each.plan.id,
@@ -222,41 +230,42 @@ fn explain(line: Line, repair: Repair, charge: Charge, coverages: [Coverage]) ->
   }
 }
 
-fn quote(line: Line) -> DeferredLine {
+fn quote(judged: Judged) -> DeferredLine {
+  line = judged.line
   DeferredLine {
     id: line.id,
     part: line.part,
     description: line.description,
     cents: line.cents,
-    fault_id: line.judged_by,
-    first_reported: line.first_reported,
+    fault_id: judged.judged_by?.id,
+    first_reported: judged.first_reported,
   }
 }
 
-fn estimate(order: Order, owner: Str, coverages: [Coverage], all_lines: [Line]) -> Estimate {
+fn estimate(order: Order, owner: Str, coverages: [Coverage], all_lines: [Judged]) -> Estimate {
   proved require coverage.agree_on_terms(coverages), coverage.are_in_recorded_order(coverages)
 
   // Nobody pays for work that was put off. It's listed apart, as it was entered.
   claim every sent in result.lines { sent.work is not :deferred }
   claim result.plans.sum(share => share.cents) + result.customer.cents
-    == all_lines.sum(line => if line.work is :deferred { 0 } else { line.cents })
-  spec put_off = all_lines.filter(line => line.work is :deferred)
+    == all_lines.sum(each => if each.line.work is :deferred { 0 } else { each.line.cents })
+  spec put_off = all_lines.filter(each => each.line.work is :deferred)
   claim result.deferred.size == put_off.size
   claim every at, sent in result.deferred { is_quote_of(sent, put_off[at]) }
 
   // The other claims are about the lines that aren't put off.
-  spec lines = all_lines.filter(line => line.work is not :deferred)
+  spec lines = all_lines.filter(each => each.line.work is not :deferred)
   claim result.lines.size == lines.size
 
   // Each line names the right payer, and gives a true reason for passing over each other coverage.
-  claim every at, line in lines {
-    is_explained(result.lines[at], coverages, repair_of(line, order))
+  claim every at, judged in lines {
+    is_explained(result.lines[at], coverages, repair_of(judged, order))
   }
 
   // The customer is left with a line only if nothing covers it.
-  claim every at, line in lines {
+  claim every at, judged in lines {
     (result.lines[at].payer is none)
-      == every each in coverages { not covers(each, repair_of(line, order)) }
+      == every each in coverages { not covers(each, repair_of(judged, order)) }
   }
 
   // Nothing pays for a visit from before it started or was bought, and an extended plan doesn't pay
@@ -278,10 +287,10 @@ fn estimate(order: Order, owner: Str, coverages: [Coverage], all_lines: [Line]) 
   }
 
   // The customer pays nothing for a line that a free guarantee or factory warranty covers.
-  claim every at, line in lines {
+  claim every at, judged in lines {
     every each in coverages {
       is_free = each.plan.kind is not :extended and each.plan.deductible_cents == 0
-      if is_free and covers(each, repair_of(line, order)) { result.lines[at].customer_cents == 0 }
+      if is_free and covers(each, repair_of(judged, order)) { result.lines[at].customer_cents == 0 }
     }
   }
 
@@ -318,14 +327,14 @@ fn estimate(order: Order, owner: Str, coverages: [Coverage], all_lines: [Line]) 
   }
 
   claim result.customer.cents == result.lines.sum(line => line.customer_cents)
-  claim result.total_cents == lines.sum(line => line.cents)
+  claim result.total_cents == lines.sum(each => each.line.cents)
   claim result.plans.sum(share => share.cents) + result.customer.cents == result.total_cents
   claim every share in result.plans {
     share.deductible_charged_cents <= share.plan.deductible_cents
   }
 
-  billed = all_lines.filter(line => line.work is not :deferred)
-  items = billed.map(line => item_of(line, order))
+  billed = all_lines.filter(each => each.line.work is not :deferred)
+  items = billed.map(judged => item_of(judged, order))
   divided = bill.divide(coverages, items)
   explained = List.filled_by(billed.size, at => {
     explain(billed[at], items[at].repair, divided.charges[at], coverages)
@@ -365,12 +374,12 @@ fn estimate(order: Order, owner: Str, coverages: [Coverage], all_lines: [Line]) 
       }
     }),
     lines: explained,
-    deferred: all_lines.filter(line => line.work is :deferred).map(line => quote(line)),
+    deferred: all_lines.filter(each => each.line.work is :deferred).map(each => quote(each)),
   }
 }
 
 // Works out the order's estimate from the records as they are now.
-pub fn work_out(edit tx: Tx, order: Order, lines: [Line]) -> Estimate {
+pub fn work_out(edit tx: Tx, order: Order, lines: [Judged]) -> Estimate {
   owner = vehicles.owner_on(edit tx, order.vin, order.arrived.day)
   coverages = contracts.coverages_of(edit tx, order.vin)
   estimate(order, owner, coverages, lines)
@@ -382,6 +391,6 @@ fn show_estimate(_: Employee, edit tx: Tx, id: Int) -> http.Response {
   if saved is some(text) { return http.json(200, text) }
 
   order = orders.find(edit tx, id)
-  lines = repair_lines.lines_of(edit tx, order)
+  lines = repair_lines.judge_now(edit tx, order)
   http.json(200, json.encode(work_out(edit tx, order, lines)))
 }

@@ -6,7 +6,7 @@ import ./coverage { Reading }
 import ./faults { Fault }
 import ./fields { Miles }
 import ./orders { Order }
-import ./reports { OpenReport, Report, State }
+import ./reports { Report, State }
 
 // `is_named` says that one of the order's lines names the report, and `is_for_part` that one is for
 // its part. Neither is ever null, so they can be negated.
@@ -24,11 +24,11 @@ fn related_to(order: Order) -> sql.Rows<Related> {
     """
 }
 
-// Returns the open reports that the order's lines name, or that are for their parts.
-pub fn open_for(edit tx: Tx, order: Order) -> List<OpenReport> {
-  tx.all<OpenReport>("""
-    select id, part, day, miles from {related_to(order)}
-    where state = 'open' and (is_named or is_for_part)
+// Returns the reports that can judge the order's lines, or that closing it can change.
+pub fn for_lines(edit tx: Tx, order: Order) -> List<Report> {
+  tx.all<Report>("""
+    select id, part, day, miles, state from {related_to(order)}
+    where (is_named or (is_for_part and state = 'open'))
     order by id
     """)
 }

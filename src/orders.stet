@@ -14,7 +14,7 @@ import ./faults { Fault }
 import ./fields { Added, Paging }
 import ./odometer { NewReading }
 import ./order_reports
-import ./repair_lines { Line }
+import ./repair_lines { ShownLine }
 import ./reports
 import ./vehicles { Vin }
 
@@ -87,17 +87,13 @@ pub fn Order.arrived_with(self, reported: Reading) -> Bool {
 
 // `other_faults` reminds the adviser of reports that a line could name and none does. It leaves out
 // those for the lines' parts, which count without being named.
-data OrderView { order: format.Flat<Order>, lines: List<Line>, other_faults: List<Fault> }
+data OrderView { order: format.Flat<Order>, lines: List<ShownLine>, other_faults: List<Fault> }
 OrderView is Json { writes_null = true }
 
 fn show_order(_: Employee, edit tx: Tx, id: Int) -> OrderView {
   order = find(edit tx, id)
   other_faults = order_reports.unused(edit tx, order)
-  OrderView {
-    order: format.Flat(order),
-    lines: repair_lines.lines_of(edit tx, order),
-    other_faults,
-  }
+  OrderView { order: format.Flat(order), lines: repair_lines.show(edit tx, order), other_faults }
 }
 
 fn remove_order(_: Employee, edit tx: Tx, id: Int) {

@@ -1,5 +1,6 @@
 // The lines of a repair order.
 import error
+import format
 import json { Json }
 import sql { Row }
 import server/db { Tx }
@@ -13,7 +14,7 @@ import ./fields { Added, Description, PartCode }
 import ./order_reports
 import ./orders { Order }
 import ./parts
-import ./reports
+import ./reports { Judged }
 
 pub fn add_routes(edit router: http.Router<Credential>) {
   router.change("POST /repair-orders/:id/lines", add_line)
@@ -27,8 +28,7 @@ const max_lines = 200
 pub type Work = repair | diagnosis | deferred
 pub Work is Json, Row
 
-// `fault_id` is the report that it names. `first_reported` is that of the report that it's judged
-// by, or with none, the car's arrival.
+// A line as it was entered. `fault_id` is the report that it names.
 pub data Line is Row {
   id: Int,
   part: PartCode,
@@ -36,34 +36,66 @@ pub data Line is Row {
   cents: Cents,
   work: Work,
   fault_id: Int?,
-  judged_by: Int? = none,
-  first_reported: Reading,
 }
 
-Line is Json {
-  writes_null = true
-  skip judged_by
-}
+Line is Json { writes_null = true }
 
-// A closed order's lines are as they were judged on closing, and an open one's follow the reports.
 pub fn lines_of(edit tx: Tx, order: Order) -> List<Line> {
-  loaded = tx.all<Line>("""
-    select line.id, line.part, line.description, cents, work,
-      line.fault_id, fault.id as judged_by, day, miles
+  tx.all<Line>("select * from {access.lines()} where order_id = {order.id} order by id")
+}
+
+// Judges an open order's lines by the reports as they are now.
+pub fn judge_now(edit tx: Tx, order: Order) -> List<Judged> {
+  lines = lines_of(edit tx, order)
+  reports.judge_all(lines, order_reports.for_lines(edit tx, order), order.arrived)
+}
+
+// ## Showing them
+
+pub data ShownLine is Json { line: format.Flat<Line>, first_reported: Reading }
+
+// An open order's lines follow the reports, and a closed one's are as they were judged on closing.
+pub fn show(edit tx: Tx, order: Order) -> List<ShownLine> {
+  if order.closed_on is not none { return show_as_closed(edit tx, order) }
+
+  judge_now(edit tx, order).map(judged => {
+    ShownLine { line: format.Flat(judged.line), first_reported: judged.first_reported }
+  })
+}
+
+data ClosedLine is Row { line: Line, reported: Reading }
+
+fn show_as_closed(edit tx: Tx, order: Order) -> List<ShownLine> {
+  closed = tx.all<ClosedLine>("""
+    select line.id, line.part, line.description, cents, work, line.fault_id,
+      coalesce(day, {order.arrived.day}) as day, coalesce(miles, {order.arrived.miles}) as miles
     from {access.lines()}
-      join {access.orders()} on repair_order.id = line.order_id
       left join {access.judgments()} on judgment.line_id = line.id
       left join {access.faults()} on fault.id = coalesce(judgment.fault_id, line.fault_id)
-      join {access.readings()} on reading.id = coalesce(fault.reading_id, repair_order.reading_id)
+      left join {access.readings()} on reading.id = fault.reading_id
     where line.order_id = {order.id}
     order by line.id
     """)
-  stored = loaded.map(line => reports.without_later_report(line, order.arrived))
-  if order.closed_on is not none { return stored }
-
-  open = order_reports.open_for(edit tx, order)
-  stored.map(line => reports.judge(line, stored, open, order.arrived))
+  closed.map(each => ShownLine {
+    line: format.Flat(each.line),
+    first_reported: without_later_report(each.reported, order.arrived),
+  })
 }
+
+// An earlier build's correction can have left a line naming a report from after the car arrived.
+// The line keeps that name, but goes by the arrival, as one that names nothing does.
+fn without_later_report(reported: Reading, arrived: Reading) -> Reading {
+  // No day or mileage from after the arrival counts against the customer.
+  claim result.day <= arrived.day and result.miles <= arrived.miles
+
+  // A report that the car arrived with isn't lost.
+  claim result
+    == if reported.day > arrived.day or reported.miles > arrived.miles { arrived } else { reported }
+
+  if reports.is_as_early(reported, arrived) { reported } else { arrived }
+}
+
+// ## Changing them
 
 fn check_fault(edit tx: Tx, order: Order, part: PartCode, fault_id: Int) {
   found = faults.find(edit tx, order.vin, fault_id)

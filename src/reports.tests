@@ -97,6 +97,7 @@ test "an open order follows the reports, by day, miles and id, and a closed one 
 
 test "a line goes by the arrival if the report that it names is from after that" {
   reported = Reading { day: examples.day("2024-03-01"), miles: 36_100 }
+  named = Report { id: 7, part: none, reported, state: :open }
   line = Line {
     id: 1,
     part: "pump",
@@ -104,14 +105,13 @@ test "a line goes by the arrival if the report that it names is from after that"
     cents: 900_00,
     work: :repair,
     fault_id: 7,
-    judged_by: 7,
-    first_reported: reported,
   }
 
-  expect without_later_report(line, reported) == line
+  expect judge(line, [line], [named], reported)
+    == Judged { line, judged_by: named, first_reported: reported }
   arrived = Reading { ..reported, miles: 36_099 }
-  expect without_later_report(line, arrived)
-    == Line { ..line, judged_by: none, first_reported: arrived }
+  expect judge(line, [line], [named], arrived)
+    == Judged { line, judged_by: none, first_reported: arrived }
 }
 
 test "a report from during the visit doesn't judge its repair, but is repaired by it" {
