@@ -9,6 +9,7 @@ import server/http { Created }
 import server/row
 import server/verbs { Verbs }
 import ./access { Credential, Employee }
+import ./earlier_builds
 import ./fields { Added, Day, Description, Miles, Paging, PartCode }
 import ./odometer { NewReading }
 import ./parts
@@ -39,8 +40,7 @@ pub Fault is Json { writes_null = true }
 
 pub data WithState is Row { fault: Fault, state: State }
 
-// The car's reports. Only this decides whether one is open. An order that was closed before there
-// was a `repaired_in` has only its lines to say what it repaired.
+// The car's reports. Only this decides whether one is open.
 pub fn faults_of(vin: Str) -> sql.Rows<WithState> {
   """
     select *, state = 'repaired' as is_repaired from (
@@ -49,9 +49,8 @@ pub fn faults_of(vin: Str) -> sql.Rows<WithState> {
           when repaired_in is not null then 'repaired'
           when dismissed_by is not null then 'dismissed'
           when exists (
-            select 1 from {access.lines()} join {access.orders()} on repair_order.id = line.order_id
-            where line.fault_id = fault.id and line.work = 'repair'
-              and repair_order.closed_on is not null) then 'repaired'
+            select 1 from {earlier_builds.repaired_reports()} earlier
+            where earlier.fault_id = fault.id) then 'repaired'
           else 'open'
         end as state
       from {access.faults()} join {access.readings()} on reading.id = fault.reading_id

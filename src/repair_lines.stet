@@ -9,6 +9,7 @@ import server/row
 import server/verbs { Verbs }
 import ./access { Credential, Employee }
 import ./coverage { Cents, Reading }
+import ./earlier_builds
 import ./faults
 import ./fields { Added, Description, PartCode }
 import ./order_reports
@@ -70,29 +71,16 @@ fn show_as_closed(edit tx: Tx, order: Order) -> List<ShownLine> {
     select line.id, line.part, line.description, cents, work, line.fault_id,
       coalesce(day, {order.arrived.day}) as day, coalesce(miles, {order.arrived.miles}) as miles
     from {access.lines()}
-      left join {access.judgments()} on judgment.line_id = line.id
-      left join {access.faults()} on fault.id = coalesce(judgment.fault_id, line.fault_id)
+      left join {earlier_builds.with_unsaved_judgments(order.id)} judged on judged.line_id = line.id
+      left join {access.faults()} on fault.id = judged.fault_id
       left join {access.readings()} on reading.id = fault.reading_id
     where line.order_id = {order.id}
     order by line.id
     """)
   closed.map(each => ShownLine {
     line: format.Flat(each.line),
-    first_reported: without_later_report(each.reported, order.arrived),
+    first_reported: earlier_builds.without_later_report(each.reported, order.arrived),
   })
-}
-
-// An earlier build's correction can have left a line naming a report from after the car arrived.
-// The line keeps that name, but goes by the arrival, as one that names nothing does.
-fn without_later_report(reported: Reading, arrived: Reading) -> Reading {
-  // No day or mileage from after the arrival counts against the customer.
-  claim result.day <= arrived.day and result.miles <= arrived.miles
-
-  // A report that the car arrived with isn't lost.
-  claim result
-    == if reported.day > arrived.day or reported.miles > arrived.miles { arrived } else { reported }
-
-  if reports.is_as_early(reported, arrived) { reported } else { arrived }
 }
 
 // ## Changing them
