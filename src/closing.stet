@@ -42,8 +42,8 @@ fn close(caller: Employee, edit tx: Tx, id: Int, closing: Closing) -> Closed {
   save_judgments(edit tx, judged)
 
   open = related.filter(report => report.state is :open)
-  done_by = earliest_closing(edit tx, order, closing.day)
-  save_settlement(caller, edit tx, order, reports.settle(judged, open, done_by))
+  earliest_closing = find_earliest_closing(edit tx, id, closing.day)
+  save_settlement(caller, edit tx, order, reports.settle(judged, open, earliest_closing))
   tx.must_change("""
     update {access.orders()} set closed_on = {closing.day}, bill = {json.encode(final)}
     where id = {id}
@@ -68,11 +68,26 @@ fn reopen(_: Admin, edit tx: Tx, id: Int) {
 
   tx.execute("delete from {access.guarantees_of(id)} where order_id = {id}")
   unsettle_reports(edit tx, order)
+  mark_open(edit tx, id)
+}
+
+// ## An order's earliest closing
+// This is the earliest day that the order has ever been closed with. A reopening clears
+// `closed_on`, so the column `once_closed_on` keeps the earliest of the closings that were undone.
+
+fn mark_open(edit tx: Tx, id: Int) {
   tx.must_change("""
     update {access.orders()}
     set once_closed_on = least(once_closed_on, closed_on), closed_on = null, bill = null
     where id = {id}
     """)
+}
+
+// Counts the closing that's under way, which has this day.
+fn find_earliest_closing(edit tx: Tx, id: Int, day: Day) -> Date {
+  row.required(
+    tx.one<Date>("select least(once_closed_on, {day}) from {access.orders()} where id = {id}")
+  )
 }
 
 // ## The car's reports
@@ -84,15 +99,6 @@ fn save_judgments(edit tx: Tx, judged: [Judged]) {
   judgments =
     judged.filter_map(each => Judgment { line_id: each.line.id, fault_id: try each.judged_by?.id })
   _ = tx.insert_all(access.judgments(), judgments)
-}
-
-// The work was done by its earliest closing, so a later report is of a fault that came back.
-fn earliest_closing(edit tx: Tx, order: Order, closed_on: Day) -> Date {
-  row.required(
-    tx.one<Date>(
-      "select least(once_closed_on, {closed_on}) from {access.orders()} where id = {order.id}"
-    )
-  )
 }
 
 fn save_settlement(caller: Employee, edit tx: Tx, order: Order, settlement: Settlement) {

@@ -110,11 +110,11 @@ pub data Kept { judged: Judged, report_id: Int? }
 pub data Settlement { repaired: List<Int>, kept: List<Kept> }
 
 // The first step of closing, for claims.
-spec fn is_ended_by(report: Report, lines: [Line], done_by: Date) -> Bool {
+spec fn is_ended_by(report: Report, lines: [Line], earliest_closing: Date) -> Bool {
   (any line in lines {
     line.work is :repair and is_named_for(report, line.part, lines)
   })
-    or (report.reported.day <= done_by
+    or (report.reported.day <= earliest_closing
       and any line in lines { line.work is :repair and report.part == some(line.part) })
 }
 
@@ -159,10 +159,12 @@ fn has_repair(lines: [Line], part: Str) -> Bool {
   lines.any(line => line.work is :repair and line.part == part)
 }
 
-fn is_repaired(report: Report, lines: [Line], done_by: Date) -> Bool {
-  claim result == is_ended_by(report, lines, done_by)
+fn is_repaired(report: Report, lines: [Line], earliest_closing: Date) -> Bool {
+  claim result == is_ended_by(report, lines, earliest_closing)
 
-  (report.part is some(part) and report.reported.day <= done_by and has_repair(lines, part))
+  (report.part is some(part)
+      and report.reported.day <= earliest_closing
+      and has_repair(lines, part))
     or lines.any(line => line.fault_id == some(report.id) and has_repair(lines, line.part))
 }
 
@@ -215,17 +217,20 @@ fn keep_faults(unfinished: [Judged], left_open: [Report]) -> List<Kept> {
 }
 
 // Works out what closing an order with these lines does to the open reports, which have to include
-// all that they name or that are for their parts. `done_by` is the order's earliest closing.
-pub fn settle(all_judged: [Judged], open: [Report], done_by: Date) -> Settlement {
+// all that they name or that are for their parts. The work was done by the order's earliest
+// closing, so a later report for its part is of a fault that came back.
+pub fn settle(all_judged: [Judged], open: [Report], earliest_closing: Date) -> Settlement {
   spec lines = all_judged.map(judged => judged.line)
 
   // It repairs just the reports that its repair lines are for.
   claim every report in open {
-    if is_ended_by(report, lines, done_by) { result.repaired.has(report.id) }
+    if is_ended_by(report, lines, earliest_closing) { result.repaired.has(report.id) }
   }
 
   claim every id in result.repaired {
-    any report in open { report.id == id and is_ended_by(report, lines, done_by) }
+    any report in open {
+      report.id == id and is_ended_by(report, lines, earliest_closing)
+    }
   }
 
   // A part that's repaired leaves open no report that the order names for it.
@@ -242,7 +247,8 @@ pub fn settle(all_judged: [Judged], open: [Report], done_by: Date) -> Settlement
   claim every judged in all_judged {
     if is_unfinished(judged, lines, result.repaired) {
       is_kept(judged, result.kept) or any report in open {
-        serves(report.part, report.reported, judged) and not is_ended_by(report, lines, done_by)
+        serves(report.part, report.reported, judged)
+          and not is_ended_by(report, lines, earliest_closing)
       }
     }
   }
@@ -258,14 +264,14 @@ pub fn settle(all_judged: [Judged], open: [Report], done_by: Date) -> Settlement
   }
 
   claim every each in result.kept {
-    may_take_part(each, open.filter(report => not is_ended_by(report, lines, done_by)))
+    may_take_part(each, open.filter(report => not is_ended_by(report, lines, earliest_closing)))
   }
 
   claim take_different_reports(result.kept)
 
   entered = all_judged.map(judged => judged.line)
-  repaired = open.filter(each => is_repaired(each, entered, done_by)).map(each => each.id)
-  left_open = open.filter(each => not is_repaired(each, entered, done_by))
+  repaired = open.filter(each => is_repaired(each, entered, earliest_closing)).map(each => each.id)
+  left_open = open.filter(each => not is_repaired(each, entered, earliest_closing))
   unfinished = all_judged.filter(judged => must_leave_report(judged, entered, repaired))
   Settlement { repaired, kept: keep_faults(unfinished, left_open) }
 }
