@@ -154,7 +154,8 @@ data Loaded is Row {
   last_mile: Int?,
 }
 
-fn with_terms(rows: [Loaded], terms: [Plan], sales: [Date]) -> List<Coverage> {
+// `handovers` are the days when the car changed hands, which leave out a sale to its own owner.
+fn with_terms(rows: [Loaded], terms: [Plan], handovers: [Date]) -> List<Coverage> {
   require every at in 1..rows.size { rows[at - 1].id < rows[at].id }
   claim coverage.agree_on_terms(result) and coverage.are_in_recorded_order(result)
 
@@ -172,22 +173,22 @@ fn with_terms(rows: [Loaded], terms: [Plan], sales: [Date]) -> List<Coverage> {
       and each.last_mile == loaded.last_mile
   }
 
-  // Only a plan that isn't transferable is ended by a sale, and by the first since it was bought.
+  // Only a plan that isn't transferable ends at a handover, and at the first since it was bought.
   claim every at, loaded in rows {
     match result[at].ended_by_sale_on {
-      none => loaded.is_transferable or every sale in sales { sale <= loaded.bought_on }
+      none => loaded.is_transferable or every day in handovers { day <= loaded.bought_on }
       some(sold) => not loaded.is_transferable
-        and sales.has(sold)
+        and handovers.has(sold)
         and sold > loaded.bought_on
-        and every sale in sales { sale <= loaded.bought_on or sold <= sale }
+        and every day in handovers { day <= loaded.bought_on or sold <= day }
     }
   }
 
-  // Such a plan covers no fault that's first reported once its holder has sold the car.
+  // Such a plan covers no fault that's first reported once the car has passed from its holder.
   claim every at, loaded in rows {
     every repair: Repair {
-      is_sold = any sale in sales { loaded.bought_on < sale <= repair.first_reported.day }
-      if is_sold and not loaded.is_transferable { not coverage.covers(result[at], repair) }
+      has_passed = any day in handovers { loaded.bought_on < day <= repair.first_reported.day }
+      if has_passed and not loaded.is_transferable { not coverage.covers(result[at], repair) }
     }
   }
 
@@ -202,7 +203,7 @@ fn with_terms(rows: [Loaded], terms: [Plan], sales: [Date]) -> List<Coverage> {
     ended_by_sale_on: if each.is_transferable {
       none
     } else {
-      coverage.first_sale_after(each.bought_on, sales)
+      coverage.first_handover_after(each.bought_on, handovers)
     },
   })
 }
@@ -219,5 +220,5 @@ pub fn coverages_of(edit tx: Tx, vin: Vin) -> List<Coverage> {
     "select id, name, kind, deductible_cents from {access.plans()} where id = any({plan_ids})"
   )
 
-  with_terms(rows, terms, vehicles.days_changing_hands(edit tx, vin))
+  with_terms(rows, terms, vehicles.handovers(edit tx, vin))
 }

@@ -128,15 +128,16 @@ pub proof fn early_report_and_late_repair_are_safe(coverage: Coverage, a: Repair
   }
 }
 
-// Returns the sale that ends a coverage which isn't transferable. One that's bought on the day of
-// a sale is the buyer's, so that sale doesn't count.
-pub fn first_sale_after(bought_on: Date, sales: [Date]) -> Date? {
-  claim (result is none) == every sale in sales { sale <= bought_on }
+// Returns the day that ends a coverage which isn't transferable. `handovers` are the days when the
+// car changed hands, so a sale to its own owner isn't among them. A coverage that's bought on such
+// a day is the new owner's, so that day doesn't count.
+pub fn first_handover_after(bought_on: Date, handovers: [Date]) -> Date? {
+  claim (result is none) == every day in handovers { day <= bought_on }
   claim if result is some(first) {
-    sales.has(first)
+    handovers.has(first)
       and first > bought_on
-      and every sale in sales { sale <= bought_on or first <= sale }
+      and every day in handovers { day <= bought_on or first <= day }
   }
 
-  sales.filter(sale => sale > bought_on).min()
+  handovers.filter(day => day > bought_on).min()
 }

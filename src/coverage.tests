@@ -46,9 +46,9 @@ test "a sale ends a coverage from the day of the sale" {
   expect sold.exclusion(repair("pump", "2025-03-01")) == :car_sold(day("2025-03-01"))
 }
 
-test "only the first sale after the purchase counts, in whatever order they come" {
-  sales = ["2026-01-01", "2023-01-01", "2025-01-01", "2024-01-15"].map(text => day(text))
-  expect first_sale_after(day("2024-01-15"), sales) == day("2025-01-01")
-  expect first_sale_after(day("2026-01-01"), sales) is none
-  expect first_sale_after(day("2026-01-01"), []) is none
+test "only the first handover after the purchase counts, in whatever order they come" {
+  handovers = ["2026-01-01", "2023-01-01", "2025-01-01", "2024-01-15"].map(text => day(text))
+  expect first_handover_after(day("2024-01-15"), handovers) == day("2025-01-01")
+  expect first_handover_after(day("2026-01-01"), handovers) is none
+  expect first_handover_after(day("2026-01-01"), []) is none
 }

@@ -37,8 +37,9 @@ pub fn owner_on(edit tx: Tx, vin: Vin, day: Date) -> Text {
     else find(edit tx, vin).first_owner
 }
 
-// Leaves out a sale whose buyer has exactly the name of the car's owner on the day before.
-pub fn days_changing_hands(edit tx: Tx, vin: Vin) -> List<Date> {
+// Returns the days when the car changed hands. That leaves out a sale whose buyer has exactly the
+// name of the car's owner on the day before.
+pub fn handovers(edit tx: Tx, vin: Vin) -> List<Date> {
   tx.all<Date>("""
     select day from (
       select day, owner, lag(owner, 1, first_owner) over (order by day) as seller
