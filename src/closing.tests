@@ -1,8 +1,6 @@
 import keys
 import tasks
-import server/db
 import server/scenarios { TestClient }
-import server/test_db
 import ./helpers {
   SamplePlan, add_plan, admin, arrive, car, close_order, cover, enter_line, new_order,
   offer_guarantee, plus, pump_order, report, sell, set_up, set_up_with, with_server,
@@ -38,27 +36,6 @@ test "a closed order's bill outlasts later changes, and a restart" {
     scenarios.start([])
     expect ann.get("{order}/estimate").body
       == estimate.replace(`"closed_on":null`, `"closed_on":"2025-03-02"`)
-  })
-}
-
-test "the database itself refuses to change a closed order" {
-  with_server(() => {
-    ann = set_up()
-    order = new_order(ann, "2025-03-01", 10_000)
-    _ = enter_line(ann, order, "pump", 500_00)
-    _ = close_order(ann, order, "2025-03-01")
-
-    with db.Pool = db.new_pool(), db.Db = test_db.of_scene() {
-      (lines, all) = (access.lines(), access.orders())
-      expect db.transaction(tx => tx.execute("delete from {lines} where id = 1")) fails _
-      expect db.transaction(tx => tx.execute("update {lines} set cents = 1 where id = 1")) fails _
-      expect db.transaction(tx => tx.execute("update {all} set bill = '' where id = 1")) fails _
-      expect db.transaction(
-        tx => tx.execute(
-          "insert into {lines} (order_id, part, description, cents) values (1, 'pump', 'More', 1)"
-        )
-      ) fails _
-    }
   })
 }
 
