@@ -9,25 +9,18 @@ pub data Repaired is Row { fault_id: Int? }
 
 // An order that was closed before there was a `repaired_in` repaired the reports that its repair
 // lines name.
-pub fn repaired_reports() -> sql.Rows<Repaired> {
+pub fn repaired_reports(vin: Str) -> sql.Rows<Repaired> {
   """
     select line.fault_id
     from {access.lines()} join {access.orders()} on repair_order.id = line.order_id
-    where line.work = 'repair' and repair_order.closed_on is not null
+    where repair_order.vin = {vin} and repair_order.closed_on is not null
+      and line.work = 'repair' and line.fault_id is not null
     """
 }
 
-pub data JudgedBy is Row { line_id: Int, fault_id: Int? }
-
-// Stands in for the table of judgments. An order that was closed before there was one judged each
-// line by the report that it names.
-pub fn with_unsaved_judgments(order_id: Int) -> sql.Rows<JudgedBy> {
-  """
-    select line.id as line_id, coalesce(judgment.fault_id, line.fault_id) as fault_id
-    from {access.lines()} left join {access.judgments()} on judgment.line_id = line.id
-    where line.order_id = {order_id}
-    """
-}
+// An order that was closed before there was a table of judgments judged each line by the report
+// that it names. This is that report's id, in a statement that reads `line`.
+pub const unsaved_judgment: Sql = "line.fault_id"
 
 // A correction could once leave a line naming a report from after the car arrived. Closing saves no
 // judgment for such a line either, but it was judged by the arrival.

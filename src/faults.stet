@@ -40,21 +40,23 @@ pub Fault is Json { writes_null = true }
 
 pub data WithState is Row { fault: Fault, state: State }
 
-// The car's reports. Only this decides whether one is open.
+// The car's reports. Only this decides whether one is open. `offset 0` has Postgres work a state
+// out once, and not again at each place where a statement uses it.
 pub fn faults_of(vin: Str) -> sql.Rows<WithState> {
   """
-    select *, state = 'repaired' as is_repaired from (
-      select fault.id, fault.part, description, day, miles, entered_by, entered_at, dismissed_by,
-        case
-          when repaired_in is not null then 'repaired'
-          when dismissed_by is not null then 'dismissed'
-          when exists (
-            select 1 from {earlier_builds.repaired_reports()} earlier
-            where earlier.fault_id = fault.id) then 'repaired'
+    select fault.id, fault.part, description, day, miles, entered_by, entered_at, dismissed_by,
+      state, state = 'repaired' as is_repaired
+    from {access.faults()}
+      join {access.readings()} on reading.id = fault.reading_id
+      cross join lateral (
+        select case
+          when fault.repaired_in is not null then 'repaired'
+          when fault.dismissed_by is not null then 'dismissed'
+          when fault.id in (select fault_id from {earlier_builds.repaired_reports(vin)})
+            then 'repaired'
           else 'open'
-        end as state
-      from {access.faults()} join {access.readings()} on reading.id = fault.reading_id
-      where fault.vin = {vin}) stated
+        end as state offset 0) stated
+    where fault.vin = {vin}
     """
 }
 

@@ -71,8 +71,9 @@ fn show_as_closed(edit tx: Tx, order: Order) -> List<ShownLine> {
     select line.id, line.part, line.description, cents, work, line.fault_id,
       coalesce(day, {order.arrived.day}) as day, coalesce(miles, {order.arrived.miles}) as miles
     from {access.lines()}
-      left join {earlier_builds.with_unsaved_judgments(order.id)} judged on judged.line_id = line.id
-      left join {access.faults()} on fault.id = judged.fault_id
+      left join {access.judgments()} on judgment.line_id = line.id
+      left join {access.faults()}
+        on fault.id = coalesce(judgment.fault_id, {earlier_builds.unsaved_judgment})
       left join {access.readings()} on reading.id = fault.reading_id
     where line.order_id = {order.id}
     order by line.id

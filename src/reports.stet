@@ -85,13 +85,16 @@ fn judge(line: Line, lines: [Line], reports: [Report], arrived: Reading) -> Judg
 
   named_for_part =
     Set.of(lines.filter(each => each.part == line.part).filter_map(each => each.fault_id))
-  counting = reports.filter(report => {
+  var earliest: read Report? = none
+  for report in reports {
     is_for_part = report.part == some(line.part) or named_for_part.has(report.id)
-    (line.fault_id == some(report.id) or (report.state is :open and is_for_part))
+    counts = (line.fault_id == some(report.id) or (report.state is :open and is_for_part))
       and is_as_early(report.reported, arrived)
-  })
+    if not counts { continue }
+    if earliest is some(leader) and precedence(leader) <= precedence(report) { continue }
+    earliest = report
+  }
 
-  earliest = counting.min_by(report => precedence(report))
   Judged { line, judged_by: earliest, first_reported: earliest?.reported else arrived }
 }
 
