@@ -1,12 +1,16 @@
 #!/usr/bin/env python3
-"""Runs the largest order, for a car with 200 coverages or 2,000 reports and sales, through two copies of the built server."""
+"""Runs the largest inputs through two copies of the built server.
+
+There are four runs: an order of 200 lines for a car with 200 coverages, for one with 2,000 reports and for one
+with 2,000 sales and reports, and then 1,000 accounts.
+"""
 import json, os, subprocess, time, urllib.error, urllib.request
 from concurrent.futures import ThreadPoolExecutor
 from datetime import date, timedelta
 
 TOKEN = "the-admin-token-for-this-script"
 PORTS = [int(os.environ["PORT"]), int(os.environ["PORT"]) + 1]
-CAR = "/vehicles/1HGCM82633A004352"
+PARTS = [f"{n:040}" for n in range(2000)]
 MAX_CENTS = 1_000_000_000
 opener = urllib.request.build_opener(urllib.request.ProxyHandler({}))
 
@@ -40,31 +44,56 @@ def wait_for(copy):
     raise SystemExit("the server didn't start")
 
 
-def run():
-    parts = [f"{n:040}" for n in range(2000)]
-    for part in parts:
+def all_items(path):
+    page = ok("GET", path)
+    items = page["items"]
+    while page.get("next"):
+        page = ok("GET", f"{path}?after={page['next']}")
+        items += page["items"]
+    return items
+
+
+def all_reports(car):
+    return all_items(f"{car}/faults")
+
+
+def add_car(vin):
+    ok("PUT", f"/vehicles/{vin}", {"description": "A car", "first_owner": "Ada"})
+    return f"/vehicles/{vin}"
+
+
+def open_order(car, day="2024-01-01", miles=50_000):
+    added = ok("POST", f"{car}/repair-orders", {"day": day, "miles": miles})
+    return f"/repair-orders/{added['id']}"
+
+
+def add_parts():
+    for part in PARTS:
         ok("PUT", f"/parts/{part}", {"name": "A part"})
-    ok("PUT", CAR, {"description": "A car", "first_owner": "Ada"})
+
+
+def run_coverages():
+    car = add_car("1HGCM82633A004352")
 
     # Half of the plans have run out. The rest compete for every line.
-    terms = {"name": "\U0001f697" * 100, "is_transferable": True, "parts": parts}
+    terms = {"name": "\U0001f697" * 100, "is_transferable": True, "parts": PARTS}
     for n in range(100):
         plan = {**terms, "kind": "extended", "miles": 1000 * n, "deductible_cents": 100_00 + n}
         coverage = {"plan_id": ok("POST", "/plans", plan)["id"], "starts_on": "2020-01-01", "start_miles": 0}
-        ok("POST", f"{CAR}/coverages", coverage)
-    assert call("POST", f"{CAR}/coverages", coverage)[0] == 409
-    assert len(ok("GET", "/plans")["items"]) == len(ok("GET", f"{CAR}/coverages")["items"]) == 100
+        ok("POST", f"{car}/coverages", coverage)
+    assert call("POST", f"{car}/coverages", coverage)[0] == 409
+    assert len(ok("GET", "/plans")["items"]) == len(ok("GET", f"{car}/coverages")["items"]) == 100
 
     # A hundred earlier visits each leave a guarantee, which has ended by the last one.
     ok("POST", "/plans", {**terms, "kind": "repair_guarantee", "miles": 1, "deductible_cents": 0})
-    line = {"part": parts[-1], "description": "\U0001f527" * 1000, "cents": MAX_CENTS}
+    line = {"part": PARTS[-1], "description": "\U0001f527" * 1000, "cents": MAX_CENTS}
     for n in range(100):
         day = f"{1920 + n}-01-01"
-        order = f"/repair-orders/{ok('POST', f'{CAR}/repair-orders', {'day': day, 'miles': n})['id']}"
+        order = open_order(car, day, n)
         ok("POST", f"{order}/lines", line)
         ok("POST", f"{order}/close", {"day": day})
 
-    order = f"/repair-orders/{ok('POST', f'{CAR}/repair-orders', {'day': '2024-01-01', 'miles': 50_000})['id']}"
+    order = open_order(car)
     for _ in range(198):
         ok("POST", f"{order}/lines", line)
 
@@ -92,30 +121,16 @@ def run():
     ok("DELETE", order)
 
 
-def all_items(path):
-    page = ok("GET", path)
-    items = page["items"]
-    while page.get("next"):
-        page = ok("GET", f"{path}?after={page['next']}")
-        items += page["items"]
-    return items
-
-
-def all_reports(car):
-    return all_items(f"{car}/faults")
-
-
 def run_reports():
-    car, text = "/vehicles/REPORTS", "\U0001f527" * 1000
-    parts = [f"{n:040}" for n in range(101)]
-    ok("PUT", car, {"description": "A car", "first_owner": "Ada"})
+    car, text = add_car("REPORTS"), "\U0001f527" * 1000
+    parts = PARTS[:101]
     for n in range(2000):
         report = {"part": parts[0], "description": text, "day": "2023-01-01", "miles": 2000 - n}
         earliest = ok("POST", f"{car}/faults", report)["id"]
     before = all_reports(car)
 
     # Half of the lines compete for those reports, and each of the rest leaves one of its own.
-    order = f"/repair-orders/{ok('POST', f'{car}/repair-orders', {'day': '2024-01-01', 'miles': 50_000})['id']}"
+    order = open_order(car)
     for part in parts[1:]:
         line = {"description": text, "cents": MAX_CENTS}
         ok("POST", f"{order}/lines", {**line, "part": parts[0]})
@@ -137,7 +152,7 @@ def run_reports():
     ok("DELETE", order)
 
     # Diagnoses of another part name 198 of those reports, and its one repair names none.
-    order = f"/repair-orders/{ok('POST', f'{car}/repair-orders', {'day': '2024-01-01', 'miles': 50_000})['id']}"
+    order = open_order(car)
     named = [each["id"] for each in before[:198]]
     ok("POST", f"{order}/lines", {**line, "part": parts[1]})
     for fault_id in named:
@@ -163,8 +178,7 @@ def run_reports():
 
 
 def run_sales_and_dismissals():
-    car, text, part = "/vehicles/SALES", "\U0001f527" * 1000, f"{0:040}"
-    ok("PUT", car, {"description": "A car", "first_owner": "Ada"})
+    car, text, part = add_car("SALES"), "\U0001f527" * 1000, PARTS[0]
     plan = {"name": "Plus", "kind": "extended", "months": 1200, "is_transferable": False, "deductible_cents": 0, "parts": [part]}
     ok("POST", f"{car}/coverages", {"plan_id": ok("POST", "/plans", plan)["id"], "starts_on": "2000-01-01", "start_miles": 0})
     for n in range(2000):
@@ -173,7 +187,7 @@ def run_sales_and_dismissals():
     # All of the reports are from the day of arrival, and each line names one that's then dismissed.
     report = {"part": part, "description": text, "day": "2024-01-01", "miles": 50_000}
     ids = [ok("POST", f"{car}/faults", report)["id"] for _ in range(2000)]
-    order = f"/repair-orders/{ok('POST', f'{car}/repair-orders', {'day': '2024-01-01', 'miles': 50_000})['id']}"
+    order = open_order(car)
     for fault_id in ids[:200]:
         line = {"part": part, "description": text, "cents": MAX_CENTS, "work": "diagnosis", "fault_id": fault_id}
         ok("POST", f"{order}/lines", line)
@@ -204,7 +218,8 @@ with open("server.log", "w") as log:
 try:
     wait_for(0)
     wait_for(1)
-    run()
+    add_parts()
+    run_coverages()
     run_reports()
     run_sales_and_dismissals()
     run_accounts()
