@@ -1,5 +1,5 @@
 // A dealership's service that works out who pays for each line of a repair order. Any number of
-// copies can share the database. NOTES.md has the rules, and README.md says what checks each.
+// copies can share the database. README.md and NOTES.md have the rules.
 
 import cores
 import keys

@@ -1,5 +1,5 @@
-// A slow, plain model of the dealership's records, written from SPEC.md and NOTES.md. It imports
-// none of the service's code, and has to stay that way, or one slip could change both.
+// A slow, plain model of the dealership's records, written from SPEC.md, README.md and NOTES.md. It
+// imports none of the service's code, and has to stay that way, or one slip could change both.
 import json { Json }
 import time { Date }
 
